@@ -1,0 +1,28 @@
+// The pebble, and how it shifts the ball's weight. The whole ball has a mass of 1.
+
+pub const radius = 0.19
+
+// The pebble is half of the ball's mass.
+const mass = 0.5
+
+// How far the pebble's middle can be from the ball's, which leaves it just covered.
+pub const reach = 0.78
+
+pub type Percent = Int where 0 <= it <= 100
+pub type Degrees = Int where 0 <= it < 360
+
+// `offset` is 0 at the ball's center and 100 at the pebble's reach. `angle` is clockwise from the
+// top of a ball that hasn't turned yet, so rolling doesn't change it.
+pub data Pebble { offset: Percent = 0, angle: Degrees = 0 }
+
+// How far the pebble is from the ball's center.
+pub fn Pebble.distance(self) -> F64 { reach * F64(@offset) / 100.0 }
+
+// How far the center of mass is from the ball's center.
+pub fn Pebble.eccentricity(self) -> F64 { mass * @distance() }
+
+// The ball's moment of inertia about its center of mass, with the dung and the pebble as spheres.
+pub fn Pebble.inertia(self) -> F64 {
+  dung = 1.0 - mass
+  0.4 * dung + 0.4 * mass * radius * radius + dung * mass * @distance() * @distance()
+}
