@@ -8,7 +8,8 @@ pub Vector is vector
 pub fn heading(angle: F64) -> Vector { Vector { x: angle.cos(), y: angle.sin() } }
 
 // The unit vector that is `angle` radians clockwise from straight up, like the hand of a clock.
-pub fn bearing(angle: F64) -> Vector { Vector { x: angle.sin(), y: angle.cos() } }
+// The clamp changes nothing, but the prover doesn't know a sine's range without it.
+pub fn bearing(angle: F64) -> Vector { Vector { x: angle.sin().clamp(-1.0, 1.0), y: angle.cos() } }
 
 pub fn Vector.dot(self, other: Vector) -> F64 { @x * other.x + @y * other.y }
 

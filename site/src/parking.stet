@@ -1,0 +1,87 @@
+// When a ball counts as parked, and where it could be.
+import ./ball { Ball }
+import ./ground { Ground, Spot }
+
+// How far the weight may be to either side of the contact point, in ball radii.
+pub const balance_tolerance = 0.01
+
+// A ball whose speed and spin are both under this is still.
+const still_speed = 0.1
+
+// How far the center of mass is ahead of the contact point, measured on the level. On a slope, the
+// contact point is ahead of the ball's center by the slope's sine.
+pub fn lean(ball: Ball) -> F64 { ball.weight_offset().x - ball.under.slope.sin() }
+
+pub fn is_balanced(ball: Ball) -> Bool {
+  ball.is_touching() and lean(ball).abs() <= balance_tolerance
+}
+
+// Whether friction can match the pull down the slope.
+pub fn has_grip(spot: Spot) -> Bool {
+  spot.slope.sin().abs() <= spot.surface.grip * spot.slope.cos()
+}
+
+fn is_still(ball: Ball) -> Bool {
+  ball.velocity.length() <= still_speed and ball.spin.abs() <= still_speed
+}
+
+// A parked ball. Only `park` makes one, and its claims are the rule of parking.
+pub type Parked { pub readonly ball: Ball }
+  claim @ball.is_touching()
+  claim (@ball.weight_offset().x - @ball.under.slope.sin()).abs() <= 0.01
+  claim @ball.under.slope.sin().abs() <= @ball.under.surface.grip * @ball.under.slope.cos()
+
+pub fn park(ball: Ball) -> Parked? {
+  claim (result is not none) == (is_balanced(ball) and has_grip(ball.under) and is_still(ball))
+  claim if result is some(parked) { identical(parked.ball, ball) }
+
+  if is_balanced(ball) and has_grip(ball.under) and is_still(ball) { Parked { ball } } else { none }
+}
+
+// No ball is left hanging on a slope that its weight couldn't hold. These sines are those of about
+// 24° and 0.6°.
+pub proof fn parks_only_where_the_pebble_could_hold_it(parked: Parked) {
+  spec steepness = parked.ball.under.slope.sin().abs()
+  claim steepness <= 0.41
+  claim if parked.ball.pebble.offset == 0 { steepness <= 0.011 }
+
+  ball = parked.ball
+  balances_within(ball.heavy_side().x, ball.pebble.eccentricity(), ball.under.slope.sin())
+}
+
+proof fn balances_within(side: F64, eccentricity: F64, sine: F64) {
+  require side.is_nan() or side.abs() <= 1.0
+  require 0.0 <= eccentricity <= 0.395
+  require (side * eccentricity - sine).abs() <= 0.01
+  claim sine.abs() <= 0.41
+  claim if eccentricity == 0.0 { sine.abs() <= 0.011 }
+
+  prove side.abs() <= 1.0
+  prove sine.abs() <= 2.0
+}
+
+// A place where the ball would rock back into balance, and whether the ground could hold it there.
+pub data Perch { spot: Spot, holds: Bool }
+
+// The perches along the whole hill, for a ball that rolls to them without a hop or a skid.
+pub fn perches(ball: Ball, ground: Ground) -> List<Perch> {
+  spots = ground.survey(0.0, ground.length, 0.1)
+  leans = spots.map(spot => lean(rolled_to(ball, spot)))
+  var found = List<Perch>()
+  for i in 1..spots.size {
+    // The ball tips forward before a perch, and backward after it.
+    if leans[i - 1] > 0.0 >= leans[i] {
+      share = leans[i - 1] / (leans[i - 1] - leans[i])
+      spot = ground.at(spots[i - 1].distance + share * (spots[i].distance - spots[i - 1].distance))
+      found.push(Perch { spot, holds: has_grip(spot) })
+    }
+  }
+
+  found
+}
+
+// The ball turns a radian for each radius that it rolls, less any bend in the ground on the way.
+fn rolled_to(ball: Ball, spot: Spot) -> Ball {
+  turn = ball.turn + (spot.distance - ball.under.distance) - (spot.slope - ball.under.slope)
+  Ball { ..Ball.resting_on(spot, ball.pebble), turn }
+}
