@@ -4,7 +4,7 @@ import ./ground { Ground, Spot }
 import ./pebble { Pebble }
 import ./vector { Vector, bearing }
 
-pub const gravity = 18.0
+pub const gravity = 22.0
 pub const ticks_per_second = 240
 const tick = 1.0 / F64(ticks_per_second)
 
@@ -14,14 +14,14 @@ const skin = 0.005
 // A landing that's slower than this doesn't bounce.
 const least_bounce = 1.5
 
-// Rolling resistance fades out below this spin. So it slows the ball, but can never hold it still
-// with its weight off balance.
-const fading_spin = 0.25
+// Rolling resistance is never more than this much torque for each unit of spin. So it slows the
+// ball, but can't hold it still with its weight off balance. This value ends a rocking soonest.
+const damping = 4.2
 
 pub type Strength = Int where 1 <= it <= 100
 
 // A kick at full strength has the energy to lift the ball this many radii.
-const strongest_lift = 6.0
+const strongest_lift = 7.5
 
 // `velocity` is that of the center of mass. `turn` and `spin` are clockwise, which is the way that
 // the ball rolls uphill. `under` is the nearest spot on the ground.
@@ -78,9 +78,8 @@ pub fn Ball.advanced(self, ground: Ground) -> Ball {
 }
 
 fn Ball.resist_rolling(edit self) {
-  torque =
-    @under.surface.drag * gravity * @spin / (@spin * @spin + fading_spin * fading_spin).sqrt()
-  @spin -= torque * tick / @pebble.inertia()
+  most = @under.surface.drag * gravity
+  @spin -= (damping * @spin).clamp(-most, most) * tick / @pebble.inertia()
 }
 
 // Gives the ball the impulse that keeps it out of the ground for this tick, with whatever friction

@@ -30,7 +30,7 @@ fn rolled_by_lagrange(start: Ball) -> F64 {
     inertia = start.pebble.inertia() + 1.0 + e * e + 2.0 * e * (angle + slope).cos()
     torque = gravity * (e * angle.sin() - slope.sin())
       + e * (angle + slope).sin() * spin * spin
-      - 0.06 * gravity * spin / spin.hypot(0.25)
+      - spin.sign() * min(0.09 * gravity, 4.2 * spin.abs())
     spin += torque / inertia * 0.0001
     rolled += spin * 0.0001
   }
@@ -49,7 +49,7 @@ test "a gentle kick rolls the ball as Lagrange's equation says" {
 test "a kick's energy depends only on its strength" (pebble: Pebble, strength: Strength) {
   ball = placed(incline(12.0), pebble)
   kicked = ball.kicked(strength)
-  expect (energy(kicked) - energy(ball)).is_near(0.06 * F64(strength), 1e-9)
+  expect (energy(kicked) - energy(ball)).is_near(0.075 * F64(strength), 1e-9)
   expect kicked.skid().abs() < 1e-9
   expect kicked.velocity.x > 0.0
 }

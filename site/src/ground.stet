@@ -6,10 +6,10 @@ const bend_radius = 4.0
 
 // `grip` is the coefficient of friction, and `drag` is that of rolling resistance.
 pub table Surface | label: Str | grip: F64 | drag: F64 | bounce: F64 {
-  earth           | "earth"    | 0.9       | 0.06      | 0.3
-  grass           | "grass"    | 1.0       | 0.11      | 0.2
-  sand            | "sand"     | 0.6       | 0.2       | 0.0
-  clay            | "wet clay" | 0.07      | 0.03      | 0.1
+  earth           | "earth"    | 0.9       | 0.09      | 0.3
+  grass           | "grass"    | 1.0       | 0.14      | 0.2
+  sand            | "sand"     | 0.6       | 0.26      | 0.0
+  clay            | "wet clay" | 0.07      | 0.05      | 0.1
 }
 
 // A straight stretch of ground, as a hill's designer gives it.

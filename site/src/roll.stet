@@ -1,0 +1,65 @@
+// One kick, from the moment that the beetle lets go until it ends.
+import ./ball { Ball, Strength, ticks_per_second }
+import ./hills { Course }
+import ./parking { Parked, park }
+import ./vector { Vector }
+
+// A ball can pass slowly through balance and then topple, so it has to stay there for a moment.
+const settling_ticks = ticks_per_second / 4
+
+// On a slope that's just too steep to hold it, a ball could creep for minutes.
+pub const longest_roll = 20 * ticks_per_second
+
+const ticks_per_mark = 4
+
+pub type Ending = parked(Parked) | rolled_away | overshot | restless
+
+// `path` has where the pebble has been.
+pub type Roll {
+  pub readonly start: Ball,
+  pub readonly strength: Strength,
+  pub readonly ball: Ball,
+  pub readonly path: List<Vector>,
+  pub readonly ticks: Int = 0,
+  steady_ticks: Int = 0,
+}
+  // The pebble stays where it was packed.
+  claim @ball.pebble == @start.pebble
+
+pub fn Roll.new(start: Ball, strength: Strength) -> Roll {
+  claim identical(result.start, start) and result.strength == strength and result.ticks == 0
+
+  Roll { start, strength, ball: start.kicked(strength), path: [start.pebble_point()] }
+}
+
+// Moves the ball on by one tick, and returns how the kick ended, if it has.
+pub fn Roll.advance(edit self, course: Course) -> Ending? {
+  claim identical(@start, old @start) and @strength == old @strength
+  claim if result is some(:parked(parked)) { identical(parked.ball, @ball) }
+
+  // Every kick ends.
+  claim @ticks == old @ticks + 1
+  claim if @ticks >= longest_roll { result is not none }
+
+  @ball = @ball.advanced(course.ground)
+  @ticks += 1
+  @steady_ticks = if park(@ball) is none { 0 } else { @steady_ticks + 1 }
+  ending = @ending(course)
+  if ending is not none or @ticks % ticks_per_mark == 0 { @path.push(@ball.pebble_point()) }
+  ending
+}
+
+fn Roll.ending(self, course: Course) -> Ending? {
+  if @steady_ticks >= settling_ticks and park(@ball) is some(parked) { return :parked(parked) }
+  if @ball.under.distance < 0.0 { return :rolled_away }
+  if @ball.under.distance > course.ground.length { return :overshot }
+  if @ticks >= longest_roll { return :restless }
+  none
+}
+
+// Plays the kick to its end at once.
+pub fn Roll.finish(edit self, course: Course) -> Ending {
+  loop {
+    if @advance(course) is some(ending) { return ending }
+  }
+}

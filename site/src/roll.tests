@@ -1,0 +1,67 @@
+import ./ground { Ground, Run }
+import ./hills { Hill }
+import ./pebble { Pebble }
+
+fn kick_from(course: Course, distance: F64, pebble: Pebble, strength: Strength) -> Roll {
+  Roll(Ball.resting_on(course.ground.at(distance), pebble), strength)
+}
+
+test "a plain ball always rolls back" {
+  course = each(Hill.all).course()
+  for strength in 1..=100 by 9 {
+    var roll = kick_from(course, course.start, Pebble {}, strength)
+    match roll.finish(course) {
+      :parked(_) | :rolled_away => expect roll.ball.center.y < course.foot().point.y + 1.01
+
+      // From a sandy shelf, it's still on its way down when its time is up.
+      :restless => expect roll.ball.velocity.x < 0.0
+      :overshot => panic("a plain ball crossed the hill")
+    }
+  }
+}
+
+// This works from the positions that are drawn, and not from the rule's own formulas.
+test "a ball that has parked is over its contact point on ground that grips, and stays there" (
+  hill: Hill,
+  place: u8,
+  pebble: Pebble,
+  strength: Strength,
+) {
+  course = hill.course()
+  var roll = kick_from(course, course.hollow_to * F64(place) / 255.0, pebble, strength)
+  :parked(parked) = roll.finish(course) else return
+  var ball = parked.ball
+  weight = ball.center.toward(ball.pebble_point(), 0.5)
+  expect weight.x.is_near(ball.under.point.x, 0.015)
+  expect (ball.center - ball.under.point).length().is_near(1.0, 0.006)
+  expect ball.under.slope.tan().abs() <= ball.under.surface.grip
+
+  for _ in 0..ticks_per_second { ball = ball.advanced(course.ground) }
+  expect (ball.center - parked.ball.center).length() < 0.15
+}
+
+test "the path runs from where the pebble started to where it stopped" {
+  course = Hill.first_rise.course()
+  var roll = kick_from(course, course.start, Pebble { offset: 100, angle: 90 }, 40)
+  _ = roll.finish(course)
+  start = course.foot().point + Vector { x: 0.78, y: 1.0 }
+  expect roll.path.first().map(point => (point - start).length() < 1e-9) == some(true)
+  expect roll.path.last() == some(roll.ball.pebble_point())
+  for i in 1..roll.path.size { expect (roll.path[i] - roll.path[i - 1]).length() < 0.5 }
+}
+
+test "a ball can be lost off either end of the hill" {
+  course = Hill.first_rise.course()
+  var over = kick_from(course, course.burrow().distance, Pebble {}, 100)
+  expect over.finish(course) is :overshot
+  var back = kick_from(course, 50.0, Pebble {}, 1)
+  expect back.finish(course) is :rolled_away
+}
+
+test "a ball that only creeps is given up on after twenty seconds" {
+  ground = Ground([Run { length: 100.0, degrees: 1.0 }])
+  course = Course { ground, start: 50.0, hollow_from: 90.0, hollow_to: 95.0 }
+  var roll = kick_from(course, 50.0, Pebble {}, 1)
+  expect roll.finish(course) is :restless
+  expect roll.ticks == 4800
+}
