@@ -1,7 +1,7 @@
 // How a lopsided ball moves. It's a rigid body on which gravity and the ground act, and that's all:
 // the surges, skids and hops follow from where its weight is.
 import ./ground { Ground, Spot }
-import ./pebble { Pebble }
+import ./pebble { Degrees, Pebble, Percent }
 import ./vector { Vector, bearing }
 
 pub const gravity = 22.0
@@ -40,6 +40,20 @@ pub fn Ball.resting_on(spot: Spot, pebble: Pebble) -> Ball {
 
 // The way from the ball's center to the pebble, as a unit vector.
 pub fn Ball.heavy_side(self) -> Vector { bearing(F64(@pebble.angle).to_radians() + @turn) }
+
+// Where the player sees the pebble, clockwise from straight up.
+pub fn Ball.pebble_bearing(self) -> Degrees { (@pebble.angle + @degrees_turned()) % 360 }
+
+// The pebble that the player would see at this bearing, with the ball turned as it is.
+pub fn Ball.pebble_at(self, offset: Percent, degrees: Degrees) -> Pebble {
+  claim result.offset == offset and Ball { ..self, pebble: result }.pebble_bearing() == degrees
+
+  Pebble { offset, angle: (degrees - @degrees_turned()).floor_mod(360) }
+}
+
+fn Ball.degrees_turned(self) -> Degrees {
+  @turn.to_degrees().round().floor_mod(360.0).to_int_clamped(0, 359)
+}
 
 pub fn Ball.pebble_point(self) -> Vector { @center + @heavy_side() * @pebble.distance() }
 

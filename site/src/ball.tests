@@ -95,3 +95,9 @@ test "on wet clay the ball skids, and on earth it rolls" {
   expect (end.skid() < -1.0) == (surface == :clay)
   expect (end.skid().abs() < 1e-6) == (surface == :earth)
 }
+
+test "the pebble's bearing goes round with the ball" {
+  ball = Ball { ..placed(incline(0.0), Pebble { offset: 50, angle: 30 }), turn: -pi / 2.0 }
+  expect ball.pebble_bearing() == 300
+  expect ball.pebble_at(100, 180) == Pebble { offset: 100, angle: 270 }
+}

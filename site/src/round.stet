@@ -1,0 +1,128 @@
+// One try at a hill: ten kicks, with the pebble packed anew between them.
+import ./ball { Ball, Strength }
+import ./hills { Hill }
+import ./parking { has_grip, is_balanced }
+import ./pebble { Pebble }
+import ./roll { Ending, Roll }
+
+pub const kicks_allowed = 10
+
+pub type Phase = aiming | rolling(Roll) | home | out_of_kicks
+
+// A kick that's over.
+pub data Kick { roll: Roll, ending: Ending }
+
+// `held` is the ball between kicks. The beetle holds it, since a pebble that's moved unbalances it.
+pub type Round {
+  pub readonly hill: Hill,
+  pub readonly held: Ball,
+  pub readonly phase: Phase = :aiming,
+  pub readonly kicks_left: Int = kicks_allowed,
+  pub readonly kicks: List<Kick> = [],
+}
+  // Each of the ten attempts is unused, or else accounts for exactly one kick.
+  claim @kicks_left >= 0
+  claim @kicks_left + @kicks.size + (if @phase is :rolling(_) { 1 } else { 0 }) == 10
+
+  // The player is never asked to aim with no kick left, or stopped while there is one.
+  claim if @phase is :aiming { @kicks_left > 0 }
+  claim if @phase is :out_of_kicks { @kicks_left == 0 }
+
+  // A rolling ball is the one that was held, and has the pebble that was packed.
+  claim if @phase is :rolling(roll) {
+    identical(roll.start, @held) and roll.ball.pebble == @held.pebble
+  }
+
+  // A hill is won exactly when the last kick parked the ball in the hollow.
+  claim (@phase is :home) == (@kicks.last() is some(kick) and is_home(@hill, kick.ending))
+
+  // Nobody wins with a ball that's off balance, slipping or outside the hollow.
+  claim if @phase is :home {
+    is_balanced(@held)
+      and has_grip(@held.under)
+      and @hill.course().hollow_from <= @held.under.distance <= @hill.course().hollow_to
+  }
+
+pub fn Round.new(hill: Hill, pebble: Pebble) -> Round {
+  claim result.hill == hill and result.kicks_left == 10 and result.phase is :aiming
+
+  Round { hill, held: Ball.resting_on(hill.course().foot(), pebble) }
+}
+
+pub fn is_home(hill: Hill, ending: Ending) -> Bool {
+  ending is :parked(parked) and hill.course().is_in_hollow(parked.ball.under)
+}
+
+// The ball as it is now.
+pub fn Round.ball(self) -> Ball {
+  if @phase is :rolling(roll) { roll.ball } else { @held }
+}
+
+pub fn Round.is_over(self) -> Bool { @phase is :home | :out_of_kicks }
+
+// Moves the pebble, unless the ball is rolling or the round is over.
+pub fn Round.pack(edit self, pebble: Pebble) {
+  claim if old @phase is :aiming {
+    identical(self, Round { ..old self, held: Ball { ..old @held, pebble } })
+  } else {
+    identical(self, old self)
+  }
+
+  if @phase is :aiming { @held.pebble = pebble }
+}
+
+// Returns false if it isn't the time for a kick.
+pub fn Round.kick(edit self, strength: Strength) -> Bool {
+  claim result == (old @phase is :aiming)
+  claim if not result { identical(self, old self) }
+  claim if result {
+    @kicks_left == old @kicks_left - 1
+      and @phase is :rolling(roll)
+      and roll.strength == strength
+      and identical(roll.start, old @held)
+  }
+
+  if @phase is not :aiming { return false }
+  @kicks_left -= 1
+  @phase = :rolling(Roll(@held, strength))
+  true
+}
+
+// Moves a rolling ball on by one tick.
+pub fn Round.advance(edit self) {
+  claim @kicks_left == old @kicks_left and @hill == old @hill
+  claim @ball().pebble == (old @ball()).pebble
+  claim if old @phase is not :rolling(_) { identical(self, old self) }
+
+  // A kick gains ground only by parking.
+  claim (is_balanced(@held) and has_grip(@held.under))
+    or identical(@held.under, old @held.under)
+    or identical(@held.under, @hill.course().foot())
+
+  if edit @phase is :rolling(roll) and roll.advance(@hill.course()) is some(ending) {
+    kick = Kick { roll, ending }
+    @held = left_by(kick, @hill)
+    @phase = if is_home(@hill, ending) {
+      :home
+    } else if @kicks_left == 0 {
+      :out_of_kicks
+    } else {
+      :aiming
+    }
+
+    @kicks.push(kick)
+  }
+}
+
+// Where the next kick starts. If the ball didn't park, the beetle carries it back, to the foot if
+// it went that way and otherwise to where she kicked it.
+fn left_by(kick: Kick, hill: Hill) -> Ball {
+  claim if kick.ending is :parked(_) { is_balanced(result) and has_grip(result.under) }
+
+  start = kick.roll.start
+  match kick.ending {
+    :parked(parked) => parked.ball
+    :rolled_away => Ball { ..Ball.resting_on(hill.course().foot(), start.pebble), turn: start.turn }
+    :overshot | :restless => start
+  }
+}
