@@ -20,3 +20,5 @@ pub fn Vector.left(self) -> Vector { Vector { x: -@y, y: @x } }
 
 // The point that is `share` of the way from this one to `other`.
 pub fn Vector.toward(self, other: Vector, share: F64) -> Vector { self + (other - self) * share }
+
+pub fn xy(x: F64, y: F64) -> Vector { Vector { x, y } }

@@ -1,0 +1,46 @@
+// What the page says about a round.
+import ./ground { Spot }
+import ./hills { Hill }
+import ./round { Round }
+
+pub table advice(hill: Hill) -> Str {
+  :first_rise => "Pack the pebble, choose a strength and let go. Park in the hollow at the top."
+  :terraces   => "No pebble can hold the ball on the steep steps. Clear each one in a single kick."
+  :waterhole  => "Wet clay has almost no grip. The ball can balance there, and still slide."
+  :dunes      => "Sand swallows a kick, but it also catches a ball that's rolling back."
+  :kopje      => "The ledges are narrow. A pebble packed high gives a kick some extra lift."
+  :star_ridge => "Clay, sand and stone steps, with only the Milky Way to steer by."
+}
+
+// How far along the way from the foot to the hollow this spot is, in whole percent. It's 100 only
+// once the hollow has been reached.
+pub fn percent_climbed(hill: Hill, spot: Spot) -> Int {
+  course = hill.course()
+  share = (spot.distance - course.start) / (course.hollow_from - course.start)
+  (100.0 * share).floor().to_int_clamped(0, 100)
+}
+
+pub fn ground_at(spot: Spot) -> Text {
+  degrees = spot.slope.to_degrees().abs().to_fixed(0)
+  if degrees == "0" { "level {spot.surface.label}" } else { "{degrees}° {spot.surface.label}" }
+}
+
+pub fn status(round: Round) -> Text {
+  match round.phase {
+    :rolling(_) => "Rolling…"
+    :home => "Home in {round.kicks.size.with_noun("kick", "kicks")}!"
+    :out_of_kicks => "That was her last kick."
+    :aiming => last_kick(round)
+  }
+}
+
+fn last_kick(round: Round) -> Text {
+  kick = round.kicks.last() else return advice(round.hill)
+  spot = round.held.under
+  match kick.ending {
+    :parked(_) => "Parked on {ground_at(spot)}, {percent_climbed(round.hill, spot)}% of the way up."
+    :rolled_away => "It rolled off the bottom. She has carried it back to the foot."
+    :overshot => "It went over the top! She has carried it back to where she kicked it."
+    :restless => "It wouldn't settle. She has carried it back to where she kicked it."
+  }
+}
