@@ -2,6 +2,8 @@
 import browser
 import ./camera { Camera }
 import ./game
+import ./paint/backdrop { paint_backdrop }
+import ./paint/details { paint_burrow, paint_grit, paint_plants }
 import ./paint/dung { paint_ball }
 import ./paint/pen { Pen, fitted_pen, in_radii }
 import ./paint/terrain { paint_ground }
@@ -31,10 +33,13 @@ fn animate(canvas: HTMLCanvasElement) {
 fn paint(pen: Pen, camera: Camera) {
   theme = theme_of(game.round.hill)
   spots = game.stage.spots.filter(spot => camera.may_show(spot.point))
-  pen.fill_style = theme.horizon
-  pen.fill_rect(0, 0, camera.width, camera.height)
+  time = game.stage.time
+  paint_backdrop(pen, camera, theme, time)
   in_radii(pen, camera.to_screen(Vector {}), camera.scale(), () => {
+    paint_plants(pen, spots, time)
     paint_ground(pen, spots, theme)
+    paint_grit(pen, spots)
+    paint_burrow(pen, game.round.hill.course().burrow(), time)
     paint_ball(pen, game.stage.ball)
   })
 }

@@ -74,3 +74,23 @@ pub fn ring(pen: Pen, center: Vector, radius: F64, width: F64, color: Str) {
   pen.stroke_style = color
   pen.stroke()
 }
+
+// A disk that fades from one color at its center to another at its edge.
+pub fn glow(pen: Pen, center: Vector, radius: F64, inner: Str, outer: Str) {
+  fade = pen.create_radial_gradient(center.x, center.y, 0, center.x, center.y, radius)
+  fade.add_color_stop(0, inner)
+  fade.add_color_stop(1, outer)
+  pen.fill_style = fade
+  pen.fill_rect(center.x - radius, center.y - radius, 2.0 * radius, 2.0 * radius)
+}
+
+// A pointed leaf that bows from its root to its tip.
+pub fn blade(pen: Pen, root: Vector, tip: Vector, width: F64, color: Str) {
+  waist = root.y + (tip.y - root.y) * 0.7
+  pen.begin_path()
+  pen.move_to(root.x - width / 2.0, root.y)
+  pen.quadratic_curve_to(root.x - width / 2.0, waist, tip.x, tip.y)
+  pen.quadratic_curve_to(root.x + width / 2.0, waist, root.x + width / 2.0, root.y)
+  pen.fill_style = color
+  pen.fill()
+}
