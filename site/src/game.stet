@@ -41,6 +41,6 @@ task play {
       ticks_due -= 1.0
     }
 
-    @stage.follow(@round, seconds)
+    @stage.follow(@round, F64(@strength) / 100.0, seconds)
   }
 }

@@ -3,6 +3,7 @@ import browser
 import ./camera { Camera }
 import ./game
 import ./paint/backdrop { paint_backdrop }
+import ./paint/beetle { paint_beetle }
 import ./paint/details { paint_burrow, paint_grit, paint_plants }
 import ./paint/dung { paint_ball }
 import ./paint/pen { Pen, fitted_pen, in_radii }
@@ -41,5 +42,6 @@ fn paint(pen: Pen, camera: Camera) {
     paint_grit(pen, spots)
     paint_burrow(pen, game.round.hill.course().burrow(), time)
     paint_ball(pen, game.stage.ball)
+    paint_beetle(pen, game.stage.beetle, game.stage.ball, time)
   })
 }
