@@ -52,13 +52,43 @@ h1 { margin: 0; font-size: 1.3rem; white-space: nowrap }
 
 .controls {
   display: grid;
-  grid-template-columns: minmax(0, 17rem) minmax(0, 17rem) auto;
+  grid-template: "checks packer pebble kicking kick" / 11rem 10rem minmax(0, 15rem) minmax(0, 17rem) auto;
   align-items: center;
   justify-content: center;
-  gap: 0.5rem 2rem;
+  gap: 0.5rem clamp(0.75rem, 2.2vw, 2rem);
   padding: 0.75rem 1.25rem;
 }
 
+.packer {
+  grid-area: packer;
+  width: 100%;
+  aspect-ratio: 1;
+  border-radius: 1rem;
+  background: #3a261a;
+  cursor: grab;
+  touch-action: none;
+}
+
+.packer:active { cursor: grabbing }
+.packer.locked { cursor: not-allowed }
+
+.checks { grid-area: checks; display: grid; gap: 0.9rem; margin: 0 }
+.checks dt { color: var(--cream); font-weight: 600 }
+.checks dd { margin: 0; color: var(--faded); white-space: nowrap }
+
+.checks dt::before {
+  content: "";
+  display: inline-block;
+  width: 0.65rem;
+  height: 0.65rem;
+  margin-right: 0.45rem;
+  border: 1.5px solid var(--faded);
+  border-radius: 50%;
+}
+
+.checks .met dt::before { border-color: #9bf08a; background: #9bf08a; box-shadow: 0 0 8px #9bf08a90 }
+
+.pebble { grid-area: pebble }
 .controls fieldset { display: grid; gap: 0.4rem; min-width: 0; margin: 0; padding: 0; border: 0 }
 
 .controls legend {
@@ -72,7 +102,7 @@ h1 { margin: 0; font-size: 1.3rem; white-space: nowrap }
 .slider input { grid-column: 1 / -1; width: 100%; accent-color: var(--gold) }
 .amount { color: var(--faded); font-variant-numeric: tabular-nums }
 
-.kicking { display: grid; gap: 0.9rem }
+.kicking { grid-area: kicking; display: grid; gap: 1.8rem }
 .kicks-left { display: flex; align-items: center; justify-content: space-between; margin: 0 }
 .pips { display: flex; gap: 4px }
 
@@ -88,6 +118,7 @@ h1 { margin: 0; font-size: 1.3rem; white-space: nowrap }
 .pips .spent { background: none; opacity: 0.35 }
 
 button.kick {
+  grid-area: kick;
   width: 6.5rem;
   height: 6.5rem;
   border-radius: 50%;

@@ -1,9 +1,11 @@
 // The controls under the hill.
 import ./game
+import ./packer { Packer }
 import ./round { kicks_allowed }
 
 pub view Controls() {
   <section class="controls" aria-label="Controls">
+    <Packer/>
     <PebbleSliders/>
     <KickControls/>
   </section>

@@ -1,4 +1,5 @@
 // The pebble, and how it shifts the ball's weight. The whole ball has a mass of 1.
+import ./vector { Vector }
 
 pub const radius = 0.19
 
@@ -25,4 +26,12 @@ pub fn Pebble.eccentricity(self) -> F64 { mass * @distance() }
 pub fn Pebble.inertia(self) -> F64 {
   dung = 1.0 - mass
   0.4 * dung + 0.4 * mass * radius * radius + dung * mass * @distance() * @distance()
+}
+
+// The offset and bearing that are nearest to a point, given from the ball's center. A point that's
+// very near the center counts as on it, or nobody could drag the pebble there.
+pub fn nearest_place(point: Vector) -> (Percent, Degrees) {
+  offset = (100.0 * point.length() / reach).round().to_int_clamped(0, 100)
+  bearing = point.x.atan2(point.y).to_degrees().round().floor_mod(360.0).to_int_clamped(0, 359)
+  (if offset <= 6 { 0 } else { offset }, bearing)
 }

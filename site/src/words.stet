@@ -1,6 +1,8 @@
 // What the page says about a round.
+import ./ball { Ball }
 import ./ground { Spot }
 import ./hills { Hill }
+import ./parking { has_grip, is_balanced, lean }
 import ./round { Round }
 
 pub table advice(hill: Hill) -> Str {
@@ -23,6 +25,17 @@ pub fn percent_climbed(hill: Hill, spot: Spot) -> Int {
 pub fn ground_at(spot: Spot) -> Text {
   degrees = spot.slope.to_degrees().abs().to_fixed(0)
   if degrees == "0" { "level {spot.surface.label}" } else { "{degrees}° {spot.surface.label}" }
+}
+
+pub fn balance(ball: Ball) -> Str {
+  if not ball.is_touching() { return "In the air" }
+  if is_balanced(ball) { return "Over the contact" }
+  if lean(ball) > 0.0 { "Tips forward" } else { "Tips backward" }
+}
+
+pub fn grip(ball: Ball) -> Text {
+  if not ball.is_touching() { return "In the air" }
+  "{if has_grip(ball.under) { "Holds" } else { "Slips" }} on {ground_at(ball.under)}"
 }
 
 pub fn status(round: Round) -> Text {
