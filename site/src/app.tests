@@ -1,4 +1,4 @@
-import test_tabs { BrowserTab, becomes_true, css, open_tab, role, wait }
+import test_tabs { BrowserTab, TestColor, becomes_true, css, open_tab, role, wait }
 
 with test_tabs
 
@@ -101,4 +101,25 @@ test "a parked ball shows balance and grip, and moving the pebble tips it but co
   wait(2s)
   expect tab.texts(css(".checks dd"))[0] == "Tips backward"
   expect kicks_left(tab) == "9 kicks left"
+}
+
+// The color in the scene at a place that's given in radii from where the ball starts.
+fn color_near_start(tab: BrowserTab, x: F64, y: F64) -> TestColor {
+  box = tab.bounding_box(css(".scene"))
+  scale = min(box.width / 25.0, box.height / 15.5)
+  tab.color_at(css(".scene"), box.width * 0.2 + x * scale, box.height * 0.7 - y * scale)
+}
+
+test "the perches are marked on the hill, and move with the pebble" {
+  tab = open_game()
+  tab.type("Direction", "90")
+  wait(1s)
+
+  // On the 10° slope, the pebble balances 26.4° short of the bottom. From 90°, that's a turn of
+  // 7.39 radians, which with the bend is 7.57 along the ground. The mark is 0.95 under that.
+  expect color_near_start(tab, 7.66, -1.01).g > 220
+  tab.type("Direction", "270")
+  wait(1s)
+  expect color_near_start(tab, 7.66, -1.01).g < 120
+  expect color_near_start(tab, 4.57, -1.56).g > 220
 }

@@ -11,6 +11,7 @@ const settling_ticks = ticks_per_second / 4
 pub const longest_roll = 20 * ticks_per_second
 
 const ticks_per_mark = 4
+const preview_ticks = ticks_per_second * 7 / 4
 
 pub type Ending = parked(Parked) | rolled_away | overshot | restless
 
@@ -62,4 +63,15 @@ pub fn Roll.finish(edit self, course: Course) -> Ending {
   loop {
     if @advance(course) is some(ending) { return ending }
   }
+}
+
+// The start of the pebble's path, for the player to aim by. It stops where the ball would turn
+// back, or after 1.75 seconds, so the end of a long kick is left to judgment.
+pub fn preview(start: Ball, strength: Strength, course: Course) -> List<Vector> {
+  var roll = Roll(start, strength)
+  while roll.ticks < preview_ticks and roll.ball.velocity.x > 0.0 {
+    if roll.advance(course) is not none { break }
+  }
+
+  roll.path
 }

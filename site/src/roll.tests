@@ -65,3 +65,15 @@ test "a ball that only creeps is given up on after twenty seconds" {
   expect roll.finish(course) is :restless
   expect roll.ticks == 4800
 }
+
+test "the preview is the start of the real path, and has at most 1.75 seconds of it" (
+  pebble: Pebble,
+  strength: Strength,
+) {
+  course = Hill.terraces.course()
+  var roll = kick_from(course, course.start, pebble, strength)
+  foretold = preview(roll.start, strength, course)
+  _ = roll.finish(course)
+  expect 1 < foretold.size <= 106
+  expect foretold == roll.path[..foretold.size]
+}

@@ -6,10 +6,23 @@ import ./paint/backdrop { paint_backdrop }
 import ./paint/beetle { paint_beetle }
 import ./paint/details { paint_burrow, paint_grit, paint_plants }
 import ./paint/dung { paint_ball }
+import ./paint/guides { paint_perches, paint_preview, paint_trail }
+import ./paint/map { paint_map }
 import ./paint/pen { Pen, fitted_pen, in_radii }
 import ./paint/terrain { paint_ground }
 import ./paint/theme { theme_of }
+import ./parking { perches }
+import ./roll { preview }
 import ./vector { Vector }
+
+live course = game.round.hill.course()
+live held = game.round.held
+
+live perches_ahead = perches(@held, @course.ground).filter(perch => {
+  @held.under.distance + 0.5 < perch.spot.distance <= @course.hollow_to
+})
+
+live foretold = preview(@held, game.strength, @course)
 
 pub view Scene() {
   <canvas
@@ -33,15 +46,23 @@ fn animate(canvas: HTMLCanvasElement) {
 
 fn paint(pen: Pen, camera: Camera) {
   theme = theme_of(game.round.hill)
-  spots = game.stage.spots.filter(spot => camera.may_show(spot.point))
-  time = game.stage.time
-  paint_backdrop(pen, camera, theme, time)
+  stage = game.stage
+  spots = stage.spots.filter(spot => camera.may_show(spot.point))
+  paint_backdrop(pen, camera, theme, stage.time)
   in_radii(pen, camera.to_screen(Vector {}), camera.scale(), () => {
-    paint_plants(pen, spots, time)
+    paint_plants(pen, spots, stage.time)
     paint_ground(pen, spots, theme)
     paint_grit(pen, spots)
-    paint_burrow(pen, game.round.hill.course().burrow(), time)
-    paint_ball(pen, game.stage.ball)
-    paint_beetle(pen, game.stage.beetle, game.stage.ball, time)
+    paint_burrow(pen, @course.burrow(), stage.time)
+    paint_trail(pen, game.round)
+    paint_ball(pen, stage.ball)
+    if game.is_aiming and stage.carry is none {
+      paint_perches(pen, @perches_ahead)
+      paint_preview(pen, @foretold)
+    }
+
+    paint_beetle(pen, stage.beetle, stage.ball, stage.time)
   })
+
+  paint_map(pen, camera, @course, stage.ball)
 }
