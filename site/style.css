@@ -16,6 +16,7 @@ body { background: var(--soil) }
   display: grid;
   grid-template: auto minmax(15rem, 1fr) auto / minmax(0, 1fr);
   height: 100dvh;
+  user-select: none;
   background: var(--soil);
   color: var(--cream);
 }
@@ -33,7 +34,8 @@ h1 { margin: 0; font-size: 1.3rem; white-space: nowrap }
 
 .stage { position: relative; overflow: hidden }
 
-.scene { position: absolute; width: 100%; height: 100% }
+.scene { position: absolute; width: 100%; height: 100%; cursor: grab; touch-action: none }
+.scene:active { cursor: grabbing }
 
 .commentary {
   position: absolute;

@@ -1,11 +1,12 @@
 // A game in which a dung beetle kicks a lopsided ball up a hill.
 import ./controls { Controls }
 import ./game
+import ./keys
 import ./scene { Scene }
 import ./words
 
 view Page() {
-  <main class="game dark">
+  <main class="game dark" on.keydown={keys.press(event)}>
     <header>
       <h1>"The Lopsided Dung Ball"</h1>
     </header>

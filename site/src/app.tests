@@ -1,4 +1,4 @@
-import test_tabs { BrowserTab, TestColor, becomes_true, css, open_tab, role, wait }
+import test_tabs { BrowserTab, TestColor, becomes_true, css, open_blank_tab, open_tab, role, wait }
 
 with test_tabs
 
@@ -122,4 +122,78 @@ test "the perches are marked on the hill, and move with the pebble" {
   wait(1s)
   expect color_near_start(tab, 7.66, -1.01).g < 120
   expect color_near_start(tab, 4.57, -1.56).g > 220
+}
+
+// Presses on the hill and pulls back far enough for a strength of 60.
+fn pull_back(tab: BrowserTab) {
+  tab.point_at(css(".scene"), 600.0, 100.0)
+  tab.pointer_down()
+  tab.point_at(css(".scene"), 434.0, 100.0)
+}
+
+test "pulling back on the hill chooses a strength, and letting go kicks" {
+  tab = open_game()
+  pull_back(tab)
+  expect tab.value("Strength") == "60" and kicks_left(tab) == "10 kicks left"
+  tab.pointer_up()
+  expect tab.value("Strength") == "60" and kicks_left(tab) == "9 kicks left"
+}
+
+test "a tap, a pull that's eased off and a pull that's escaped cost nothing" {
+  tab = open_game()
+  tab.click(css(".scene"))
+  pull_back(tab)
+  tab.point_at(css(".scene"), 595.0, 100.0)
+  tab.pointer_up()
+  pull_back(tab)
+  tab.press("escape")
+  tab.pointer_up()
+  expect tab.value("Strength") == "55" and kicks_left(tab) == "10 kicks left"
+}
+
+test "a second finger doesn't let go for the first, and an interrupted touch doesn't kick" {
+  tab = open_blank_tab()
+  tab.add_touch_screen()
+  tab.visit("/")
+  tab.finger_down(css(".scene"), 600.0, 100.0)
+  tab.finger_move(css(".scene"), 434.0, 100.0)
+  tab.finger_down(css(".scene"), 200.0, 200.0, finger: 2)
+  tab.finger_move(css(".scene"), 100.0, 200.0, finger: 2)
+  tab.finger_up(finger: 2)
+  expect tab.value("Strength") == "60"
+  tab.cancel_touch()
+  expect tab.value("Strength") == "55" and kicks_left(tab) == "10 kicks left"
+}
+
+test "Space in the middle of a pull makes one kick, and not another on letting go" {
+  tab = open_game()
+  pull_back(tab)
+  tab.press("space")
+  let_it_settle(tab)
+  tab.pointer_up()
+  expect kicks_left(tab) == "9 kicks left"
+}
+
+test "the keys aim and kick, but not while the ball rolls or by being held down" {
+  tab = open_game()
+  for key in ["left", "left", "right", "i", "i", "o", "up", "up", "down"] { tab.press(key) }
+  expect pebble(tab) == ("90", "295") and tab.value("Strength") == "57"
+  tab.key_down("space")
+  for key in ["i", "up"] { tab.press(key) }
+  let_it_settle(tab)
+  tab.key_repeat("space")
+  tab.key_up("space")
+  expect tab.value("Off center") == "90" and tab.value("Strength") == "57"
+  expect kicks_left(tab) == "9 kicks left"
+}
+
+test "an arrow key moves only the slider that has the focus, and keys work after a click on Kick" {
+  tab = open_game()
+  tab.press_in("Strength", "right")
+  expect tab.value("Strength") == "56" and tab.value("Direction") == "300"
+  tab.click("Kick")
+  let_it_settle(tab)
+  expect status(tab).starts_with("Parked on 13° grass")
+  tab.press("space")
+  expect kicks_left(tab) == "8 kicks left"
 }

@@ -63,6 +63,7 @@ view KicksLeft() {
   </p>
 }
 
+// A slider that has the focus keeps the arrow keys for itself.
 view Slider(label: Str, unit: Str, low: Int, high: Int, amount: Int, on.slide: Int) {
   <label class="slider">
     <span>{label}</span>
@@ -74,6 +75,7 @@ view Slider(label: Str, unit: Str, low: Int, high: Int, amount: Int, on.slide: I
       max={high}
       value={amount}
       on.input={on.slide(value)}
+      on.keydown={if event.key.starts_with("Arrow") { event.stop_propagation() }}
     />
   </label>
 }

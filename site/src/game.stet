@@ -1,20 +1,26 @@
 // The state of the game, and what the player can do to it.
 import ./ball { Strength, ticks_per_second }
 import ./pebble { Degrees, Pebble, Percent }
+import ./pull { Pull }
 import ./round { Round }
 import ./stage { Stage }
+import ./vector { xy }
 
 const first_pebble = Pebble { offset: 100, angle: 300 }
-const first_strength = 45
+const first_strength = 55
 
 // A hidden tab gets no frames, so a longer gap than this many seconds counts as this one.
 const longest_frame = 0.25
 
 pub var round = Round(:first_rise, first_pebble)
-pub var strength: Strength = first_strength
+var chosen_strength: Strength = first_strength
+pub var pull: Pull? = none
 pub var stage = Stage(@round)
 
 pub live is_aiming = @round.phase is :aiming
+
+// A pull sets the strength while it lasts, and leaves it as it was if it's given up.
+pub live strength: Strength = @pull?.strength() else @chosen_strength
 
 pub fn pack(offset: Percent, bearing: Degrees) {
   pebble = @round.held.pebble_at(offset, bearing)
@@ -22,10 +28,40 @@ pub fn pack(offset: Percent, bearing: Degrees) {
 }
 
 pub fn set_strength(strength: Strength) {
-  if @is_aiming { @strength = strength }
+  if @is_aiming { @chosen_strength = strength }
 }
 
-pub fn kick() { _ = @round.kick(@strength) }
+pub fn kick() {
+  if not @round.kick(@strength) { return }
+  @chosen_strength = @strength
+  @pull = none
+}
+
+pub fn begin_pull(event: PointerEvent) {
+  if not @is_aiming or event.button != 0 or @pull is not none { return }
+  at = xy(event.x, event.y)
+  @pull = Pull { pointer: event.id, from: at, to: at, width: event.width }
+}
+
+pub fn move_pull(event: PointerEvent) {
+  if edit @pull is some(pull) and pull.pointer == event.id { pull.to = xy(event.x, event.y) }
+}
+
+pub fn release_pull(event: PointerEvent) {
+  if @pull?.pointer != some(event.id) { return }
+  if @pull?.strength() is not none { kick() }
+  @pull = none
+}
+
+pub fn cancel_pull() { @pull = none }
+
+// A button that's let go in another window may never be reported.
+task cancel_pull_on_leaving {
+  loop {
+    await Window.wait_for(["blur"])
+    cancel_pull()
+  }
+}
 
 // The ball moves in whole ticks, so a kick ends the same way at any frame rate.
 task play {

@@ -6,7 +6,7 @@ import ./paint/backdrop { paint_backdrop }
 import ./paint/beetle { paint_beetle }
 import ./paint/details { paint_burrow, paint_grit, paint_plants }
 import ./paint/dung { paint_ball }
-import ./paint/guides { paint_perches, paint_preview, paint_trail }
+import ./paint/guides { paint_perches, paint_preview, paint_pull, paint_trail }
 import ./paint/map { paint_map }
 import ./paint/pen { Pen, fitted_pen, in_radii }
 import ./paint/terrain { paint_ground }
@@ -30,6 +30,10 @@ pub view Scene() {
     role="img"
     aria-label="The hill, with the beetle and her ball"
     on.mount={await animate(element)}
+    on.pointerdown={game.begin_pull(event)}
+    on.pointermove={game.move_pull(event)}
+    on.pointerup={game.release_pull(event)}
+    on.pointercancel={game.cancel_pull()}
   ></canvas>
 }
 
@@ -65,4 +69,5 @@ fn paint(pen: Pen, camera: Camera) {
   })
 
   paint_map(pen, camera, @course, stage.ball)
+  if game.pull is some(pull) { paint_pull(pen, pull) }
 }

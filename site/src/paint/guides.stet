@@ -1,9 +1,10 @@
-// The marks that help the player to aim, drawn in ball radii.
+// The marks that help the player to aim. All but the pull are drawn in ball radii.
 import browser
 import ../parking { Perch }
+import ../pull { Pull }
 import ../round { Round }
 import ../vector { Vector, xy }
-import ./pen { Pen, disk, line, placed, polygon }
+import ./pen { Pen, disk, line, placed, polygon, ring }
 
 // A green arrow under each perch that would hold, and a red cross under one that would slip.
 pub fn paint_perches(pen: Pen, perches: [Perch]) {
@@ -40,4 +41,18 @@ pub fn paint_trail(pen: Pen, round: Round) {
   } else if round.kicks.last() is some(kick) {
     line(pen, kick.roll.path, 0.05, "#ffffff70")
   }
+}
+
+// A band from where the pointer went down, which gets thinner as it's stretched.
+pub fn paint_pull(pen: Pen, pull: Pull) {
+  ring(pen, pull.from, 16.0, 2.0, "#ffffffb0")
+  strength = pull.strength() else return
+  line(pen, [pull.from, pull.to], 8.0 - F64(strength) * 0.055, "#f4b446")
+
+  // The number is at the fixed end, where no finger hides it.
+  disk(pen, pull.from, 17.0, "#21140e")
+  pen.font = "600 15px system-ui, sans-serif"
+  pen.text_align = :center
+  pen.fill_style = "#f8ecd6"
+  pen.fill_text("{strength}", pull.from.x, pull.from.y + 5.0)
 }
