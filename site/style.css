@@ -126,3 +126,43 @@ button.kick {
   border-radius: 50%;
   font: 700 1.6rem var(--font-heading);
 }
+
+button.kick.over { font-size: 1.1rem; white-space: normal }
+
+/* The tracing */
+
+dialog.ending {
+  --rule: 3px double #6b564060;
+  width: min(72rem, 100vw - 1.5rem);
+  max-width: none;
+  padding: clamp(1rem, 2.5vw, 1.75rem);
+  background: #f7eed9;
+  color: #3a2a1a;
+  color-scheme: light;
+}
+
+.ending hgroup { padding-bottom: 1rem; border-bottom: var(--rule); outline: none; text-align: center }
+.ending h2 { font: 700 2rem var(--font-heading) }
+.ending hgroup p { margin: 0.2rem 0 0; color: #6b5640; font-size: 1.05rem }
+
+.tracing {
+  display: block;
+  width: 100%;
+  max-height: 56dvh;
+  margin: 0;
+  object-fit: contain;
+}
+
+.legend {
+  display: grid;
+  grid-template-columns: repeat(auto-fill, minmax(13rem, 1fr));
+  gap: 0.2rem 0.5rem;
+  margin: 0;
+  padding: 1rem 0 0;
+  border-top: var(--rule);
+  font-weight: 700;
+  list-style-position: inside;
+}
+
+.legend li { margin: 0 }
+.legend span { color: #3a2a1a; font-weight: 400 }

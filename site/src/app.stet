@@ -1,5 +1,6 @@
 // A game in which a dung beetle kicks a lopsided ball up a hill.
 import ./controls { Controls }
+import ./ending { Ending }
 import ./game
 import ./keys
 import ./scene { Scene }
@@ -15,5 +16,6 @@ view Page() {
       <p class="commentary" role="status">{words.status(game.round)}</p>
     </div>
     <Controls/>
+    if game.tracing == :shown { <Ending/> }
   </main>
 }

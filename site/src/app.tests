@@ -1,31 +1,7 @@
-import test_tabs { BrowserTab, TestColor, becomes_true, css, open_blank_tab, open_tab, role, wait }
+import test_tabs { BrowserTab, TestColor, css, open_blank_tab, wait }
+import ./playing { aim, kicks_left, let_it_settle, open_game, play, status }
 
 with test_tabs
-
-fn open_game() -> BrowserTab {
-  tab = open_tab("/")
-  tab.set_frame_rate(4)
-  tab
-}
-
-fn status(tab: BrowserTab) -> Text { tab.texts(css(".commentary")).join("") }
-
-fn kicks_left(tab: BrowserTab) -> Text { tab.texts(css(".kicks-left")).join("") }
-
-fn aim(tab: BrowserTab, bearing: Int, strength: Int) {
-  tab.type("Direction", "{bearing}")
-  tab.type("Strength", "{strength}")
-}
-
-fn let_it_settle(tab: BrowserTab) { expect becomes_true(21s, () => status(tab) != "Rolling…") }
-
-fn play(tab: BrowserTab, kicks: [(Int, Int)]) {
-  for (bearing, strength) in kicks {
-    aim(tab, bearing, strength)
-    tab.click("Kick")
-    let_it_settle(tab)
-  }
-}
 
 test "a kick uses one attempt, and locks the controls until the ball parks" {
   tab = open_game()

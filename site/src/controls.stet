@@ -2,6 +2,7 @@
 import ./game
 import ./packer { Packer }
 import ./round { kicks_allowed }
+import ./words
 
 pub view Controls() {
   <section class="controls" aria-label="Controls">
@@ -51,7 +52,13 @@ view KickControls() {
     </fieldset>
     <KicksLeft/>
   </div>
-  <button class="primary kick" disabled={not game.is_aiming} on.click={game.kick()}>"Kick"</button>
+  if game.round.is_over() {
+    <button class="primary kick over" on.click={game.show_tracing()}>"See the tracing"</button>
+  } else {
+    <button class="primary kick" disabled={not game.is_aiming} on.click={game.kick()}>
+      "Kick"
+    </button>
+  }
 }
 
 view KicksLeft() {
@@ -59,7 +66,7 @@ view KicksLeft() {
     <span class="pips" aria-hidden="true">
       for number in 0..kicks_allowed { <i class.spent={number >= game.round.kicks_left}></i> }
     </span>
-    <span>"{game.round.kicks_left.with_noun("kick", "kicks")} left"</span>
+    <span>"{words.kicks(game.round.kicks_left)} left"</span>
   </p>
 }
 

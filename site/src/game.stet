@@ -1,5 +1,6 @@
 // The state of the game, and what the player can do to it.
 import ./ball { Strength, ticks_per_second }
+import ./hills { Hill }
 import ./pebble { Degrees, Pebble, Percent }
 import ./pull { Pull }
 import ./round { Round }
@@ -12,15 +13,38 @@ const first_strength = 55
 // A hidden tab gets no frames, so a longer gap than this many seconds counts as this one.
 const longest_frame = 0.25
 
+pub type Tracing = unseen | shown | put_away
+
 pub var round = Round(:first_rise, first_pebble)
 var chosen_strength: Strength = first_strength
 pub var pull: Pull? = none
 pub var stage = Stage(@round)
+pub var tracing = Tracing.unseen
 
 pub live is_aiming = @round.phase is :aiming
 
 // A pull sets the strength while it lasts, and leaves it as it was if it's given up.
 pub live strength: Strength = @pull?.strength() else @chosen_strength
+
+pub fn start(hill: Hill) {
+  @round = Round(hill, first_pebble)
+  @stage = Stage(@round)
+  @chosen_strength = first_strength
+  @pull = none
+  @tracing = :unseen
+}
+
+pub fn show_tracing() { @tracing = :shown }
+
+pub fn put_away_tracing() { @tracing = :put_away }
+
+// The pause lets the player see where the last kick ended.
+task bring_out_tracing {
+  run while @round.is_over() and @tracing == :unseen
+
+  await sleep(1400ms)
+  show_tracing()
+}
 
 pub fn pack(offset: Percent, bearing: Degrees) {
   pebble = @round.held.pebble_at(offset, bearing)

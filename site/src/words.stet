@@ -3,7 +3,8 @@ import ./ball { Ball }
 import ./ground { Spot }
 import ./hills { Hill }
 import ./parking { has_grip, is_balanced, lean }
-import ./round { Round }
+import ./roll { Ending }
+import ./round { Round, is_home }
 
 pub table advice(hill: Hill) -> Str {
   :first_rise => "Pack the pebble, choose a strength and let go. Park in the hollow at the top."
@@ -38,11 +39,13 @@ pub fn grip(ball: Ball) -> Text {
   "{if has_grip(ball.under) { "Holds" } else { "Slips" }} on {ground_at(ball.under)}"
 }
 
+pub fn kicks(count: Int) -> Text { count.with_noun("kick", "kicks") }
+
 pub fn status(round: Round) -> Text {
   match round.phase {
     :rolling(_) => "Rolling…"
-    :home => "Home in {round.kicks.size.with_noun("kick", "kicks")}!"
-    :out_of_kicks => "That was her last kick."
+    :home => "Home in {kicks(round.kicks.size)}!"
+    :out_of_kicks => "Out of kicks"
     :aiming => last_kick(round)
   }
 }
@@ -56,4 +59,26 @@ fn last_kick(round: Round) -> Text {
     :overshot => "It went over the top! She has carried it back to where she kicked it."
     :restless => "It wouldn't settle. She has carried it back to where she kicked it."
   }
+}
+
+pub fn outcome(hill: Hill, ending: Ending) -> Text {
+  match ending {
+    :parked(_) if is_home(hill, ending) => "home"
+    :parked(parked) => "parked at {percent_climbed(hill, parked.ball.under)}%"
+    :rolled_away => "rolled away"
+    :overshot => "over the top"
+    :restless => "never settled"
+  }
+}
+
+// How a round that's over went.
+pub fn verdict(round: Round) -> Text {
+  if round.phase is not :home { return "The hollow will have to wait for another try." }
+  (used, par) = (round.kicks.size, round.hill.par)
+  if used < par {
+    return "That's {par - used} under par. The whole savanna will hear of it."
+  }
+
+  if used == par { return "That's par. Her prize is safe in the hollow." }
+  "Her prize is safe in the hollow. Par is {par}."
 }

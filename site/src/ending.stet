@@ -1,0 +1,75 @@
+// The end of a hill: the tracing, what each kick did, and where to go next.
+import browser
+import icons { Icon }
+import widgets/dialog
+import ./game
+import ./paint/plate { inks, paint_plate }
+import ./tracing { Sheet }
+import ./words
+
+const inking_ms = 4000.0
+
+pub view Ending() {
+  live sheet = Sheet(game.round)
+  live next_hill = if game.round.phase is :home { game.round.hill.next() } else { none }
+
+  <dialog.Dialog class="ending" aria-label="The tracing" on.close={game.put_away_tracing()}>
+    // The focus starts here, so that one more press of Space doesn't skip the tracing.
+    <hgroup tabindex="-1" autofocus>
+      <h2>{words.status(game.round)}</h2>
+      <p>{words.verdict(game.round)}</p>
+    </hgroup>
+    <canvas
+      class="tracing"
+      width={tracing.width}
+      height={@sheet.height}
+      role="img"
+      aria-label="A tracing of the pebble's path"
+      on.mount={await ink(element, @sheet)}
+    ></canvas>
+    <ol class="legend">
+      for i, kick in game.round.kicks key i {
+        <li style.color={inks[i]}>
+          <span>
+            "Strength {kick.roll.strength}: {words.outcome(game.round.hill, kick.ending)}"
+          </span>
+        </li>
+      }
+    </ol>
+    <footer>
+      <button class="ghost" on.click={await save(@sheet)}>
+        <Icon name={icons.download}/>"Save the tracing"
+      </button>
+      <button class.primary={@next_hill is none} on.click={game.start(game.round.hill)}>
+        "Try again"
+      </button>
+      if @next_hill is some(hill) {
+        <button class="primary" on.click={game.start(hill)}>"On to {hill.title}"</button>
+      }
+    </footer>
+  </dialog.Dialog>
+}
+
+fn ink(canvas: HTMLCanvasElement, sheet: Sheet) {
+  pen = canvas.get_context("2d") else return
+  is_instant = Window.matches_media("(prefers-reduced-motion: reduce)")
+  began = await Window.next_frame()
+  var progress = 0.0
+  while progress < 1.0 {
+    now = await Window.next_frame()
+    progress = if is_instant { 1.0 } else { (now - began) / inking_ms }
+    paint_plate(pen, sheet, game.round, progress)
+  }
+}
+
+// This paints a sheet of its own, since the one on the screen may be only half inked.
+fn save(sheet: Sheet) {
+  name = "dung-ball-{game.round.hill.name.replace("_", "-")}.png"
+  canvas = document.create_element("canvas")
+  canvas.width = tracing.width
+  canvas.height = sheet.height
+  pen = canvas.get_context("2d") else return
+  paint_plate(pen, sheet, game.round, 1.0)
+  picture = await canvas.blob("image/png") else return
+  Files.download(File([picture], name, type: "image/png"))
+}

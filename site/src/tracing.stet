@@ -1,0 +1,48 @@
+// How the pebble's path is laid out on paper at the end of a hill.
+import ./round { Round }
+import ./vector { Vector, xy }
+
+// The sheet is measured in its own pixels, whatever size it's shown at.
+pub const width = 1800
+const side_margin = 70.0
+const top_margin = 130.0
+const bottom_margin = 80.0
+
+// `origin` is where the world's origin is on the sheet, and `scale` is pixels for each ball radius.
+pub data Sheet { origin: Vector, scale: F64, height: Int }
+
+// A sheet that has room for the whole hill and everywhere that the pebble went, without distortion.
+pub fn Sheet.new(round: Round) -> Sheet {
+  ground = round.hill.course().ground
+  outline = ground.survey(0.0, ground.length, 1.0).map(spot => spot.point)
+  var low = Vector {}, high = Vector {}
+  for point in outline + round.kicks.flat_map(kick => kick.roll.path) {
+    low = xy(min(low.x, point.x), min(low.y, point.y))
+    high = xy(max(high.x, point.x), max(high.y, point.y))
+  }
+
+  scale = (F64(width) - 2.0 * side_margin) / (high.x - low.x)
+  height = top_margin + (high.y - low.y) * scale + bottom_margin
+  Sheet {
+    origin: xy(side_margin - low.x * scale, top_margin + high.y * scale),
+    scale,
+    height: height.ceil().to_int_clamped(1, width),
+  }
+}
+
+pub fn Sheet.place(self, point: Vector) -> Vector { @origin + xy(point.x, -point.y) * @scale }
+
+// The part of each kick's path that's been inked, when `progress` of the whole has. Kicks that
+// haven't been reached are left out.
+pub fn inked(round: Round, progress: F64) -> List<List<Vector>> {
+  total = round.kicks.sum(kick => kick.roll.path.size)
+  var left = (F64(total) * progress).to_int_clamped(0, total)
+  var paths = List<List<Vector>>()
+  for kick in round.kicks {
+    count = min(left, kick.roll.path.size)
+    if count > 0 { paths.push(kick.roll.path[..count]) }
+    left -= count
+  }
+
+  paths
+}

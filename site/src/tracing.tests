@@ -1,0 +1,20 @@
+import ./helpers { played, route }
+import ./hills { Hill }
+
+test "the whole path is on the sheet, and fills most of its width" {
+  hill = each(Hill.all)
+  round = played(hill, route(hill))
+  sheet = Sheet(round)
+  points = inked(round, 1.0).flat_map(path => path.map(point => sheet.place(point)))
+  expect points.all(point => 0.0 < point.x < 1800.0 and 0.0 < point.y < F64(sheet.height))
+  expect points.any(point => point.x < 300.0) and points.any(point => point.x > 1350.0)
+}
+
+test "the kicks are inked in order, and in the end all of them" {
+  round = played(:first_rise, route(:first_rise))
+  paths = round.kicks.map(kick => kick.roll.path)
+  expect inked(round, 0.0).is_empty()
+  expect inked(round, 1.0) == paths
+  [first, second] = inked(round, 0.4) else panic("two fifths should end in the second kick")
+  expect first == paths[0] and second == paths[1][..second.size] and second.size < paths[1].size
+}
