@@ -30,11 +30,43 @@ body { background: var(--soil) }
 
 h1 { margin: 0; font-size: 1.3rem; white-space: nowrap }
 
+.game nav { display: flex; gap: 0.4rem; margin-left: auto }
+
+.game nav button {
+  position: relative;
+  display: grid;
+  place-items: center;
+  width: 2rem;
+  height: 2rem;
+  border: 1.5px solid #c4ab8e60;
+  border-radius: 50%;
+  color: var(--cream);
+  font-weight: 600;
+}
+
+.game nav button.won { border-color: var(--gold) }
+.game nav button[aria-pressed="true"] { background: var(--cream); color: var(--soil) }
+
+.game nav .won::after {
+  content: "✓";
+  position: absolute;
+  inset: -0.45rem -0.35rem auto auto;
+  color: var(--gold);
+  text-shadow: 0 0 2px var(--soil), 0 0 2px var(--soil), 0 0 2px var(--soil);
+}
+
+.game nav .within-par::after { content: "★" }
+
+.hill { display: flex; align-items: baseline; gap: 0.7rem; width: 17rem; margin: 0; white-space: nowrap }
+.hill strong { font: 600 1.1rem var(--font-heading) }
+.hill span { color: var(--faded) }
+.tools { display: flex; margin-left: auto }
+
 /* The hill */
 
 .stage { position: relative; overflow: hidden }
 
-.scene { position: absolute; width: 100%; height: 100%; cursor: grab; touch-action: none }
+.scene { position: absolute; width: 100%; height: 100%; outline: none; cursor: grab; touch-action: none }
 .scene:active { cursor: grabbing }
 
 .commentary {

@@ -51,6 +51,7 @@ test "ten kicks that fall short end with a tracing too, and there's no eleventh"
   tab.press("space")
   expect status(tab) == "Out of kicks" and kicks_left(tab) == "0 kicks left"
   wait(2s)
+  expect tab.stored(:local, "scores") is none
   expect tab.count(css(".legend li")) == 10 and not tab.is_visible("On to The Terraces")
 
   tab.press("escape")

@@ -1,9 +1,11 @@
 // The state of the game, and what the player can do to it.
+import storage
 import ./ball { Strength, ticks_per_second }
 import ./hills { Hill }
 import ./pebble { Degrees, Pebble, Percent }
 import ./pull { Pull }
-import ./round { Round }
+import ./round { Round, kicks_allowed }
+import ./scores { Scores }
 import ./stage { Stage }
 import ./vector { xy }
 
@@ -15,13 +17,16 @@ const longest_frame = 0.25
 
 pub type Tracing = unseen | shown | put_away
 
-pub var round = Round(:first_rise, first_pebble)
+pub live scores = storage.slot("scores", Scores {})
+
+pub var round = Round(@scores.value.first_unwon(), first_pebble)
 var chosen_strength: Strength = first_strength
 pub var pull: Pull? = none
 pub var stage = Stage(@round)
 pub var tracing = Tracing.unseen
 
 pub live is_aiming = @round.phase is :aiming
+pub live is_under_way = @round.kicks_left < kicks_allowed and not @round.is_over()
 
 // A pull sets the strength while it lasts, and leaves it as it was if it's given up.
 pub live strength: Strength = @pull?.strength() else @chosen_strength
@@ -87,6 +92,14 @@ task cancel_pull_on_leaving {
   }
 }
 
+fn tick() {
+  @round.advance()
+  if @round.phase is :home {
+    (hill, kicks) = (@round.hill, @round.kicks.size)
+    @scores.change(it => it.record(hill, kicks))
+  }
+}
+
 // The ball moves in whole ticks, so a kick ends the same way at any frame rate.
 task play {
   var last_frame = await Window.next_frame()
@@ -97,7 +110,7 @@ task play {
     last_frame = now
     ticks_due += seconds * F64(ticks_per_second)
     while ticks_due >= 1.0 {
-      if @round.phase is :rolling(_) { @round.advance() }
+      if @round.phase is :rolling(_) { tick() }
       ticks_due -= 1.0
     }
 

@@ -26,7 +26,9 @@ live foretold = preview(@held, game.strength, @course)
 
 pub view Scene() {
   <canvas
+    id="scene"
     class="scene"
+    tabindex="-1"
     role="img"
     aria-label="The hill, with the beetle and her ball"
     on.mount={await animate(element)}

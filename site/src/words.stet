@@ -41,6 +41,10 @@ pub fn grip(ball: Ball) -> Text {
 
 pub fn kicks(count: Int) -> Text { count.with_noun("kick", "kicks") }
 
+pub fn record(hill: Hill, best: Int?) -> Text {
+  if best is some(fewest) { "Par {hill.par} · Best {fewest}" } else { "Par {hill.par}" }
+}
+
 pub fn status(round: Round) -> Text {
   match round.phase {
     :rolling(_) => "Rolling…"

@@ -1,0 +1,70 @@
+// The bar along the top, where a hill is chosen.
+import icons { Icon }
+import widgets/dialog
+import ./game
+import ./hills { Hill }
+import ./words
+
+action start_afresh(hill: Hill) {
+  skip if running
+
+  if game.is_under_way {
+    detail = "The kicks that you've made on it will be lost."
+    if not await dialog.confirm(
+      "Give up this climb?",
+      detail: detail,
+      accept: "Give up",
+      decline: "Keep going",
+    ) {
+      return
+    }
+  }
+
+  game.start(hill)
+
+  // With the focus on the hill, Space kicks and doesn't press this button again.
+  await next_draw()
+  Window.focus("scene")
+}
+
+pub view Header() {
+  live hill = game.round.hill
+
+  <header on.keydown={if event.key == " " { event.stop_propagation() }}>
+    <h1>"The Lopsided Dung Ball"</h1>
+    <nav aria-label="Hills">
+      for choice in Hill.all { <HillButton hill={choice}/> }
+    </nav>
+    <p class="hill">
+      <strong>{@hill.title}</strong>
+      <span>{words.record(@hill, game.scores.value.best(@hill))}</span>
+    </p>
+    <div class="tools">
+      <button
+        class="ghost icon"
+        aria-label="Start over"
+        data-tip="Start over"
+        on.click={start_afresh(@hill)}
+      >
+        <Icon name={icons.rotate_ccw}/>
+      </button>
+    </div>
+  </header>
+}
+
+view HillButton(hill: Hill) {
+  live best = game.scores.value.best(hill)
+  live is_current = hill == game.round.hill
+
+  <button
+    class="plain"
+    class.won={@best is not none}
+    class.within-par={@best is some(kicks) and kicks <= hill.par}
+    aria-label="{Int(hill) + 1}. {hill.title}"
+    aria-pressed={@is_current}
+    data-tip="{hill.title} · {words.record(hill, @best)}"
+    on.click={if not @is_current { start_afresh(hill) }}
+  >
+    "{Int(hill) + 1}"
+  </button>
+}

@@ -1,0 +1,55 @@
+import test_tabs { BrowserTab, css, wait }
+import ./helpers { route }
+import ./playing { kicks_left, open_game, play, status }
+
+with test_tabs
+
+fn hill_shown(tab: BrowserTab) -> List<Text> { tab.texts(css(".hill > *")) }
+
+test "any hill can be chosen, and Space then kicks on it" {
+  tab = open_game()
+  expect hill_shown(tab) == ["First Rise", "Par 4"]
+  tab.press_in("6. Star Ridge", "space")
+  expect hill_shown(tab) == ["Star Ridge", "Par 8"] and kicks_left(tab) == "10 kicks left"
+  wait(1s)
+  tab.press("space")
+  expect kicks_left(tab) == "9 kicks left"
+}
+
+test "a climb isn't given up without asking, and a new one doesn't inherit its rolling ball" {
+  tab = open_game()
+  tab.click("Kick")
+  tab.click("1. First Rise")
+  tab.click("2. The Terraces")
+  tab.click("Keep going")
+  expect hill_shown(tab)[0] == "First Rise" and status(tab) == "Rolling…"
+  tab.click("Start over")
+  tab.click("Give up")
+  wait(8s)
+  expect kicks_left(tab) == "10 kicks left" and status(tab).starts_with("Pack the pebble")
+}
+
+test "a win is remembered, and the page comes back at the next hill" {
+  set_time_limit(2m)
+  tab = open_game()
+  tab.click("3. Waterhole Bank")
+  play(tab, route(:waterhole))
+  expect hill_shown(tab) == ["Waterhole Bank", "Par 6 · Best 5"]
+  wait(2s)
+  expect tab.is_visible("That's 1 under par. The whole savanna will hear of it.")
+  tab.reload()
+  expect tab.texts(css("nav .within-par")) == ["3"]
+
+  tab.store(:local, "scores", `{"fewest": {"first_rise": 7}}`)
+  tab.reload()
+  expect hill_shown(tab)[0] == "The Terraces"
+  expect tab.texts(css("nav .won")) == ["1"] and tab.count(css("nav .within-par")) == 0
+}
+
+test "scores that can't be read don't stop the game" {
+  tab = open_game()
+  tab.store(:local, "scores", "dung")
+  tab.reload()
+  tab.click("Kick")
+  expect hill_shown(tab) == ["First Rise", "Par 4"] and kicks_left(tab) == "9 kicks left"
+}
