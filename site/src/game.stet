@@ -1,11 +1,13 @@
 // The state of the game, and what the player can do to it.
 import storage
 import ./ball { Strength, ticks_per_second }
+import ./dust
 import ./hills { Hill }
 import ./pebble { Degrees, Pebble, Percent }
 import ./pull { Pull }
 import ./round { Round, kicks_allowed }
 import ./scores { Scores }
+import ./sound
 import ./stage { Stage }
 import ./vector { xy }
 
@@ -64,6 +66,8 @@ pub fn kick() {
   if not @round.kick(@strength) { return }
   @chosen_strength = @strength
   @pull = none
+  @stage.dust.raise(@round.held, 6)
+  sound.kick(@strength)
 }
 
 pub fn begin_pull(event: PointerEvent) {
@@ -93,11 +97,32 @@ task cancel_pull_on_leaving {
 }
 
 fn tick() {
+  before = @round.ball()
   @round.advance()
-  if @round.phase is :home {
+  :rolling(roll) = @round.phase else return end_kick()
+  if dust.landing(before, roll.ball) is some(jolt) {
+    @stage.dust.raise(roll.ball, 7)
+    sound.thud(jolt)
+  } else if dust.is_skidding(roll.ball) and roll.ticks % 5 == 0 {
+    @stage.dust.raise(roll.ball, 1)
+  }
+}
+
+fn end_kick() {
+  is_home = @round.phase is :home
+  if is_home {
     (hill, kicks) = (@round.hill, @round.kicks.size)
     @scores.change(it => it.record(hill, kicks))
   }
+
+  if @round.kicks.last() is some(last) { sound.ending(last.ending, is_home) }
+}
+
+// A kick that drags on is played faster and faster, up to two and a half times.
+fn pace() -> F64 {
+  :rolling(roll) = @round.phase else return 1.0
+  seconds = F64(roll.ticks) / F64(ticks_per_second)
+  1.0 + ((seconds - 4.0) / 3.0).clamp(0.0, 1.5)
 }
 
 // The ball moves in whole ticks, so a kick ends the same way at any frame rate.
@@ -108,7 +133,7 @@ task play {
     now = await Window.next_frame()
     seconds = min((now - last_frame) / 1000.0, longest_frame)
     last_frame = now
-    ticks_due += seconds * F64(ticks_per_second)
+    ticks_due += seconds * pace() * F64(ticks_per_second)
     while ticks_due >= 1.0 {
       if @round.phase is :rolling(_) { tick() }
       ticks_due -= 1.0

@@ -3,6 +3,7 @@ import icons { Icon }
 import widgets/dialog
 import ./game
 import ./hills { Hill }
+import ./sound
 import ./words
 
 action start_afresh(hill: Hill) {
@@ -47,6 +48,15 @@ pub view Header() {
         on.click={start_afresh(@hill)}
       >
         <Icon name={icons.rotate_ccw}/>
+      </button>
+      <button
+        class="ghost icon"
+        aria-label="Sound"
+        data-tip="Sound"
+        aria-pressed={not sound.is_muted.value}
+        on.click={sound.toggle()}
+      >
+        <Icon name={if sound.is_muted.value { icons.volume_x } else { icons.volume_2 }}/>
       </button>
     </div>
   </header>

@@ -53,3 +53,11 @@ test "scores that can't be read don't stop the game" {
   tab.click("Kick")
   expect hill_shown(tab) == ["First Rise", "Par 4"] and kicks_left(tab) == "9 kicks left"
 }
+
+test "the sound stays off once it's been turned off" {
+  tab = open_game()
+  expect tab.attribute("Sound", "aria-pressed") == some("true")
+  tab.click("Sound")
+  tab.reload()
+  expect tab.attribute("Sound", "aria-pressed") == some("false")
+}

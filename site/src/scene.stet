@@ -4,7 +4,7 @@ import ./camera { Camera }
 import ./game
 import ./paint/backdrop { paint_backdrop }
 import ./paint/beetle { paint_beetle }
-import ./paint/details { paint_burrow, paint_grit, paint_plants }
+import ./paint/details { paint_burrow, paint_dust, paint_grit, paint_plants }
 import ./paint/dung { paint_ball }
 import ./paint/guides { paint_perches, paint_preview, paint_pull, paint_trail }
 import ./paint/map { paint_map }
@@ -62,6 +62,7 @@ fn paint(pen: Pen, camera: Camera) {
     paint_burrow(pen, @course.burrow(), stage.time)
     paint_trail(pen, game.round)
     paint_ball(pen, stage.ball)
+    paint_dust(pen, stage.dust)
     if game.is_aiming and stage.carry is none {
       paint_perches(pen, @perches_ahead)
       paint_preview(pen, @foretold)

@@ -1,6 +1,7 @@
 // The things on the screen that follow a round without affecting it.
 import math { pi, tau }
 import ./ball { Ball }
+import ./dust { Dust }
 import ./ground { Ground, Spot }
 import ./round { Phase, Round }
 import ./vector { Vector, xy }
@@ -28,6 +29,7 @@ pub data Stage {
   focus: Vector,
   lead: F64 = aiming_lead,
   carry: Carry? = none,
+  dust: Dust = Dust {},
   kicks_seen: Int = 0,
   time: F64 = 0.0,
 }
@@ -48,6 +50,7 @@ fn eased(rate: F64, seconds: F64) -> F64 { 1.0 - (-rate * seconds).exp() }
 // `wind_up` is the strength that's been chosen, from 0 to 1.
 pub fn Stage.follow(edit self, round: Round, wind_up: F64, seconds: F64) {
   @time += seconds
+  @dust.drift(seconds)
   @follow_ball(round, seconds)
   @follow_beetle(round.phase, wind_up, seconds)
   lead = if round.phase is :aiming and @carry is none { aiming_lead } else { rolling_lead }

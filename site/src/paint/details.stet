@@ -1,5 +1,8 @@
 // What grows on the hill and lies in it, drawn in ball radii. None of it gets in the ball's way.
+import browser
 import math { tau }
+import ./terrain { surface_color }
+import ../dust { Dust }
 import ../ground { Spot }
 import ../noise { noise }
 import ../vector { Vector, heading, xy }
@@ -74,4 +77,13 @@ pub fn paint_burrow(pen: Pen, burrow: Spot, time: F64) {
     polygon(pen, [xy(0.05, 4.2), xy(1.7, 3.75 + flutter), xy(0.05, 3.2)], "#e8503a")
     line(pen, [xy(0.0, 0.0), xy(-0.05, 2.0), xy(0.05, 4.3)], 0.1, "#f3e2bd")
   })
+}
+
+pub fn paint_dust(pen: Pen, dust: Dust) {
+  for puff in dust.puffs {
+    pen.global_alpha = 0.8 * (1.0 - puff.faded)
+    disk(pen, puff.point, 0.07 + 0.2 * puff.faded, surface_color(puff.surface))
+  }
+
+  pen.global_alpha = 1
 }
