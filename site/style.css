@@ -61,6 +61,7 @@ h1 { margin: 0; font-size: 1.3rem; white-space: nowrap }
 .hill strong { font: 600 1.1rem var(--font-heading) }
 .hill span { color: var(--faded) }
 .tools { display: flex; margin-left: auto }
+.tools [aria-pressed]:not(:hover) { background: none }
 
 /* The hill */
 
@@ -79,8 +80,12 @@ h1 { margin: 0; font-size: 1.3rem; white-space: nowrap }
   background: #21140ed0;
   font-size: 1rem;
   text-align: center;
+  text-wrap: balance;
   pointer-events: none;
 }
+
+.commentary p { margin: 0 }
+.commentary small { display: block; color: var(--gold); font-size: 0.875rem }
 
 /* The controls */
 
@@ -198,3 +203,66 @@ dialog.ending {
 
 .legend li { margin: 0 }
 .legend span { color: #3a2a1a; font-weight: 400 }
+
+/* The help */
+
+dialog.help { width: min(38rem, 100vw - 1.5rem); max-width: none }
+.help h2 { outline: none; font: 700 1.5rem var(--font-heading) }
+.help li + li { margin-top: 0.4rem }
+.help .shortcuts { display: grid; grid-template-columns: repeat(auto-fit, minmax(14rem, 1fr)); gap: 0 2rem }
+.help strong { color: var(--gold) }
+
+/* Smaller screens */
+
+@media (width < 62rem) {
+  .game > header { gap: 0.25rem 0.75rem; padding-inline: 0.75rem }
+  .hill { width: auto }
+  h1 { font-size: 1.1rem }
+
+  .controls {
+    grid-template:
+      "packer pebble pebble"
+      "checks checks checks"
+      "kicking kicking kick" / 9.5rem minmax(0, 20rem) auto;
+    gap: 0.6rem 1rem;
+    padding-inline: 0.75rem;
+  }
+
+  .checks { grid-template-columns: 9.5rem 1fr; gap: 1rem; font-size: 0.8rem }
+  .kicking { gap: 0.4rem }
+  .kicking legend { display: none }
+  button.kick { justify-self: end; width: 5rem; height: 5rem; font-size: 1.3rem }
+  button.kick.over { padding: 0; font-size: 0.95rem }
+}
+
+@media (width < 48rem) {
+  .game > header { display: grid; grid-template: "title tools" "hills hill" / auto minmax(0, 1fr) }
+  h1 { grid-area: title }
+  .tools { grid-area: tools }
+  .game nav { grid-area: hills; gap: 0.25rem; margin: 0 }
+  .hill { grid-area: hill; display: grid; gap: 0; font-size: 0.75rem; line-height: 1.2; text-align: right }
+  .hill strong { font-size: 0.95rem }
+  .commentary { inset: auto 0.5rem 0.5rem; padding: 0.3rem 0.7rem; font-size: 0.85rem; line-height: 1.3 }
+  .commentary small { font-size: 0.75rem }
+  .ending h2 { font-size: 1.5rem }
+}
+
+/* A phone on its side has the controls beside the hill. */
+@media (height < 34rem) and (orientation: landscape) {
+  .game { grid-template: auto minmax(0, 1fr) / minmax(0, 1fr) 19rem }
+  .game > header { grid-column: 1 / -1; padding-block: 0.25rem }
+
+  .controls {
+    grid-template:
+      "packer pebble pebble"
+      "checks checks checks"
+      "kicking kicking kick" / 7rem minmax(0, 1fr) auto;
+    align-content: safe center;
+    gap: 0.4rem 0.75rem;
+    padding: 0.4rem 0.75rem;
+    overflow-y: auto;
+  }
+
+  .controls legend, .pips { display: none }
+  .checks { grid-template-columns: 7rem 1fr; gap: 0.75rem; font-size: 0.8rem }
+}

@@ -6,6 +6,7 @@ import ./ending { Ending }
 import ./game
 import ./header { Header }
 import ./keys
+import ./round { kicks_allowed }
 import ./scene { Scene }
 import ./words
 
@@ -14,7 +15,12 @@ view Page() {
     <Header/>
     <div class="stage">
       <Scene/>
-      <p class="commentary" role="status">{words.status(game.round)}</p>
+      <div class="commentary">
+        <p role="status">{words.status(game.round)}</p>
+        if game.round.hill == :first_rise and game.round.kicks_left == kicks_allowed {
+          <small>"Drag the pebble in the close-up. Then pull back on the hill, and let go."</small>
+        }
+      </div>
     </div>
     <Controls/>
     if game.tracing == :shown { <Ending/> }

@@ -173,3 +173,16 @@ test "an arrow key moves only the slider that has the focus, and keys work after
   tab.press("space")
   expect kicks_left(tab) == "8 kicks left"
 }
+
+test "the hill and all the controls fit on a phone, either way up, and on a tablet" {
+  tab = open_game()
+  for (width, height) in [(360, 680), (844, 390), (820, 1100)] {
+    tab.resize(width, height)
+    expect not tab.overflows_horizontally(css("html"))
+    expect tab.bounding_box(css(".scene")).height >= 240.0
+    for control in [css(".packer"), "Direction", "Strength", "Kick", "Help"] {
+      box = tab.bounding_box(control)
+      expect box.x + box.width <= F64(width) and box.y + box.height <= F64(height)
+    }
+  }
+}

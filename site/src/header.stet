@@ -2,6 +2,7 @@
 import icons { Icon }
 import widgets/dialog
 import ./game
+import ./help { Help }
 import ./hills { Hill }
 import ./sound
 import ./words
@@ -22,14 +23,25 @@ action start_afresh(hill: Hill) {
   }
 
   game.start(hill)
+  focus_on_hill()
+}
 
-  // With the focus on the hill, Space kicks and doesn't press this button again.
+// With the focus on the hill, Space kicks and doesn't press the last button again.
+action focus_on_hill() {
+  restart if running
+
   await next_draw()
   Window.focus("scene")
 }
 
 pub view Header() {
+  var is_help_shown = false
   live hill = game.round.hill
+
+  fn close_help() {
+    @is_help_shown = false
+    focus_on_hill()
+  }
 
   <header on.keydown={if event.key == " " { event.stop_propagation() }}>
     <h1>"The Lopsided Dung Ball"</h1>
@@ -58,8 +70,17 @@ pub view Header() {
       >
         <Icon name={if sound.is_muted.value { icons.volume_x } else { icons.volume_2 }}/>
       </button>
+      <button
+        class="ghost icon"
+        aria-label="Help"
+        data-tip="How to play"
+        on.click={@is_help_shown = true}
+      >
+        <Icon name={icons.circle_question_mark}/>
+      </button>
     </div>
   </header>
+  if @is_help_shown { <Help on.close={close_help()}/> }
 }
 
 view HillButton(hill: Hill) {

@@ -26,7 +26,7 @@ test "a climb isn't given up without asking, and a new one doesn't inherit its r
   tab.click("Start over")
   tab.click("Give up")
   wait(8s)
-  expect kicks_left(tab) == "10 kicks left" and status(tab).starts_with("Pack the pebble")
+  expect kicks_left(tab) == "10 kicks left" and status(tab).starts_with("Get the ball up")
 }
 
 test "a win is remembered, and the page comes back at the next hill" {
@@ -60,4 +60,15 @@ test "the sound stays off once it's been turned off" {
   tab.click("Sound")
   tab.reload()
   expect tab.attribute("Sound", "aria-pressed") == some("false")
+}
+
+test "the keys do nothing behind the help, and work again once it's closed" {
+  tab = open_game()
+  tab.click("Help")
+  tab.press("space")
+  expect tab.is_visible("How to play") and kicks_left(tab) == "10 kicks left"
+  tab.click("Got it")
+  wait(1s)
+  tab.press("space")
+  expect kicks_left(tab) == "9 kicks left"
 }

@@ -7,7 +7,7 @@ pub fn open_game() -> BrowserTab {
   tab
 }
 
-pub fn status(tab: BrowserTab) -> Text { tab.texts(css(".commentary")).join("") }
+pub fn status(tab: BrowserTab) -> Text { tab.texts(css(".commentary p")).join("") }
 
 pub fn kicks_left(tab: BrowserTab) -> Text { tab.texts(css(".kicks-left")).join("") }
 

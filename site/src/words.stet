@@ -7,7 +7,7 @@ import ./roll { Ending }
 import ./round { Round, is_home }
 
 pub table advice(hill: Hill) -> Str {
-  :first_rise => "Pack the pebble, choose a strength and let go. Park in the hollow at the top."
+  :first_rise => "Get the ball up to the flag. It can park at the green arrows."
   :terraces   => "No pebble can hold the ball on the steep steps. Clear each one in a single kick."
   :waterhole  => "Wet clay has almost no grip. The ball can balance there, and still slide."
   :dunes      => "Sand swallows a kick, but it also catches a ball that's rolling back."

@@ -1,0 +1,34 @@
+import widgets/dialog
+import widgets/shortcuts
+import ./keys
+
+pub view Help(on.close) {
+  <dialog.Dialog class="help" aria-label="How to play" on.close={on.close()}>
+    <h2 tabindex="-1" autofocus>"How to play"</h2>
+    <p>
+      "You have ten kicks to park the ball in the hollow at the top. A plain ball would just roll "
+      "back, but a pebble packed off center can hold it still on a slope."
+    </p>
+    <ol>
+      <li>
+        <strong>"Pack the pebble. "</strong>
+        "Drag it in the close-up. Green arrows show where the ball could park, and red crosses "
+        "where it would balance but slip. A hop or a skid puts them out of step."
+      </li>
+      <li>
+        <strong>"Choose a strength. "</strong>
+        "The dots are the start of the pebble's path. Aim to run out of speed just past an arrow."
+      </li>
+      <li>
+        <strong>"Let go. "</strong>
+        "Pull back anywhere on the hill and release, or press Kick."
+      </li>
+    </ol>
+    <p>
+      "The ball is parked only when its weight is over the point where it touches the ground, and "
+      "the ground has enough grip. No pebble can hold it on more than about 23°."
+    </p>
+    <shortcuts.Sheet commands={keys.commands}/>
+    <footer><button class="primary" on.click={on.close()}>"Got it"</button></footer>
+  </dialog.Dialog>
+}
