@@ -3,8 +3,8 @@ import browser
 import ./camera { Camera }
 import ./game
 import ./paint/backdrop { paint_backdrop }
-import ./paint/beetle { paint_beetle }
-import ./paint/details { paint_burrow, paint_dust, paint_grit, paint_plants }
+import ./paint/beetle { paint_beetle, paint_starlight }
+import ./paint/details { paint_dust, paint_grit, paint_hollow, paint_plants }
 import ./paint/dung { paint_ball }
 import ./paint/guides { paint_perches, paint_preview, paint_pull, paint_trail }
 import ./paint/map { paint_map }
@@ -56,10 +56,11 @@ fn paint(pen: Pen, camera: Camera) {
   spots = stage.spots.filter(spot => camera.may_show(spot.point))
   paint_backdrop(pen, camera, theme, stage.time)
   in_radii(pen, camera.to_screen(Vector {}), camera.scale(), () => {
+    if theme is :dusk | :night { paint_starlight(pen, stage.beetle) }
     paint_plants(pen, spots, stage.time)
     paint_ground(pen, spots, theme)
     paint_grit(pen, spots)
-    paint_burrow(pen, @course.burrow(), stage.time)
+    paint_hollow(pen, @course, stage.time)
     paint_trail(pen, game.round)
     paint_ball(pen, stage.ball)
     paint_dust(pen, stage.dust)

@@ -3,7 +3,7 @@ import browser
 import ../ball { Ball }
 import ../stage { Beetle }
 import ../vector { Vector, bearing, heading, xy }
-import ./pen { Pen, disk, line, oval, placed, polygon }
+import ./pen { Pen, disk, glow, line, oval, placed, polygon }
 
 const shell = "#17565c"
 const dark = "#0d1d24"
@@ -88,4 +88,9 @@ fn paint_leg(pen: Pen, hip: Vector, reach: Vector, bend: F64, color: Str) {
   knee = hip + step * 0.5 + step.left() * (bend * (1.45 - step.length()) * 0.45)
   line(pen, [hip, knee], 0.12, color)
   line(pen, [knee, hip + step], 0.065, color)
+}
+
+// After dark she would be lost against the hills without this.
+pub fn paint_starlight(pen: Pen, beetle: Beetle) {
+  glow(pen, beetle.point, 3.4, "#aab8ff90", "#aab8ff00")
 }

@@ -21,12 +21,12 @@ pub fn paint_cutaway(pen: Pen, real: Ball) {
   }
 
   disk(pen, ball.center, 0.03, "#f8ecd690")
-  paint_plumb_line(pen, ball.weight_offset(), contact, is_balanced(real))
   paint_pebble(pen, ball)
+  paint_plumb_line(pen, ball.weight_offset(), contact, is_balanced(real))
 }
 
 fn paint_plumb_line(pen: Pen, weight: Vector, contact: Vector, is_over_contact: Bool) {
-  color = if is_over_contact { "#9bf08a" } else { "#ffc857" }
+  color = if is_over_contact { "#4fd648" } else { "#ffc857" }
   tip = xy(weight.x, contact.y)
   disk(pen, contact, 0.085, "#21140e")
   disk(pen, contact, 0.05, "#ffffff")

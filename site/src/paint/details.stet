@@ -4,9 +4,10 @@ import math { tau }
 import ./terrain { surface_color }
 import ../dust { Dust }
 import ../ground { Spot }
+import ../hills { Course }
 import ../noise { noise }
 import ../vector { Vector, heading, xy }
-import ./pen { Pen, blade, disk, line, oval, placed, polygon }
+import ./pen { Pen, blade, disk, glow, line, oval, placed, polygon }
 
 // Each spot keeps its own number as the camera moves, so its details stay put.
 fn seed_of(spot: Spot) -> Int { (spot.distance * 16.0).to_int_clamped(-9999, 9999) }
@@ -67,16 +68,32 @@ pub fn paint_grit(pen: Pen, spots: [Spot]) {
   }
 }
 
-// The hollow's burrow, under a flag that can be seen from afar.
-pub fn paint_burrow(pen: Pen, burrow: Spot, time: F64) {
-  placed(pen, burrow.point, 0.0, () => {
-    line(pen, [xy(0.0, -1.1), xy(0.1, -1.9), xy(0.9, -2.9)], 1.1, "#24130b")
-    oval(pen, xy(1.6, -3.3), 1.7, 1.05, "#24130b")
-    for i in 0..3 { disk(pen, xy(1.0 + 0.65 * F64(i), -3.85), 0.32, "#6b4726") }
+// A string of lights marks how far the hollow reaches, and a flag its middle.
+pub fn paint_hollow(pen: Pen, course: Course, time: F64) {
+  for i, spot in course.ground.survey(course.hollow_from, course.hollow_to, 0.7) {
+    at = spot.point - spot.normal() * 0.22
+    glow(pen, at, 0.42 + 0.1 * (time * 3.0 - F64(i)).sin(), "#fff0a0c0", "#fff0a000")
+    disk(pen, at, 0.09, "#ffffff")
+  }
+
+  placed(pen, course.burrow().point, 0.0, () => {
     flutter = 0.15 * (time * 3.0).sin()
     polygon(pen, [xy(0.05, 4.2), xy(1.7, 3.75 + flutter), xy(0.05, 3.2)], "#e8503a")
     line(pen, [xy(0.0, 0.0), xy(-0.05, 2.0), xy(0.05, 4.3)], 0.1, "#f3e2bd")
+    paint_burrow(pen, time)
   })
+}
+
+// Three hungry grubs are waiting for her.
+fn paint_burrow(pen: Pen, time: F64) {
+  line(pen, [xy(0.0, -0.85), xy(0.6, -1.6), xy(2.0, -2.0)], 0.7, "#24130b")
+  oval(pen, xy(3.2, -1.9), 1.6, 0.85, "#24130b")
+  for i in 0..3 {
+    tail = xy(2.6 + 0.8 * F64(i), -2.42)
+    head = tail + xy(-0.2, 0.5 + 0.06 * (time * 4.0 + F64(i) * 2.0).sin())
+    line(pen, [tail, tail - xy(0.2, 0.0), head], 0.36, "#f3e2bd")
+    for side in [-0.07, 0.07] { disk(pen, head + xy(side, 0.03), 0.035, "#24130b") }
+  }
 }
 
 pub fn paint_dust(pen: Pen, dust: Dust) {
