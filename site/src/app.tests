@@ -88,7 +88,7 @@ fn color_near_start(tab: BrowserTab, x: F64, y: F64) -> TestColor {
 
 test "the perches are marked on the hill, and move with the pebble" {
   tab = open_game()
-  tab.type("Direction", "90")
+  aim(tab, 90, 5)
   wait(1s)
 
   // On the 10° slope, the pebble balances 26.4° short of the bottom. From 90°, that's a turn of

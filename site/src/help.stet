@@ -13,7 +13,7 @@ pub view Help(on.close) {
       <li>
         <strong>"Pack the pebble. "</strong>
         "Drag it in the close-up. Green arrows show where the ball could park, and red crosses "
-        "where it would balance but slip. A hop or a skid puts them out of step."
+        "where it would balance but slip. A late skid can put them out of step."
       </li>
       <li>
         <strong>"Choose a strength. "</strong>

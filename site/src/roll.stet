@@ -65,13 +65,13 @@ pub fn Roll.finish(edit self, course: Course) -> Ending {
   }
 }
 
-// The start of the pebble's path, for the player to aim by. It stops where the ball would turn
+// The start of a kick, for the player to aim by. It stops where the ball would turn
 // back, or after 1.75 seconds, so the end of a long kick is left to judgment.
-pub fn preview(start: Ball, strength: Strength, course: Course) -> List<Vector> {
+pub fn preview(start: Ball, strength: Strength, course: Course) -> Roll {
   var roll = Roll(start, strength)
   while roll.ticks < preview_ticks and roll.ball.velocity.x > 0.0 {
     if roll.advance(course) is not none { break }
   }
 
-  roll.path
+  roll
 }

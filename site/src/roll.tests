@@ -1,5 +1,6 @@
 import ./ground { Ground, Run }
 import ./hills { Hill }
+import ./parking { perches }
 import ./pebble { Pebble }
 
 fn kick_from(course: Course, distance: F64, pebble: Pebble, strength: Strength) -> Roll {
@@ -72,8 +73,19 @@ test "the preview is the start of the real path, and has at most 1.75 seconds of
 ) {
   course = Hill.terraces.course()
   var roll = kick_from(course, course.start, pebble, strength)
-  foretold = preview(roll.start, strength, course)
+  foretold = preview(roll.start, strength, course).path
   _ = roll.finish(course)
   expect 1 < foretold.size <= 106
   expect foretold == roll.path[..foretold.size]
+}
+
+test "a kick that hops parks on one of the perches that are found from the end of its preview" {
+  course = Hill.first_rise.course()
+  var roll = kick_from(course, course.start, Pebble { offset: 100, angle: 210 }, 72)
+  before_hops = perches(roll.start, course.ground)
+  after_hops = perches(preview(roll.start, 72, course).ball, course.ground)
+  expect roll.finish(course) is :parked(_)
+  stop = roll.ball.under.distance
+  expect stop > 20.0 and after_hops.any(perch => perch.spot.distance.is_near(stop, 0.1))
+  expect not before_hops.any(perch => perch.spot.distance.is_near(stop, 0.1))
 }

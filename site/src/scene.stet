@@ -18,11 +18,12 @@ import ./vector { Vector }
 live course = game.round.hill.course()
 live held = game.round.held
 
-live perches_ahead = perches(@held, @course.ground).filter(perch => {
+live foretold = preview(@held, game.strength, @course)
+
+// A hop or a skid moves every perch, so they're found from where the preview leaves the ball.
+live perches_ahead = perches(@foretold.ball, @course.ground).filter(perch => {
   @held.under.distance + 0.5 < perch.spot.distance <= @course.hollow_to
 })
-
-live foretold = preview(@held, game.strength, @course)
 
 pub view Scene() {
   <canvas
@@ -66,7 +67,7 @@ fn paint(pen: Pen, camera: Camera) {
     paint_dust(pen, stage.dust)
     if game.is_aiming and stage.carry is none {
       paint_perches(pen, @perches_ahead)
-      paint_preview(pen, @foretold)
+      paint_preview(pen, @foretold.path)
     }
 
     paint_beetle(pen, stage.beetle, stage.ball, stage.time)
