@@ -1,6 +1,7 @@
 // The end of a hill: the tracing, what each kick did, and where to go next.
 import browser
 import icons { Icon }
+import extra/zoomable { Zoomable }
 import widgets/dialog
 import ./game
 import ./paint/plate { inks, paint_plate }
@@ -19,14 +20,16 @@ pub view Ending() {
       <h2>{words.status(game.round)}</h2>
       <p>{words.verdict(game.round)}</p>
     </hgroup>
-    <canvas
-      class="tracing"
-      width={tracing.width}
-      height={@sheet.height}
-      role="img"
-      aria-label="A tracing of the pebble's path"
-      on.mount={await ink(element, @sheet)}
-    ></canvas>
+    <Zoomable label="The tracing" most={5.0}>
+      <canvas
+        class="tracing"
+        width={tracing.width}
+        height={@sheet.height}
+        role="img"
+        aria-label="A tracing of the pebble's path"
+        on.mount={await ink(element, @sheet)}
+      ></canvas>
+    </Zoomable>
     <ol class="legend">
       for i, kick in game.round.kicks key i {
         <li style.color={inks[i]}>

@@ -6,17 +6,25 @@ import ./vector { Vector, xy }
 pub const width = 1800
 const side_margin = 70.0
 const top_margin = 130.0
-const bottom_margin = 80.0
+const bottom_margin = 90.0
+pub const label_radius = 19.0
+
+// These are in ball radii.
+const least_shown = 36.0
+const shown_beyond = 9.0
 
 // `origin` is where the world's origin is on the sheet, and `scale` is pixels for each ball radius.
 pub data Sheet { origin: Vector, scale: F64, height: Int }
 
-// A sheet that has room for the whole hill and everywhere that the pebble went, without distortion.
+// A sheet that has room for everywhere that the pebble went, without distortion. The part of the
+// hill that's well beyond that is left off, so that a short climb is drawn larger.
 pub fn Sheet.new(round: Round) -> Sheet {
   ground = round.hill.course().ground
+  path = round.kicks.flat_map(kick => kick.roll.path)
+  right = max(least_shown, (path.map(point => point.x).max() else 0.0) + shown_beyond)
   outline = ground.survey(0.0, ground.length, 1.0).map(spot => spot.point)
   var low = Vector {}, high = Vector {}
-  for point in outline + round.kicks.flat_map(kick => kick.roll.path) {
+  for point in path + outline.filter(point => point.x <= right) {
     low = xy(min(low.x, point.x), min(low.y, point.y))
     high = xy(max(high.x, point.x), max(high.y, point.y))
   }
@@ -31,6 +39,18 @@ pub fn Sheet.new(round: Round) -> Sheet {
 }
 
 pub fn Sheet.place(self, point: Vector) -> Vector { @origin + xy(point.x, -point.y) * @scale }
+
+// Where each kick's number goes: under where it began, or to the right of any that are in the way.
+pub fn Sheet.labels(self, round: Round) -> List<Vector> {
+  var labels = List<Vector>()
+  for kick in round.kicks {
+    var at = @place(kick.roll.start.under.point) + xy(0.0, 62.0)
+    while labels.any(other => (other - at).length() < 2.2 * label_radius) { at.x += 4.0 }
+    labels.push(at)
+  }
+
+  labels
+}
 
 // The part of each kick's path that's been inked, when `progress` of the whole has. Kicks that
 // haven't been reached are left out.

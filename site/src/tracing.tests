@@ -18,3 +18,15 @@ test "the kicks are inked in order, and in the end all of them" {
   [first, second] = inked(round, 0.4) else panic("two fifths should end in the second kick")
   expect first == paths[0] and second == paths[1][..second.size] and second.size < paths[1].size
 }
+
+test "a climb that gets nowhere is drawn larger, and no kick's number hides another" {
+  round = played(:star_ridge, List.filled(10, (180, 1)))
+  sheet = Sheet(round)
+  expect sheet.scale > 45.0
+  labels = sheet.labels(round)
+  expect labels.size == 10
+  for i, label in labels {
+    expect labels[..i].all(other => (other - label).length() > 38.0)
+    expect label.y + 19.0 < F64(sheet.height)
+  }
+}

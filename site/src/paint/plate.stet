@@ -25,10 +25,12 @@ pub fn paint_plate(pen: Pen, sheet: Sheet, round: Round, progress: F64) {
   paths = inked(round, progress)
   in_radii(pen, sheet.origin, sheet.scale, () => {
     paint_profile(pen, round.hill.course())
-    for i, path in paths { paint_kick(pen, round.kicks[i], path, inks[i]) }
+    for i, path in paths {
+      paint_kick(pen, round.kicks[i], path, inks[i], 4.0 / sheet.scale)
+    }
   })
 
-  for i in 0..paths.size { paint_number(pen, sheet, round, i) }
+  for i, at in sheet.labels(round)[..paths.size] { paint_number(pen, at, i) }
   paint_caption(pen, round)
 }
 
@@ -51,22 +53,18 @@ fn paint_profile(pen: Pen, course: Course) {
 }
 
 // The ball is outlined where it parked, once the ink has got that far.
-fn paint_kick(pen: Pen, kick: Kick, path: [Vector], ink: Str) {
+fn paint_kick(pen: Pen, kick: Kick, path: [Vector], ink: Str, nib: F64) {
   if path.size == kick.roll.path.size and kick.ending is :parked(parked) {
     disk(pen, parked.ball.center, 1.0, "{ink}22")
-    ring(pen, parked.ball.center, 1.0, 0.05, ink)
+    ring(pen, parked.ball.center, 1.0, 0.35 * nib, ink)
   }
 
-  line(pen, path, 0.16, ink)
-  if path.last() is some(tip) { disk(pen, tip, 0.22, ink) }
+  line(pen, path, nib, ink)
+  if path.last() is some(tip) { disk(pen, tip, 1.6 * nib, ink) }
 }
 
-// A kick is numbered under where it began. Kicks from the same place are set side by side.
-fn paint_number(pen: Pen, sheet: Sheet, round: Round, index: Int) {
-  start = round.kicks[index].roll.start.under.point
-  earlier = round.kicks[..index].count(kick => (kick.roll.start.under.point - start).length() < 2.0)
-  at = sheet.place(start) + xy(42.0 * F64(earlier), 58.0)
-  disk(pen, at, 19.0, inks[index])
+fn paint_number(pen: Pen, at: Vector, index: Int) {
+  disk(pen, at, tracing.label_radius, inks[index])
   pen.font = "600 23px Georgia, serif"
   pen.text_align = :center
   pen.fill_style = paper
