@@ -186,3 +186,8 @@ test "the hill and all the controls fit on a phone, either way up, and on a tabl
     }
   }
 }
+
+test "pressing things at random breaks nothing" {
+  set_time_limit(2m)
+  open_game().run_random_steps(60)
+}

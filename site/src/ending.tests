@@ -57,7 +57,7 @@ test "ten kicks that fall short end with a tracing too, and there's no eleventh"
   tab.press("escape")
   wait(3s)
   expect not tab.is_visible(css(".tracing")) and tab.is_disabled("Direction")
-  tab.click("See the tracing")
+  tab.press_in("See the tracing", "space")
   tab.click("Try again")
   expect kicks_left(tab) == "10 kicks left" and tab.value("Off center") == "100"
 }

@@ -49,13 +49,16 @@ fn paint_milky_way(pen: Pen, camera: Camera, time: F64) {
     glow(pen, from.toward(to, F64(i) / 6.0), camera.width * 0.16, "#b9b0ff24", "#b9b0ff00")
   }
 
+  pen.fill_style = "#fffaeb"
   for i in 0..320 {
     anywhere = xy(noise(i, 6) * camera.width, noise(i, 7) * camera.height * 0.65)
     at = if i % 2 == 0 { anywhere } else { from.toward(to, noise(i, 6)).toward(anywhere, 0.25) }
     size = 0.8 + 1.6 * noise(i, 8).powi(4)
-    pen.fill_style = "rgb(255 250 235 / {(0.65 + 0.3 * (time + F64(i)).sin()).to_fixed(2)})"
+    pen.global_alpha = 0.65 + 0.3 * (time + F64(i)).sin()
     pen.fill_rect(at.x, at.y, size, size)
   }
+
+  pen.global_alpha = 1
 }
 
 // A line of hills. `horizon` is a share of the screen's height, and `height` is in ball radii.
