@@ -8,6 +8,10 @@ pub const balance_tolerance = 0.01
 // A ball whose speed and spin are both under this is still.
 const still_speed = 0.1
 
+// About the furthest that a balanced ball still has to roll, and a lean at which it has arrived.
+const last_creep = 0.12
+const no_lean = 0.0001
+
 // How far the center of mass is ahead of the contact point, measured on the level. On a slope, the
 // contact point is ahead of the ball's center by the slope's sine.
 pub fn lean(ball: Ball) -> F64 { ball.weight_offset().x - ball.under.slope.sin() }
@@ -58,6 +62,13 @@ proof fn balances_within(side: F64, eccentricity: F64, sine: F64) {
 
   prove side.abs() <= 1.0
   prove sine.abs() <= 2.0
+}
+
+// A ball that's within the tolerance still has a hair's breadth to roll, which may take it onto
+// ground that has no grip.
+pub fn is_creeping_off_grip(ball: Ball, ground: Ground) -> Bool {
+  lean(ball).abs() > no_lean
+    and not has_grip(ground.at(ball.under.distance + last_creep * lean(ball).sign()))
 }
 
 // A place where the ball would rock back into balance, and whether the ground could hold it there.

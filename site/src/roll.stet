@@ -1,7 +1,7 @@
 // One kick, from the moment that the beetle lets go until it ends.
 import ./ball { Ball, Strength, ticks_per_second }
 import ./hills { Course }
-import ./parking { Parked, park }
+import ./parking { Parked, is_creeping_off_grip, park }
 import ./vector { Vector }
 
 // A ball can pass slowly through balance and then topple, so it has to stay there for a moment.
@@ -44,7 +44,8 @@ pub fn Roll.advance(edit self, course: Course) -> Ending? {
 
   @ball = @ball.advanced(course.ground)
   @ticks += 1
-  @steady_ticks = if park(@ball) is none { 0 } else { @steady_ticks + 1 }
+  is_steady = park(@ball) is not none and not is_creeping_off_grip(@ball, course.ground)
+  @steady_ticks = if is_steady { @steady_ticks + 1 } else { 0 }
   ending = @ending(course)
   if ending is not none or @ticks % ticks_per_mark == 0 { @path.push(@ball.pebble_point()) }
   ending

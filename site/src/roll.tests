@@ -41,6 +41,14 @@ test "a ball that has parked is over its contact point on ground that grips, and
   expect (ball.center - parked.ball.center).length() < 0.15
 }
 
+// A sweep of 200,000 kicks found this one, which used to be called parked a hair above the clay.
+test "a ball that's about to creep onto clay isn't parked" {
+  course = Hill.star_ridge.course()
+  var roll = kick_from(course, 54.74409624735396, Pebble { offset: 100, angle: 94 }, 5)
+  _ = roll.finish(course)
+  expect roll.ball.under.distance < 54.0
+}
+
 test "the path runs from where the pebble started to where it stopped" {
   course = Hill.first_rise.course()
   var roll = kick_from(course, course.start, Pebble { offset: 100, angle: 90 }, 40)
