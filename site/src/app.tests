@@ -191,3 +191,33 @@ test "pressing things at random breaks nothing" {
   set_time_limit(2m)
   open_game().run_random_steps(60)
 }
+
+fn is_white(color: TestColor) -> Bool { min(color.r, min(color.g, color.b)) > 225 }
+
+test "the dots follow the pebble's path, as far as the chosen strength takes it" {
+  tab = open_game()
+  tab.resize(1400, 1000)
+  tab.type("Off center", "0")
+  tab.type("Strength", "40")
+  wait(1s)
+
+  // A plain ball of inertia 0.207 sets off at 10.46 radii a second, and grass slows it by 2.55 each
+  // second. There's a dot every thirtieth of a second, so the fifth is 1.707 along.
+  expect is_white(color_near_start(tab, 1.707, 0.0))
+  tab.type("Strength", "50")
+  wait(1s)
+  expect not is_white(color_near_start(tab, 1.707, 0.0))
+}
+
+test "the map shows where the ball is" {
+  tab = open_game()
+  wait(1s)
+
+  // The map has 3.11 pixels to a radius. The foot is 8 along and 0.5 up, and the kick ends 25.5
+  // along and 3.4 up.
+  expect is_white(tab.color_at(css(".scene"), 47.0, 69.0))
+  play(tab, [(210, 72)])
+  wait(1s)
+  expect not is_white(tab.color_at(css(".scene"), 47.0, 69.0))
+  expect is_white(tab.color_at(css(".scene"), 101.0, 60.0))
+}
