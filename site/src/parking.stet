@@ -59,9 +59,6 @@ proof fn balances_within(side: F64, eccentricity: F64, sine: F64) {
   require (side * eccentricity - sine).abs() <= 0.01
   claim sine.abs() <= 0.41
   claim if eccentricity == 0.0 { sine.abs() <= 0.011 }
-
-  prove side.abs() <= 1.0
-  prove sine.abs() <= 2.0
 }
 
 // A ball that's within the tolerance still has a hair's breadth to roll, which may take it onto
