@@ -221,3 +221,25 @@ test "the map shows where the ball is" {
   expect not is_white(tab.color_at(css(".scene"), 47.0, 69.0))
   expect is_white(tab.color_at(css(".scene"), 101.0, 60.0))
 }
+
+test "a perch on wet clay is marked with a red cross" {
+  tab = open_game()
+  tab.click("3. Waterhole Bank")
+  aim(tab, 90, 5)
+  wait(1s)
+
+  // On 13°, the pebble balances 35.2° short of the bottom, and that's 13.75 along the ground.
+  color = color_near_start(tab, 13.77, 0.17)
+  expect color.r > 220 and color.g < 150
+}
+
+test "the camera keeps the rolling ball in view" {
+  tab = open_game()
+  aim(tab, 210, 72)
+  tab.click("Kick")
+  wait(4500ms)
+  box = tab.bounding_box(css(".scene"))
+  color = tab.color_at(css(".scene"), box.width * 0.42, box.height * 0.68)
+  expect status(tab) == "Rolling…"
+  expect color.r < 150 and color.g < color.r and color.b < 90
+}
