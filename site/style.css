@@ -219,18 +219,8 @@ dialog.help { width: min(38rem, 100vw - 1.5rem); max-width: none }
   .hill { width: auto }
   h1 { font-size: 1.1rem }
 
-  .controls {
-    grid-template:
-      "packer pebble pebble"
-      "checks checks checks"
-      "kicking kicking kick" / 9.5rem minmax(0, 20rem) auto;
-    gap: 0.6rem 1rem;
-    padding-inline: 0.75rem;
-  }
-
-  .checks { grid-template-columns: 9.5rem 1fr; gap: 1rem; font-size: 0.8rem }
-  .kicking { gap: 0.4rem }
-  .kicking legend { display: none }
+  .controls { grid-template-columns: 9.5rem 8.5rem minmax(0, 1fr) minmax(0, 1.2fr) auto; gap: 1rem }
+  .kicks-left { flex-wrap: wrap }
   button.kick { justify-self: end; width: 5rem; height: 5rem; font-size: 1.3rem }
   button.kick.over { padding: 0; font-size: 0.95rem }
 }
@@ -245,6 +235,19 @@ dialog.help { width: min(38rem, 100vw - 1.5rem); max-width: none }
   .commentary { inset: auto 0.5rem 0.5rem; padding: 0.3rem 0.7rem; font-size: 0.85rem; line-height: 1.3 }
   .commentary small { font-size: 0.75rem }
   .ending h2 { font-size: 1.5rem }
+
+  .controls {
+    grid-template:
+      "packer pebble pebble"
+      "checks checks checks"
+      "kicking kicking kick" / 9.5rem minmax(0, 20rem) auto;
+    gap: 0.6rem 1rem;
+    padding-inline: 0.75rem;
+  }
+
+  .checks { grid-template-columns: 9.5rem 1fr; gap: 1rem; font-size: 0.8rem }
+  .kicking { gap: 0.4rem }
+  .kicking legend { display: none }
 }
 
 /* A phone on its side has the controls beside the hill. */
@@ -264,5 +267,6 @@ dialog.help { width: min(38rem, 100vw - 1.5rem); max-width: none }
   }
 
   .controls legend, .pips { display: none }
+  .kicking { gap: 0.4rem }
   .checks { grid-template-columns: 7rem 1fr; gap: 0.75rem; font-size: 0.8rem }
 }

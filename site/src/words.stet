@@ -12,7 +12,7 @@ pub table advice(hill: Hill) -> Str {
   :waterhole  => "Wet clay has almost no grip. The ball can balance there, and still slide."
   :dunes      => "Sand swallows a kick, but it also catches a ball that's rolling back."
   :kopje      => "The ledges are narrow. A pebble packed high gives a kick some extra lift."
-  :star_ridge => "Clay, sand and stone steps, with only the Milky Way to steer by."
+  :star_ridge => "Clay, sand and steep steps, with only the Milky Way to steer by."
 }
 
 // How far along the way from the foot to the hollow this spot is, in whole percent. It's 100 only
