@@ -94,6 +94,11 @@ pub fn Round.advance(edit self) {
   claim @ball().pebble == (old @ball()).pebble
   claim if old @phase is not :rolling(_) { identical(self, old self) }
 
+  // Every kick ends, since its ticks count up to a limit.
+  claim if @phase is :rolling(roll) and old @phase is :rolling(before) {
+    roll.ticks == before.ticks + 1 and roll.ticks < 4800
+  }
+
   // A kick gains ground only by parking.
   claim (is_balanced(@held) and has_grip(@held.under))
     or identical(@held.under, old @held.under)
