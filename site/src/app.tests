@@ -25,6 +25,37 @@ test "a plain ball rolls back" {
   expect status(tab) == "It rolled off the bottom. She has carried it back to the foot."
 }
 
+test "a ball that hesitates is still rolling, and the controls stay locked while it topples" {
+  tab = open_game()
+  aim(tab, 0, 91)
+  tab.click("Kick")
+
+  // By now it has hung for over a quarter of a second, with its pebble near the top.
+  wait(5s)
+  expect status(tab) == "Rolling…"
+  expect ["Direction", "Off center", "Strength", "Kick"].all(name => tab.is_disabled(name))
+  let_it_settle(tab)
+  expect status(tab) == "Parked on 10° earth, 26% of the way up."
+  expect tab.value("Direction").to_int() is some(151..=155)
+  expect kicks_left(tab) == "9 kicks left"
+}
+
+test "a ball that only hesitates at the lip of the hollow wins nothing" {
+  set_time_limit(2m)
+  tab = open_game()
+  for (bearing, strength, percent) in [(210, 72, 32), (0, 72, 61), (300, 52, 80)] {
+    play(tab, [(bearing, strength)])
+    expect status(tab).ends_with(", {percent}% of the way up.")
+  }
+
+  tab.type("Off center", "60")
+  play(tab, [(65, 49)])
+  expect status(tab) == "It rolled off the bottom. She has carried it back to the foot."
+  expect kicks_left(tab) == "6 kicks left"
+  expect tab.texts(css(".hill > *")) == ["First Rise", "Par 4"]
+  expect tab.stored(:local, "scores") is none
+}
+
 // Points at a place in the close-up, given in ball radii from the ball's center.
 fn point_in_ball(tab: BrowserTab, x: F64, y: F64) {
   side = tab.bounding_box(css(".packer")).width

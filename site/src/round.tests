@@ -1,4 +1,5 @@
 import ./helpers { play_kick, played, route }
+import ./words { status }
 
 test "every hill can be won within par" {
   hill = each(Hill.all)
@@ -38,6 +39,49 @@ test "a ball that rolls off the bottom is brought back to the foot" {
   expect round.kicks[2].ending is :rolled_away
   expect round.held.under.distance == 8.0
   expect round.kicks_left == 7
+}
+
+fn first_kick(hill: Hill, bearing: Int, offset: Int, strength: Int) -> Round {
+  var round = Round(hill, Pebble {})
+  play_kick(edit round, bearing, strength, offset: offset)
+  expect round.kicks_left == 9 and round.kicks.size == 1
+  round
+}
+
+test "a ball that hesitates with its pebble high topples, and parks further on" {
+  (hill, bearing, strength, said, rests_at) = each(
+    (Hill.first_rise, 0, 91, "Parked on 10° earth, 26% of the way up.", 153),
+    (Hill.dunes, 10, 32, "Parked on 12° sand, 15% of the way up.", 147),
+  )
+  round = first_kick(hill, bearing, 100, strength)
+  expect status(round) == said
+  expect (round.held.pebble_bearing() - rests_at).abs() <= 2
+
+  // The tracing has the whole kick, with no jump where the ball toppled.
+  path = round.kicks[0].roll.path
+  expect path.last() == some(round.held.pebble_point())
+  for i in 1..path.size { expect (path[i] - path[i - 1]).length() < 0.5 }
+}
+
+test "a ball that hesitates can still roll off the bottom" {
+  round = first_kick(:first_rise, 0, 60, 71)
+  expect status(round) == "It rolled off the bottom. She has carried it back to the foot."
+}
+
+test "a ball that creeps away in balance isn't parked" {
+  round = first_kick(:waterhole, 0, 30, 87)
+  expect status(round) == "It wouldn't settle. She has carried it back to where she kicked it."
+  expect round.kicks[0].roll.ticks == 4800
+}
+
+test "a ball that's held on a steep perch, or plain on the level, parks without delay" {
+  steep = first_kick(:terraces, 240, 100, 38)
+  expect status(steep) == "Parked on 23° earth, 16% of the way up."
+  expect steep.kicks[0].roll.ticks == 1732
+
+  plain = first_kick(:first_rise, 0, 0, 5)
+  expect status(plain) == "Parked on level grass, 3% of the way up."
+  expect plain.kicks[0].roll.ticks == 694
 }
 
 type Move = pack(Pebble) | kick(Strength) | wait(u8)
