@@ -1,5 +1,5 @@
 // When a ball counts as parked, and where it could be.
-import ./ball { Ball }
+import ./ball { Ball, ticks_per_second }
 import ./ground { Ground, Spot }
 
 // How far the weight may be to either side of the contact point, in ball radii.
@@ -27,6 +27,18 @@ pub fn has_grip(spot: Spot) -> Bool {
 
 fn is_still(ball: Ball) -> Bool {
   ball.velocity.length() <= still_speed and ball.spin.abs() <= still_speed
+}
+
+// Where the game's own motion takes a ball that nobody touches.
+spec fn left_alone(ball: Ball, ground: Ground, ticks: Int) -> Ball {
+  if ticks <= 0 { ball } else { left_alone(ball, ground, ticks - 1).advanced(ground) }
+}
+
+// Left alone for ten seconds, the ball never gets more than half its radius from where it is.
+pub spec fn stays_put(ball: Ball, ground: Ground) -> Bool {
+  every ticks in 1..=10 * ticks_per_second {
+    (left_alone(ball, ground, ticks).center - ball.center).length() <= 0.5
+  }
 }
 
 // A parked ball. Only `park` makes one, and its claims are the rule of parking.

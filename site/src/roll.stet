@@ -1,7 +1,7 @@
 // One kick, from the moment that the beetle lets go until it ends.
 import ./ball { Ball, Strength, ticks_per_second }
 import ./hills { Course }
-import ./parking { Parked, is_creeping_off_grip, park }
+import ./parking { Parked, is_creeping_off_grip, park, stays_put }
 import ./vector { Vector }
 
 // A ball can pass slowly through balance and then topple, so it has to stay there for a moment.
@@ -37,6 +37,7 @@ pub fn Roll.new(start: Ball, strength: Strength) -> Roll {
 pub fn Roll.advance(edit self, course: Course) -> Ending? {
   claim identical(@start, old @start) and @strength == old @strength
   claim if result is some(:parked(parked)) { identical(parked.ball, @ball) }
+  claim if result is some(:parked(parked)) { stays_put(parked.ball, course.ground) }
 
   // Every kick ends.
   claim @ticks == old @ticks + 1

@@ -1,7 +1,8 @@
-import ./ground { Ground, Run }
+import math { pi }
+import ./ground { Ground, Run, Spot }
 import ./hills { Hill }
 import ./parking { perches }
-import ./pebble { Pebble }
+import ./pebble { Pebble, Percent }
 
 fn kick_from(course: Course, distance: F64, pebble: Pebble, strength: Strength) -> Roll {
   Roll(Ball.resting_on(course.ground.at(distance), pebble), strength)
@@ -19,6 +20,17 @@ test "a plain ball always rolls back" {
       :overshot => panic("a plain ball crossed the hill")
     }
   }
+}
+
+// The furthest that a ball gets from where it is, if it's left alone for ten seconds.
+fn drift(start: Ball, course: Course) -> F64 {
+  var ball = start, furthest = 0.0
+  for _ in 0..10 * ticks_per_second {
+    ball = ball.advanced(course.ground)
+    furthest = max(furthest, (ball.center - start.center).length())
+  }
+
+  furthest
 }
 
 // This works from the positions that are drawn, and not from the rule's own formulas.
@@ -39,6 +51,53 @@ test "a ball that has parked is over its contact point on ground that grips, and
 
   for _ in 0..ticks_per_second { ball = ball.advanced(course.ground) }
   expect (ball.center - parked.ball.center).length() < 0.15
+  expect drift(parked.ball, course) <= 0.5
+}
+
+// A ball that has run out of speed as near to balance as its pebble allows, with the pebble above
+// its center or below it, and then been turned a little further.
+fn stalled(spot: Spot, offset: Percent, is_pebble_high: Bool, nudge: F64) -> Roll {
+  pebble = Pebble { offset }
+  sine = if offset == 0 { 0.0 } else { spot.slope.sin() / pebble.eccentricity() }
+  high = sine.clamp(-1.0, 1.0).asin()
+  turn = nudge + if is_pebble_high { high } else { pi - high }
+  ball = Ball { ..Ball.resting_on(spot, pebble), turn }
+  Roll { start: ball, strength: 1, ball, path: [] }
+}
+
+// The first tick at which a ball has been steady for a quarter of a second, and the ball then.
+fn first_pause(start: Ball, course: Course) -> (Int, Ball)? {
+  var ball = start, steady = 0
+  for tick in 1..=20 * ticks_per_second {
+    ball = ball.advanced(course.ground)
+    is_steady = park(ball) is not none and not is_creeping_off_grip(ball, course.ground)
+    steady = if is_steady { steady + 1 } else { 0 }
+    if steady == 60 { return (tick, ball) }
+    if not (0.0 <= ball.under.distance <= course.ground.length) { break }
+  }
+
+  none
+}
+
+// Few kicks hesitate, so this starts from the moment at which one might.
+test "a ball that pauses is parked there and then if it would stay, and otherwise rolls on" (
+  hill: Hill,
+  place: u8,
+  offset: Percent,
+  is_pebble_high: Bool,
+  nudge: i8,
+) {
+  course = hill.course()
+  spot = course.ground.at(course.hollow_to * F64(place) / 255.0)
+  var roll = stalled(spot, offset, is_pebble_high, F64(nudge) / 4000.0)
+  (tick, paused) = first_pause(roll.ball, course) else return
+  ending = roll.finish(course)
+  if drift(paused, course) <= 0.5 {
+    expect ending is :parked(_) and roll.ticks == tick and roll.ball == paused
+  } else {
+    expect roll.ticks > tick or (tick == 4800 and ending is :restless)
+    if ending is :parked(parked) { expect drift(parked.ball, course) <= 0.5 }
+  }
 }
 
 // A sweep of 200,000 kicks found this one, which used to be called parked a hair above the clay.

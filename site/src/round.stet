@@ -1,7 +1,7 @@
 // One try at a hill: ten kicks, with the pebble packed anew between them.
 import ./ball { Ball, Strength }
 import ./hills { Hill }
-import ./parking { has_grip, is_balanced }
+import ./parking { has_grip, is_balanced, stays_put }
 import ./pebble { Pebble }
 import ./roll { Ending, Roll }
 
@@ -36,10 +36,16 @@ pub type Round {
   // A hill is won exactly when the last kick parked the ball in the hollow.
   claim (@phase is :home) == (@kicks.last() is some(kick) and is_home(@hill, kick.ending))
 
-  // Nobody wins with a ball that's off balance, slipping or outside the hollow.
+  // No kick is said to have parked a ball that would then topple or creep away.
+  claim every kick in @kicks {
+    if kick.ending is :parked(parked) { stays_put(parked.ball, @hill.course().ground) }
+  }
+
+  // Nobody wins with a ball that's off balance, slipping, about to leave or outside the hollow.
   claim if @phase is :home {
     is_balanced(@held)
       and has_grip(@held.under)
+      and stays_put(@held, @hill.course().ground)
       and @hill.course().hollow_from <= @held.under.distance <= @hill.course().hollow_to
   }
 
