@@ -8,6 +8,10 @@ pub const balance_tolerance = 0.01
 // A ball whose speed and spin are both under this is still.
 const still_speed = 0.1
 
+// A parked ball has to stay within this many radii of its place, for this long.
+const staying_room = 0.5
+const staying_ticks = 10 * ticks_per_second
+
 // About the furthest that a balanced ball still has to roll, and a lean at which it has arrived.
 const last_creep = 0.12
 const no_lean = 0.0001
@@ -29,6 +33,11 @@ fn is_still(ball: Ball) -> Bool {
   ball.velocity.length() <= still_speed and ball.spin.abs() <= still_speed
 }
 
+// Whether the ball looks parked at this instant, as one that's about to topple can too.
+pub fn is_poised(ball: Ball) -> Bool {
+  is_balanced(ball) and has_grip(ball.under) and is_still(ball)
+}
+
 // Where the game's own motion takes a ball that nobody touches.
 spec fn left_alone(ball: Ball, ground: Ground, ticks: Int) -> Ball {
   if ticks <= 0 { ball } else { left_alone(ball, ground, ticks - 1).advanced(ground) }
@@ -41,17 +50,39 @@ pub spec fn stays_put(ball: Ball, ground: Ground) -> Bool {
   }
 }
 
+// Lets a copy of the ball go on, to see what it would do.
+fn would_stay(ball: Ball, ground: Ground) -> Bool {
+  claim result == stays_put(ball, ground)
+
+  var later = ball
+  for done in 0..staying_ticks {
+    invariant identical(later, left_alone(ball, ground, done))
+    invariant every ticks in 1..=done {
+      (left_alone(ball, ground, ticks).center - ball.center).length() <= staying_room
+    }
+
+    later = later.advanced(ground)
+    prove identical(later, left_alone(ball, ground, done + 1))
+    is_near = (later.center - ball.center).length() <= staying_room
+    if not is_near { return false }
+  }
+
+  true
+}
+
 // A parked ball. Only `park` makes one, and its claims are the rule of parking.
 pub type Parked { pub readonly ball: Ball }
   claim @ball.is_touching()
   claim (@ball.weight_offset().x - @ball.under.slope.sin()).abs() <= 0.01
   claim @ball.under.slope.sin().abs() <= @ball.under.surface.grip * @ball.under.slope.cos()
 
-pub fn park(ball: Ball) -> Parked? {
-  claim (result is not none) == (is_balanced(ball) and has_grip(ball.under) and is_still(ball))
+// For a ball that's poised, this plays up to ten seconds ahead, so it's too slow for every tick.
+pub fn park(ball: Ball, ground: Ground) -> Parked? {
+  claim (result is not none)
+    == (is_balanced(ball) and has_grip(ball.under) and is_still(ball) and stays_put(ball, ground))
   claim if result is some(parked) { identical(parked.ball, ball) }
 
-  if is_balanced(ball) and has_grip(ball.under) and is_still(ball) { Parked { ball } } else { none }
+  if is_poised(ball) and would_stay(ball, ground) { Parked { ball } } else { none }
 }
 
 // No ball is left hanging on a slope that its weight couldn't hold. These sines are those of about

@@ -8,8 +8,17 @@ import ./vector { Vector }
 // ahead, and so is the contact point on a slope whose sine is 0.195.
 const matching_degrees = 11.245
 
+fn incline(degrees: F64, surface: Surface) -> Ground {
+  Ground([Run { length: 1.0, degrees, surface }])
+}
+
 fn on_incline(degrees: F64, pebble: Pebble, surface: Surface = :earth) -> Ball {
-  Ball.resting_on(Ground([Run { length: 1.0, degrees, surface }]).at(0.0), pebble)
+  Ball.resting_on(incline(degrees, surface).at(0.0), pebble)
+}
+
+// Tries to park a ball on the incline that it's on.
+fn park_here(ball: Ball) -> Parked? {
+  park(ball, incline(ball.under.slope.to_degrees(), ball.under.surface))
 }
 
 fn balanced(surface: Surface = :earth) -> Ball {
@@ -19,17 +28,22 @@ fn balanced(surface: Surface = :earth) -> Ball {
 test "a ball parks on a slope when its weight is over the contact point" {
   ball = balanced()
   expect (ball.center + ball.weight_offset()).x.is_near(ball.under.point.x, 1e-4)
-  expect park(ball) is not none
+  expect park_here(ball) is not none
 }
 
 test "a still ball isn't parked with its weight to either side" {
-  expect park(on_incline(matching_degrees, Pebble { offset: 100, angle: each(147, 153, 210) }))
+  expect park_here(on_incline(matching_degrees, Pebble { offset: 100, angle: each(147, 153, 210) }))
     is none
+}
+
+test "a ball that's balanced with its pebble high isn't parked, since it would topple" {
+  ball = on_incline(matching_degrees, Pebble { offset: 100, angle: each(29, 31) })
+  expect is_poised(ball) and park_here(ball) is none
 }
 
 test "a balanced ball isn't parked on ground that's too slippery" {
   expect is_balanced(balanced(surface: :clay))
-  expect park(balanced(surface: :clay)) is none
+  expect park_here(balanced(surface: :clay)) is none
 }
 
 test "wet clay has grip up to 4°, uphill or down" {
@@ -40,14 +54,14 @@ test "wet clay has grip up to 4°, uphill or down" {
 
 test "a ball isn't parked in the air, or as it passes through balance" {
   ball = balanced()
-  expect park(Ball { ..ball, center: ball.center + Vector { y: 0.1 } }) is none
-  expect park(Ball { ..ball, spin: -0.5 }) is none
-  expect park(Ball { ..ball, velocity: Vector { x: 0.5 } }) is none
+  expect park_here(Ball { ..ball, center: ball.center + Vector { y: 0.1 } }) is none
+  expect park_here(Ball { ..ball, spin: -0.5 }) is none
+  expect park_here(Ball { ..ball, velocity: Vector { x: 0.5 } }) is none
 }
 
 test "a plain ball parks only on the level" {
-  expect park(on_incline(0.0, Pebble {})) is not none
-  expect park(on_incline(each(1.0, -1.0, 12.0), Pebble {})) is none
+  expect park_here(on_incline(0.0, Pebble {})) is not none
+  expect park_here(on_incline(each(1.0, -1.0, 12.0), Pebble {})) is none
 }
 
 test "perches come once in each turn of the ball" {
@@ -73,6 +87,6 @@ test "a ball that's rolled gently round a bend settles on the perch that was for
   start = Ball.resting_on(ground.at(0.0), Pebble { offset: 100, angle: 90 })
   var ball = start.kicked(25)
   for _ in 0..20 * ticks_per_second { ball = ball.advanced(ground) }
-  expect park(ball) is not none
+  expect park(ball, ground) is not none
   expect ball.under.distance.is_near(perches(start, ground)[1].spot.distance, 0.03)
 }

@@ -1,10 +1,11 @@
 // One kick, from the moment that the beetle lets go until it ends.
 import ./ball { Ball, Strength, ticks_per_second }
 import ./hills { Course }
-import ./parking { Parked, is_creeping_off_grip, park, stays_put }
+import ./parking { Parked, is_creeping_off_grip, is_poised, park, stays_put }
 import ./vector { Vector }
 
-// A ball can pass slowly through balance and then topple, so it has to stay there for a moment.
+// A ball has to be steady for this long before it can park. If it wouldn't stay, it's tried again
+// each time that it has been steady for as long again.
 const settling_ticks = ticks_per_second / 4
 
 // On a slope that's just too steep to hold it, a ball could creep for minutes.
@@ -45,7 +46,7 @@ pub fn Roll.advance(edit self, course: Course) -> Ending? {
 
   @ball = @ball.advanced(course.ground)
   @ticks += 1
-  is_steady = park(@ball) is not none and not is_creeping_off_grip(@ball, course.ground)
+  is_steady = is_poised(@ball) and not is_creeping_off_grip(@ball, course.ground)
   @steady_ticks = if is_steady { @steady_ticks + 1 } else { 0 }
   ending = @ending(course)
   if ending is not none or @ticks % ticks_per_mark == 0 { @path.push(@ball.pebble_point()) }
@@ -53,7 +54,8 @@ pub fn Roll.advance(edit self, course: Course) -> Ending? {
 }
 
 fn Roll.ending(self, course: Course) -> Ending? {
-  if @steady_ticks >= settling_ticks and park(@ball) is some(parked) { return :parked(parked) }
+  has_settled = @steady_ticks > 0 and @steady_ticks % settling_ticks == 0
+  if has_settled and park(@ball, course.ground) is some(parked) { return :parked(parked) }
   if @ball.under.distance < 0.0 { return :rolled_away }
   if @ball.under.distance > course.ground.length { return :overshot }
   if @ticks >= longest_roll { return :restless }

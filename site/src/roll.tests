@@ -70,7 +70,7 @@ fn first_pause(start: Ball, course: Course) -> (Int, Ball)? {
   var ball = start, steady = 0
   for tick in 1..=20 * ticks_per_second {
     ball = ball.advanced(course.ground)
-    is_steady = park(ball) is not none and not is_creeping_off_grip(ball, course.ground)
+    is_steady = is_poised(ball) and not is_creeping_off_grip(ball, course.ground)
     steady = if is_steady { steady + 1 } else { 0 }
     if steady == 60 { return (tick, ball) }
     if not (0.0 <= ball.under.distance <= course.ground.length) { break }
