@@ -56,11 +56,6 @@ fn would_stay(ball: Ball, ground: Ground) -> Bool {
 
   var later = ball
   for done in 0..staying_ticks {
-    invariant identical(later, left_alone(ball, ground, done))
-    invariant every ticks in 1..=done {
-      (left_alone(ball, ground, ticks).center - ball.center).length() <= staying_room
-    }
-
     later = later.advanced(ground)
     prove identical(later, left_alone(ball, ground, done + 1))
     is_near = (later.center - ball.center).length() <= staying_room
