@@ -100,6 +100,17 @@ test "a ball that pauses is parked there and then if it would stay, and otherwis
   }
 }
 
+// It's steady all the way, so nothing but a later look ahead can park it.
+test "a ball that's refused while it creeps still parks once it's near its rest" {
+  course = Hill.dunes.course()
+  var roll = kick_from(course, course.start, Pebble { offset: 60, angle: 270 }, 48)
+  (tick, paused) = first_pause(roll.ball, course) else panic("it should pause")
+  expect drift(paused, course) > 0.5
+  expect roll.finish(course) is :parked(_)
+  expect roll.steady_ticks == 60 + roll.ticks - tick
+  expect drift(roll.ball, course) <= 0.5
+}
+
 // A sweep of 200,000 kicks found this one, which used to be called parked a hair above the clay.
 test "a ball that's about to creep onto clay isn't parked" {
   course = Hill.star_ridge.course()
