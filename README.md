@@ -24,6 +24,11 @@ The brief in SPEC.md gives the first three, and the rest were decided here.
 - A ball is parked only when its weight is balanced over the contact point and the ground has enough
   grip. Balanced means within a hundredth of the ball's radius. It also has to stay still for a
   quarter of a second, and not be about to creep onto ground that has no grip.
+- A ball is parked only if it would stay: left alone for ten more seconds, it never gets more than half
+  its radius from where it was called parked. One that only hesitates is still rolling, in the same
+  kick, and is judged again after each further quarter of a second that it's steady. Those ten seconds
+  are worked out at once, and don't count toward the kick's 20. A ball that creeps by less than half a
+  radius in that time does park, even if it would go further in the end.
 - Each kick uses exactly one of ten attempts.
 - The pebble can be moved only between kicks. The beetle holds the ball then, so it doesn't roll.
 - A hill is won by parking in the lit hollow at the top, even on the tenth kick.
@@ -40,7 +45,12 @@ These hold for every input, in the files that have the rules.
 - **Parking** (parking.stet, roll.stet). A ball that's called parked is the one that was rolling, and
   it's touching the ground, balanced and within the ground's grip. No ball parks on more than about
   24°, or a plain one on more than about 0.6°. Working out the weight's position, the gap under the
-  ball and the spot beneath it is only tested, and so is that a ball which comes to rest does park.
+  ball and the spot beneath it is only tested.
+- **Staying put** (parking.stet, roll.stet, round.stet). Left to the game's own motion on its hill, a
+  ball that's called parked stays within half a radius for ten seconds, and so does one that wins.
+  The game finds that out by playing those seconds ahead, so the rule is checked on every call. The
+  check refuses no ball that's balanced, gripping and still, and would stay. That a kick makes the
+  check in time, so that a ball which comes to rest does park, is only tested.
 - **Kicks** (round.stet). A kick is accepted exactly when the player is aiming, and takes one attempt.
   Nothing else takes or gives one, and there's never an eleventh. A kick is over by its 4,800th tick.
 - **The pebble** (round.stet). Packing works while the player is aiming, and otherwise changes nothing.
@@ -52,7 +62,9 @@ These hold for every input, in the files that have the rules.
 ## What's only tested
 
 - **The motion.** Gentle rolling is compared with a separate model from Lagrange's equation. Generated
-  kicks gain no more than a trace of energy and never sink in, and a parked ball stays put.
+  kicks gain no more than a trace of energy and never sink in.
+- **When a ball parks.** Generated balls that stall near balance park at their first pause if they
+  would stay, and otherwise roll on.
 - **The hills.** Each can be won within par, and a plain ball that's kicked from the foot rolls back.
 - **The page.** Tests drag, pull, press keys, interrupt gestures and play whole hills. They read back
   the figures, and sample pixels of the close-up, the arrows, the dots, the map and the tracing.

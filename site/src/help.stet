@@ -26,7 +26,8 @@ pub view Help(on.close) {
     </ol>
     <p>
       "The ball is parked only when its weight is over the point where it touches the ground, and "
-      "the ground has enough grip. No pebble can hold it on more than about 23°."
+      "the ground has enough grip. One that's about to topple or creep away is still rolling. No "
+      "pebble can hold it on more than about 23°."
     </p>
     <shortcuts.Sheet commands={keys.commands}/>
     <footer><button class="primary" on.click={on.close()}>"Got it"</button></footer>

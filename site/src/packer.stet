@@ -1,4 +1,4 @@
-// The close-up in which the player drags the pebble, and sees whether the ball would park.
+// The close-up in which the player drags the pebble, and sees the ball's balance and grip.
 import browser
 import ./game
 import ./paint/cutaway { paint_cutaway }
