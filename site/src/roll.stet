@@ -34,11 +34,24 @@ pub fn Roll.new(start: Ball, strength: Strength) -> Roll {
   Roll { start, strength, ball: start.kicked(strength), path: [start.pebble_point()] }
 }
 
+spec fn is_off_the_hill(ball: Ball, course: Course) -> Bool {
+  ball.under.distance < 0.0 or ball.under.distance > course.ground.length
+}
+
 // Moves the ball on by one tick, and returns how the kick ended, if it has.
 pub fn Roll.advance(edit self, course: Course) -> Ending? {
   claim identical(@start, old @start) and @strength == old @strength
   claim if result is some(:parked(parked)) { identical(parked.ball, @ball) }
   claim if result is some(:parked(parked)) { stays_put(parked.ball, course.ground) }
+
+  // A ball is lost as soon as it leaves the hill, and one that doesn't has 20 seconds to park.
+  claim match result {
+    some(:parked(_)) => true
+    some(:rolled_away) => @ball.under.distance < 0.0
+    some(:overshot) => @ball.under.distance > course.ground.length
+    some(:restless) => not is_off_the_hill(@ball, course) and @ticks >= 20 * ticks_per_second
+    none => not is_off_the_hill(@ball, course)
+  }
 
   // Every kick ends.
   claim @ticks == old @ticks + 1

@@ -36,6 +36,10 @@ pub type Round {
   // A hill is won exactly when the last kick parked the ball in the hollow.
   claim (@phase is :home) == (@kicks.last() is some(kick) and is_home(@hill, kick.ending))
 
+  // The first kick is made from the foot, and each later one from where the last left the ball.
+  claim is_placed_after(@held, @kicks.last(), @hill)
+  claim every i, kick in @kicks { is_placed_after(kick.roll.start, @kicks.get(i - 1), @hill) }
+
   // No kick is said to have parked a ball that would then topple or creep away.
   claim every kick in @kicks {
     if kick.ending is :parked(parked) { stays_put(parked.ball, @hill.course().ground) }
@@ -48,6 +52,20 @@ pub type Round {
       and stays_put(@held, @hill.course().ground)
       and @hill.course().hollow_from <= @held.under.distance <= @hill.course().hollow_to
   }
+
+// Whether a ball is where this kick should leave it, or with none, where a round begins.
+spec fn is_placed_after(ball: Ball, last: Kick?, hill: Hill) -> Bool {
+  at_foot = Ball.resting_on(hill.course().foot(), ball.pebble)
+  kick = last else return identical(ball, at_foot)
+  place = match kick.ending {
+    :parked(_) => kick.roll.ball
+    :rolled_away => Ball { ..at_foot, turn: kick.roll.start.turn }
+    :overshot | :restless => kick.roll.start
+  }
+
+  // The pebble may have been packed anew since.
+  identical(ball, Ball { ..place, pebble: ball.pebble })
+}
 
 pub fn Round.new(hill: Hill, pebble: Pebble) -> Round {
   claim result.hill == hill and result.kicks_left == 10 and result.phase is :aiming

@@ -41,6 +41,15 @@ test "a ball that rolls off the bottom is brought back to the foot" {
   expect round.kicks_left == 7
 }
 
+test "a ball that won't settle is brought back to where it was kicked, and not to the foot" {
+  var round = played(:dunes, route(:dunes)[..2])
+  before = round.held
+  play_kick(edit round, 0, 1, offset: 30)
+  expect round.kicks[2].ending is :restless
+  expect round.held.center == before.center and before.under.distance > 20.0
+  expect round.kicks_left == 7
+}
+
 fn first_kick(hill: Hill, bearing: Int, offset: Int, strength: Int) -> Round {
   var round = Round(hill, Pebble {})
   play_kick(edit round, bearing, strength, offset: offset)
