@@ -72,3 +72,16 @@ test "the keys do nothing behind the help, and work again once it's closed" {
   tab.press("space")
   expect kicks_left(tab) == "9 kicks left"
 }
+
+test "a stored best that no round could give is ignored, and the other hills keep theirs" {
+  set_time_limit(2m)
+  tab = open_game()
+  tab.store(:local, "scores", `{"fewest": {"first_rise": -3, "dunes": 6, "kopje": 11}}`)
+  tab.reload()
+  expect hill_shown(tab) == ["First Rise", "Par 4"]
+  expect tab.texts(css("nav .won")) == ["4"]
+
+  play(tab, route(:first_rise))
+  expect hill_shown(tab) == ["First Rise", "Par 4 · Best 4"]
+  expect tab.texts(css("nav .won")) == ["1", "4"]
+}

@@ -1,14 +1,27 @@
 // The fewest kicks in which each hill has been won.
 import json { Json }
 import ./hills { Hill }
+import ./round { kicks_allowed }
 
-// The keys are the hills' names.
+// The number of kicks in a round that was won.
+pub type Score = Int where 1 <= it <= kicks_allowed
+
+// The keys are the hills' names. The values aren't Scores, since one bad number in the browser's
+// storage would then make them all unreadable.
 pub data Scores { fewest: Map<Text, Int> = Map() }
 pub Scores is Json
 
-pub fn Scores.best(self, hill: Hill) -> Int? { @fewest.get(hill.name) }
+// A stored number that no round could give counts as no score.
+pub fn Scores.best(self, hill: Hill) -> Score? {
+  claim match @fewest.get(hill.name) {
+    some(kicks) if 1 <= kicks <= 10 => result == some(kicks)
+    else => result is none
+  }
 
-pub fn Scores.record(edit self, hill: Hill, kicks: Int) {
+  Score.of(try @fewest.get(hill.name))
+}
+
+pub fn Scores.record(edit self, hill: Hill, kicks: Score) {
   claim @best(hill) == some(min(kicks, (old self).best(hill) else kicks))
 
   // No other hill's score is lost or changed.
