@@ -111,8 +111,8 @@ fn tick() {
 fn end_kick() {
   is_home = @round.phase is :home
   if is_home {
-    (hill, kicks) = (@round.hill, @round.kicks.size)
-    @scores.change(it => it.record(hill, kicks))
+    won = @round
+    @scores.change(it => it.record(won))
   }
 
   if @round.kicks.last() is some(last) { sound.ending(last.ending, is_home) }

@@ -1,7 +1,7 @@
 // The fewest kicks in which each hill has been won.
 import json { Json }
 import ./hills { Hill }
-import ./round { kicks_allowed }
+import ./round { Round, kicks_allowed }
 
 // The number of kicks in a round that was won.
 pub type Score = Int where 1 <= it <= kicks_allowed
@@ -21,13 +21,23 @@ pub fn Scores.best(self, hill: Hill) -> Score? {
   Score.of(try @fewest.get(hill.name))
 }
 
-pub fn Scores.record(edit self, hill: Hill, kicks: Score) {
-  claim @best(hill) == some(min(kicks, (old self).best(hill) else kicks))
+// A score comes only from a round that was won, and is the number of attempts that it used.
+pub fn Scores.record(edit self, round: Round) {
+  spec used = 10 - round.kicks_left
+  claim if round.phase is :home {
+    @best(round.hill) is some(best) and best == min(used, (old self).best(round.hill) else used)
+  } else {
+    identical(self, old self)
+  }
 
   // No other hill's score is lost or changed.
-  claim every other: Hill { other == hill or @best(other) == (old self).best(other) }
+  claim every other: Hill {
+    other == round.hill or @best(other) == (old self).best(other)
+  }
 
-  @fewest[hill.name] = min(kicks, @best(hill) else kicks)
+  if round.phase is not :home { return }
+  kicks = round.kicks.size
+  @fewest[round.hill.name] = min(kicks, @best(round.hill) else kicks)
 }
 
 // Where a player who comes back should start.

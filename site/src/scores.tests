@@ -1,12 +1,33 @@
+import ./helpers { play_kick, played, route }
+
+// A round that wastes some kicks off the bottom, and then takes the route home.
+fn won_in(hill: Hill, kicks: Int) -> Round {
+  var round = played(hill, [])
+  while round.kicks.size + route(hill).size < kicks {
+    play_kick(edit round, 0, 100, offset: 0)
+    expect round.held.under.distance == 8.0
+  }
+
+  for (bearing, strength) in route(hill) { play_kick(edit round, bearing, strength) }
+  expect round.phase is :home and round.kicks_left == 10 - kicks
+  round
+}
+
 test "only a better score replaces the best, and play resumes at the first hill that isn't won" {
   var scores = Scores {}
   expect scores.first_unwon() == :first_rise
-  for kicks in [6, 4, 9] { scores.record(:first_rise, kicks) }
-  scores.record(:dunes, 7)
+  for kicks in [6, 4, 9] { scores.record(won_in(:first_rise, kicks)) }
+  scores.record(won_in(:dunes, 7))
   expect scores.best(:first_rise) == some(4) and scores.best(:terraces) is none
   expect scores.first_unwon() == :terraces
-  for hill in Hill.all { scores.record(hill, 10) }
+  for hill in Hill.all { scores.record(won_in(hill, 10)) }
   expect scores.first_unwon() == :first_rise
+}
+
+test "a round that's new, under way or lost gives no score" {
+  var scores = Scores {}
+  scores.record(played(:first_rise, List.filled(each(0, 3, 10), (180, 1))))
+  expect scores.fewest.is_empty()
 }
 
 test "a stored number that no round could give is no score, and the next win replaces it" {
@@ -14,6 +35,6 @@ test "a stored number that no round could give is no score, and the next win rep
   scores.fewest["first_rise"] = each(-3, 0, 11)
   scores.fewest["dunes"] = 1
   expect scores.best(:first_rise) is none and scores.first_unwon() == :first_rise
-  scores.record(:first_rise, 10)
+  scores.record(won_in(:first_rise, 10))
   expect scores.best(:first_rise) == some(10) and scores.best(:dunes) == some(1)
 }
