@@ -6,6 +6,7 @@ import ./ending { Ending }
 import ./game
 import ./header { Header }
 import ./keys
+import ./referee
 import ./round { kicks_allowed }
 import ./scene { Scene }
 import ./words
@@ -16,8 +17,8 @@ view Page() {
     <div class="stage">
       <Scene/>
       <div class="commentary">
-        <p role="status">{words.status(game.round)}</p>
-        if game.round.hill == :first_rise and game.round.kicks_left == kicks_allowed {
+        <p role="status">{words.status(referee.round)}</p>
+        if referee.round.hill == :first_rise and referee.round.kicks_left == kicks_allowed {
           <small>"Drag the pebble in the close-up. Then pull back on the hill, and let go."</small>
         }
       </div>

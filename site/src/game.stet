@@ -1,17 +1,15 @@
-// The state of the game, and what the player can do to it.
-import storage
+// What the player can do, and the state that surrounds the referee's round.
 import ./ball { Strength, ticks_per_second }
 import ./dust
 import ./hills { Hill }
 import ./pebble { Degrees, Pebble, Percent }
 import ./pull { Pull }
-import ./round { Round, kicks_allowed }
-import ./scores { Scores }
+import ./referee
+import ./round { kicks_allowed }
 import ./sound
 import ./stage { Stage }
 import ./vector { xy }
 
-const first_pebble = Pebble { offset: 100, angle: 300 }
 const first_strength = 55
 
 // A hidden tab gets no frames, so a longer gap than this many seconds counts as this one.
@@ -19,23 +17,20 @@ const longest_frame = 0.25
 
 pub type Tracing = unseen | shown | put_away
 
-pub live scores = storage.slot("scores", Scores {})
-
-pub var round = Round(@scores.value.first_unwon(), first_pebble)
 var chosen_strength: Strength = first_strength
 pub var pull: Pull? = none
-pub var stage = Stage(@round)
+pub var stage = Stage(referee.round)
 pub var tracing = Tracing.unseen
 
-pub live is_aiming = @round.phase is :aiming
-pub live is_under_way = @round.kicks_left < kicks_allowed and not @round.is_over()
+pub live is_aiming = referee.round.phase is :aiming
+pub live is_under_way = referee.round.kicks_left < kicks_allowed and not referee.round.is_over()
 
 // A pull sets the strength while it lasts, and leaves it as it was if it's given up.
 pub live strength: Strength = @pull?.strength() else @chosen_strength
 
 pub fn start(hill: Hill) {
-  @round = Round(hill, first_pebble)
-  @stage = Stage(@round)
+  referee.start(hill)
+  @stage = Stage(referee.round)
   @chosen_strength = first_strength
   @pull = none
   @tracing = :unseen
@@ -47,15 +42,14 @@ pub fn put_away_tracing() { @tracing = :put_away }
 
 // The pause lets the player see where the last kick ended.
 task bring_out_tracing {
-  run while @round.is_over() and @tracing == :unseen
+  run while referee.round.is_over() and @tracing == :unseen
 
   await sleep(1400ms)
   show_tracing()
 }
 
 pub fn pack(offset: Percent, bearing: Degrees) {
-  pebble = @round.held.pebble_at(offset, bearing)
-  @round.pack(pebble)
+  referee.pack(referee.round.held.pebble_at(offset, bearing))
 }
 
 pub fn set_strength(strength: Strength) {
@@ -63,10 +57,10 @@ pub fn set_strength(strength: Strength) {
 }
 
 pub fn kick() {
-  if not @round.kick(@strength) { return }
+  if not referee.kick(@strength) { return }
   @chosen_strength = @strength
   @pull = none
-  @stage.dust.raise(@round.held, 6)
+  @stage.dust.raise(referee.round.held, 6)
   sound.kick(@strength)
 }
 
@@ -97,9 +91,9 @@ task cancel_pull_on_leaving {
 }
 
 fn tick() {
-  before = @round.ball()
-  @round.advance()
-  :rolling(roll) = @round.phase else return end_kick()
+  before = referee.round.ball()
+  referee.advance()
+  :rolling(roll) = referee.round.phase else return end_kick()
   if dust.landing(before, roll.ball) is some(jolt) {
     @stage.dust.raise(roll.ball, 7)
     sound.thud(jolt)
@@ -109,18 +103,13 @@ fn tick() {
 }
 
 fn end_kick() {
-  is_home = @round.phase is :home
-  if is_home {
-    won = @round
-    @scores.change(it => it.record(won))
-  }
-
-  if @round.kicks.last() is some(last) { sound.ending(last.ending, is_home) }
+  is_home = referee.round.phase is :home
+  if referee.round.kicks.last() is some(last) { sound.ending(last.ending, is_home) }
 }
 
 // A kick that drags on is played faster and faster, up to two and a half times.
 fn pace() -> F64 {
-  :rolling(roll) = @round.phase else return 1.0
+  :rolling(roll) = referee.round.phase else return 1.0
   seconds = F64(roll.ticks) / F64(ticks_per_second)
   1.0 + ((seconds - 4.0) / 3.0).clamp(0.0, 1.5)
 }
@@ -135,10 +124,10 @@ task play {
     last_frame = now
     ticks_due += seconds * pace() * F64(ticks_per_second)
     while ticks_due >= 1.0 {
-      if @round.phase is :rolling(_) { tick() }
+      if referee.round.phase is :rolling(_) { tick() }
       ticks_due -= 1.0
     }
 
-    @stage.follow(@round, F64(@strength) / 100.0, seconds)
+    @stage.follow(referee.round, F64(@strength) / 100.0, seconds)
   }
 }

@@ -4,6 +4,7 @@ import widgets/dialog
 import ./game
 import ./help { Help }
 import ./hills { Hill }
+import ./referee
 import ./sound
 import ./words
 
@@ -36,7 +37,7 @@ action focus_on_hill() {
 
 pub view Header() {
   var is_help_shown = false
-  live hill = game.round.hill
+  live hill = referee.round.hill
 
   fn close_help() {
     @is_help_shown = false
@@ -50,7 +51,7 @@ pub view Header() {
     </nav>
     <p class="hill">
       <strong>{@hill.title}</strong>
-      <span>{words.record(@hill, game.scores.value.best(@hill))}</span>
+      <span>{words.record(@hill, referee.scores.best(@hill))}</span>
     </p>
     <div class="tools">
       <button
@@ -84,8 +85,8 @@ pub view Header() {
 }
 
 view HillButton(hill: Hill) {
-  live best = game.scores.value.best(hill)
-  live is_current = hill == game.round.hill
+  live best = referee.scores.best(hill)
+  live is_current = hill == referee.round.hill
 
   <button
     class="plain"

@@ -1,6 +1,7 @@
 // Playing by the keyboard.
 import widgets/shortcuts { Command }
 import ./game
+import ./referee
 
 pub type Move = turn(Int) | shift(Int) | wind(Int) | kick | cancel
 
@@ -19,7 +20,7 @@ var listener = shortcuts.Listener()
 
 pub fn press(event: KeyEvent) {
   move = @listener.press(event, commands) else return
-  (offset, bearing) = (game.round.held.pebble.offset, game.round.held.pebble_bearing())
+  (offset, bearing) = (referee.round.held.pebble.offset, referee.round.held.pebble_bearing())
   match move {
     :turn(degrees) => game.pack(offset, (bearing + degrees).floor_mod(360))
     :shift(percent) => game.pack((offset + percent).clamp(0, 100), bearing)

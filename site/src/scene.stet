@@ -12,11 +12,12 @@ import ./paint/pen { Pen, fitted_pen, in_radii }
 import ./paint/terrain { paint_ground }
 import ./paint/theme { theme_of }
 import ./parking { perches }
+import ./referee
 import ./roll { preview }
 import ./vector { Vector }
 
-live course = game.round.hill.course()
-live held = game.round.held
+live course = referee.round.hill.course()
+live held = referee.round.held
 
 live foretold = preview(@held, game.strength, @course)
 
@@ -52,7 +53,7 @@ fn animate(canvas: HTMLCanvasElement) {
 }
 
 fn paint(pen: Pen, camera: Camera) {
-  theme = theme_of(game.round.hill)
+  theme = theme_of(referee.round.hill)
   stage = game.stage
   spots = stage.spots.filter(spot => camera.may_show(spot.point))
   paint_backdrop(pen, camera, theme, stage.time)
@@ -62,7 +63,7 @@ fn paint(pen: Pen, camera: Camera) {
     paint_ground(pen, spots, theme)
     paint_grit(pen, spots)
     paint_hollow(pen, @course, stage.time)
-    paint_trail(pen, game.round)
+    paint_trail(pen, referee.round)
     paint_ball(pen, stage.ball)
     paint_dust(pen, stage.dust)
     if game.is_aiming and stage.carry is none {
