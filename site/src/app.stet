@@ -7,9 +7,21 @@ import ./game
 import ./header { Header }
 import ./keys
 import ./referee
-import ./round { kicks_allowed }
+import ./round { Round, kicks_allowed }
 import ./scene { Scene }
+import ./sound
 import ./words
+
+// These cover every handler and task. A climb is lost only if the player agrees to it, and only the
+// referee makes a new round.
+claim before referee.give_up_for(_) { dialog.confirm returned true }
+claim never uses Round.new except [referee.new_round]
+
+// Nothing is saved but a win and the sound setting.
+claim never uses Storage.set except [referee.record_win, sound.toggle]
+
+// The ball moves only where the end of a kick is looked for, so that no win goes unnoticed.
+claim never uses Round.advance except [game.tick]
 
 view Page() {
   <main class="game dark" on.keydown={keys.press(event)}>

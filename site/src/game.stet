@@ -5,7 +5,6 @@ import ./hills { Hill }
 import ./pebble { Degrees, Pebble, Percent }
 import ./pull { Pull }
 import ./referee
-import ./round { kicks_allowed }
 import ./sound
 import ./stage { Stage }
 import ./vector { xy }
@@ -23,13 +22,20 @@ pub var stage = Stage(referee.round)
 pub var tracing = Tracing.unseen
 
 pub live is_aiming = referee.round.phase is :aiming
-pub live is_under_way = referee.round.kicks_left < kicks_allowed and not referee.round.is_over()
 
 // A pull sets the strength while it lasts, and leaves it as it was if it's given up.
 pub live strength: Strength = @pull?.strength() else @chosen_strength
 
 pub fn start(hill: Hill) {
-  referee.start(hill)
+  if referee.start(hill) { set_the_stage() }
+}
+
+pub fn give_up_for(hill: Hill) {
+  referee.give_up_for(hill)
+  set_the_stage()
+}
+
+fn set_the_stage() {
   @stage = Stage(referee.round)
   @chosen_strength = first_strength
   @pull = none
@@ -104,6 +110,7 @@ fn tick() {
 
 fn end_kick() {
   is_home = referee.round.phase is :home
+  if is_home { referee.record_win() }
   if referee.round.kicks.last() is some(last) { sound.ending(last.ending, is_home) }
 }
 
@@ -116,6 +123,12 @@ fn pace() -> F64 {
 
 // The ball moves in whole ticks, so a kick ends the same way at any frame rate.
 task play {
+  // Time alone spends no kick, moves no pebble and starts no round.
+  claim never uses referee.kick
+  claim never uses referee.pack
+  claim never uses referee.start
+  claim never uses referee.give_up_for
+
   var last_frame = await Window.next_frame()
   var ticks_due = 0.0
   loop {

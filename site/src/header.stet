@@ -11,7 +11,7 @@ import ./words
 action start_afresh(hill: Hill) {
   skip if running
 
-  if game.is_under_way {
+  if referee.round.is_under_way() {
     detail = "The kicks that you've made on it will be lost."
     if not await dialog.confirm(
       "Give up this climb?",
@@ -21,9 +21,12 @@ action start_afresh(hill: Hill) {
     ) {
       return
     }
+
+    game.give_up_for(hill)
+  } else {
+    game.start(hill)
   }
 
-  game.start(hill)
   focus_on_hill()
 }
 

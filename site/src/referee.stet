@@ -16,21 +16,62 @@ pub var round = new_round(@scores.first_unwon())
 
 fn new_round(hill: Hill) -> Round { Round(hill, first_pebble) }
 
-pub fn start(hill: Hill) { @round = new_round(hill) }
+// Starts a hill afresh, or returns false if that would lose a climb.
+pub fn start(hill: Hill) -> Bool {
+  claim result == (old @round.kicks_left == 10 or old @round.phase is :home | :out_of_kicks)
+  claim identical(@round, if result { Round(hill, first_pebble) } else { old @round })
 
-pub fn pack(pebble: Pebble) { @round.pack(pebble) }
-
-// Returns false if it isn't the time for a kick.
-pub fn kick(strength: Strength) -> Bool { @round.kick(strength) }
-
-// Moves a rolling ball on by one tick, and records the score if that wins the hill.
-pub fn advance() {
-  if @round.phase is not :rolling(_) { return }
-  @round.advance()
-  if @round.phase is :home { record_win() }
+  if @round.is_under_way() { return false }
+  @round = new_round(hill)
+  true
 }
 
-fn record_win() {
+pub fn give_up_for(hill: Hill) {
+  claim identical(@round, Round(hill, first_pebble))
+
+  @round = new_round(hill)
+}
+
+pub fn pack(pebble: Pebble) {
+  claim @round.kicks_left == old @round.kicks_left and continues(old @round, @round)
+  claim if old @round.phase is :aiming {
+    @round.held.pebble == pebble
+  } else {
+    identical(@round, old @round)
+  }
+
+  @round.pack(pebble)
+}
+
+// Returns false if it isn't the time for a kick.
+pub fn kick(strength: Strength) -> Bool {
+  claim result == (old @round.phase is :aiming)
+  claim if result {
+    @round.kicks_left == old @round.kicks_left - 1 and continues(old @round, @round)
+  } else {
+    identical(@round, old @round)
+  }
+
+  @round.kick(strength)
+}
+
+// Moves a rolling ball on by one tick.
+pub fn advance() {
+  claim @round.kicks_left == old @round.kicks_left and continues(old @round, @round)
+  claim @round.ball().pebble == (old @round).ball().pebble
+
+  @round.advance()
+}
+
+// It's still the same hill, and no kick that was over has been dropped or changed.
+spec fn continues(before: Round, after: Round) -> Bool {
+  after.hill == before.hill
+    and after.kicks.size >= before.kicks.size
+    and every i, kick in before.kicks { identical(after.kicks[i], kick) }
+}
+
+// It takes no arguments, so that the only round which can be scored is the one that was played.
+pub fn record_win() {
   won = @round
   @saved.change(it => it.record(won))
 }

@@ -84,6 +84,8 @@ pub fn Round.ball(self) -> Ball {
 
 pub fn Round.is_over(self) -> Bool { @phase is :home | :out_of_kicks }
 
+pub fn Round.is_under_way(self) -> Bool { @kicks_left < kicks_allowed and not @is_over() }
+
 // Moves the pebble, unless the ball is rolling or the round is over.
 pub fn Round.pack(edit self, pebble: Pebble) {
   claim if old @phase is :aiming {
