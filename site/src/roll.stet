@@ -75,6 +75,40 @@ fn Roll.ending(self, course: Course) -> Ending? {
   none
 }
 
+// A kick that's played for this many ticks with no interruption, and its ending if it has had one.
+pub spec fn replayed(
+  start: Ball,
+  strength: Strength,
+  course: Course,
+  ticks: Int,
+) -> (Roll, Ending?) {
+  if ticks <= 0 { return (Roll(start, strength), none) }
+  (roll, ending) = replayed(start, strength, course, ticks - 1)
+  if ending is none { a_tick_later(roll, course) } else { (roll, ending) }
+}
+
+// This is only for `replayed`, which can't make a call that edits.
+fn a_tick_later(take roll: Roll, course: Course) -> (Roll, Ending?) {
+  ending = roll.advance(course)
+  (roll, ending)
+}
+
+// Nothing has had a say in this kick but its hill, the ball that was kicked and the strength.
+pub spec fn is_undisturbed(roll: Roll, ending: Ending?, course: Course) -> Bool {
+  roll.ticks >= 0
+    and identical((roll, ending), replayed(roll.start, roll.strength, course, roll.ticks))
+}
+
+pub proof fn stays_ended(start: Ball, strength: Strength, course: Course, ticks: Int, later: Int) {
+  require 0 <= ticks <= later and replayed(start, strength, course, ticks).1 is not none
+  claim identical(
+    replayed(start, strength, course, later),
+    replayed(start, strength, course, ticks),
+  )
+
+  if later > ticks { stays_ended(start, strength, course, ticks, later - 1) }
+}
+
 // Plays the kick to its end at once.
 pub fn Roll.finish(edit self, course: Course) -> Ending {
   loop {

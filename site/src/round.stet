@@ -3,7 +3,7 @@ import ./ball { Ball, Strength }
 import ./hills { Hill }
 import ./parking { has_grip, is_balanced, stays_put }
 import ./pebble { Pebble }
-import ./roll { Ending, Roll }
+import ./roll { Ending, Roll, is_undisturbed, stays_ended }
 
 pub const kicks_allowed = 10
 
@@ -39,6 +39,10 @@ pub type Round {
   // The first kick is made from the foot, and each later one from where the last left the ball.
   claim is_placed_after(@held, @kicks.last(), @hill)
   claim every i, kick in @kicks { is_placed_after(kick.roll.start, @kicks.get(i - 1), @hill) }
+
+  // Whenever its ticks came, and whatever was done between them, a kick has gone as it would alone.
+  claim if @phase is :rolling(roll) { is_undisturbed(roll, none, @hill.course()) }
+  claim every kick in @kicks { is_undisturbed(kick.roll, kick.ending, @hill.course()) }
 
   // No kick is said to have parked a ball that would then topple or creep away.
   claim every kick in @kicks {
@@ -156,4 +160,18 @@ fn left_by(kick: Kick, hill: Hill) -> Ball {
     :rolled_away => Ball { ..Ball.resting_on(hill.course().foot(), start.pebble), turn: start.turn }
     :overshot | :restless => start
   }
+}
+
+// In any two rounds, and so at any frame rates, the same kick has the same path and the same end.
+pub proof fn the_same_kick_ends_the_same_way(one: Round, i: Int, other: Round, j: Int) {
+  require 0 <= i < one.kicks.size and 0 <= j < other.kicks.size and one.hill == other.hill
+
+  spec a = one.kicks[i].roll
+  spec b = other.kicks[j].roll
+
+  require identical(a.start, b.start) and a.strength == b.strength
+
+  claim identical(one.kicks[i], other.kicks[j])
+
+  stays_ended(a.start, a.strength, one.hill.course(), min(a.ticks, b.ticks), max(a.ticks, b.ticks))
 }
