@@ -1,0 +1,65 @@
+import test_tabs { BrowserTab, wait }
+import ./playing { aim, kicks_left, let_it_settle, open_game, play, status }
+
+with test_tabs
+
+// A small window keeps the many frames cheap.
+fn open_at(frames_a_second: Int) -> BrowserTab {
+  tab = open_game()
+  tab.resize(360, 560)
+  tab.set_frame_rate(frames_a_second)
+  tab
+}
+
+test "a kick that hops ends the same way at any frame rate" {
+  set_time_limit(3m)
+  tab = open_at(each(2, 7, 60))
+  play(tab, [(210, 72)])
+  expect status(tab) == "Parked on 13° grass, 32% of the way up."
+  expect tab.value("Direction") == "144" and kicks_left(tab) == "9 kicks left"
+}
+
+// It has 694 ticks, or 2.89 seconds. At neither rate is a frame a whole number of ticks.
+test "a short kick takes its own time, on a slow screen or a fast one" {
+  set_time_limit(3m)
+  tab = open_at(each(23, 144))
+  tab.type("Off center", "0")
+  aim(tab, 0, 5)
+  wait(300ms)
+  tab.click("Kick")
+  wait(2750ms)
+  expect status(tab) == "Rolling…"
+  wait(250ms)
+  expect status(tab) == "Parked on level grass, 3% of the way up."
+}
+
+// Its first 4 seconds take 4, the next 4.5 take 2.75 as it speeds up, and the last 11.5 take 4.6.
+test "a kick that drags on is played faster, and still gets its twenty seconds" {
+  tab = open_at(8)
+  tab.click("3. Waterhole Bank")
+  tab.type("Off center", "30")
+  aim(tab, 0, 87)
+  tab.click("Kick")
+  wait(11s)
+  expect status(tab) == "Rolling…"
+  wait(750ms)
+  expect status(tab) == "It wouldn't settle. She has carried it back to where she kicked it."
+}
+
+test "a kick waits while its tab is hidden, and then ends as it would have" {
+  tab = open_at(4)
+  aim(tab, 210, 72)
+  tab.click("Kick")
+  for absence in [2s, 30s, 24h] {
+    wait(500ms)
+    tab.hide()
+    wait(absence)
+    tab.show()
+    wait(500ms)
+    expect status(tab) == "Rolling…"
+  }
+
+  let_it_settle(tab)
+  expect status(tab) == "Parked on 13° grass, 32% of the way up."
+  expect tab.value("Direction") == "144" and kicks_left(tab) == "9 kicks left"
+}
