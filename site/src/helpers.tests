@@ -1,5 +1,6 @@
+import ./ball { Strength }
 import ./hills { Hill }
-import ./pebble { Pebble }
+import ./pebble { Degrees, Pebble, Percent }
 import ./round { Round }
 
 // A way home within par, as each kick's bearing and strength, with the pebble right out.
@@ -21,5 +22,29 @@ pub fn play_kick(edit round: Round, bearing: Int, strength: Int, offset: Int = 1
 pub fn played(hill: Hill, kicks: [(Int, Int)]) -> Round {
   var round = Round(hill, Pebble {})
   for (bearing, strength) in kicks { play_kick(edit round, bearing, strength) }
+  round
+}
+
+pub data Shot { bearing: Degrees, offset: Percent, strength: Strength }
+
+// A whole round. It follows the route for `sure_kicks`, and then repeats the shots until it's over.
+pub data Climb { hill: Hill, sure_kicks: Int, shots: List<Shot> }
+  where 0 <= sure_kicks <= 7 and 1 <= shots.size <= 10
+
+pub fn Climb.shot(self, index: Int) -> Shot {
+  if index < @sure_kicks and route(@hill).get(index) is some((bearing, strength)) {
+    return Shot { bearing, offset: 100, strength }
+  }
+
+  @shots[index % @shots.size]
+}
+
+pub fn Climb.played(self) -> Round {
+  var round = Round(@hill, Pebble {})
+  while not round.is_over() {
+    shot = @shot(round.kicks.size)
+    play_kick(edit round, shot.bearing, shot.strength, offset: shot.offset)
+  }
+
   round
 }

@@ -1,4 +1,4 @@
-import ./helpers { played, route }
+import ./helpers { Climb, Shot, played, route }
 import ./hills { Hill }
 
 test "the whole path is on the sheet, and fills most of its width" {
@@ -29,4 +29,27 @@ test "a climb that gets nowhere is drawn larger, and no kick's number hides anot
     expect labels[..i].all(other => (other - label).length() > 38.0)
     expect label.y + 19.0 < F64(sheet.height)
   }
+}
+
+fn expect_all_on_the_sheet(round: Round) {
+  sheet = Sheet(round)
+  points = round.kicks.flat_map(kick => kick.roll.path.map(point => sheet.place(point)))
+  expect points.all(point => 0.0 < point.x < 1800.0 and 0.0 < point.y < F64(sheet.height))
+
+  labels = sheet.labels(round)
+  expect labels.size == round.kicks.size
+  for i, label in labels {
+    expect labels[..i].all(other => (other - label).length() > 38.0)
+    expect 19.0 < label.x < 1781.0 and 19.0 < label.y < F64(sheet.height) - 19.0
+  }
+}
+
+test "any climb's paths and numbers are all on its sheet" (climb: Climb) {
+  expect_all_on_the_sheet(climb.played())
+}
+
+test "the numbers of many kicks from near the top stay on the sheet" {
+  hill = each(Hill.all)
+  shots: List<Shot> = [Shot { bearing: 0, offset: 100, strength: 100 }]
+  expect_all_on_the_sheet(Climb { hill, sure_kicks: route(hill).size - 1, shots }.played())
 }
