@@ -28,6 +28,9 @@ pub type Roll {
   // The pebble stays where it was packed.
   claim @ball.pebble == @start.pebble
 
+  // Its path begins where the pebble was kicked.
+  claim identical(@path.first(), some(@start.pebble_point()))
+
 pub fn Roll.new(start: Ball, strength: Strength) -> Roll {
   claim identical(result.start, start) and result.strength == strength and result.ticks == 0
 
@@ -51,6 +54,13 @@ pub fn Roll.advance(edit self, course: Course) -> Ending? {
     some(:overshot) => @ball.under.distance > course.ground.length
     some(:restless) => not is_off_the_hill(@ball, course) and @ticks >= 20 * ticks_per_second
     none => not is_off_the_hill(@ball, course)
+  }
+
+  // The path gains the pebble's place sixty times a second and at the end, and nothing else.
+  claim if result is not none or @ticks % (ticks_per_second / 60) == 0 {
+    identical(@path, old @path + [@ball.pebble_point()])
+  } else {
+    identical(@path, old @path)
   }
 
   // Every kick ends.

@@ -62,7 +62,7 @@ fn stalled(spot: Spot, offset: Percent, is_pebble_high: Bool, nudge: F64) -> Rol
   high = sine.clamp(-1.0, 1.0).asin()
   turn = nudge + if is_pebble_high { high } else { pi - high }
   ball = Ball { ..Ball.resting_on(spot, pebble), turn }
-  Roll { start: ball, strength: 1, ball, path: [] }
+  Roll { start: ball, strength: 1, ball, path: [ball.pebble_point()] }
 }
 
 // The first tick at which a ball has been steady for a quarter of a second, and the ball then.

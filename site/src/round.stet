@@ -44,6 +44,11 @@ pub type Round {
   claim if @phase is :rolling(roll) { is_undisturbed(roll, none, @hill.course()) }
   claim every kick in @kicks { is_undisturbed(kick.roll, kick.ending, @hill.course()) }
 
+  // Each kick's path goes all the way to where the pebble ended up.
+  claim every kick in @kicks {
+    identical(kick.roll.path.last(), some(kick.roll.ball.pebble_point()))
+  }
+
   // No kick is said to have parked a ball that would then topple or creep away.
   claim every kick in @kicks {
     if kick.ending is :parked(parked) { stays_put(parked.ball, @hill.course().ground) }
@@ -127,6 +132,13 @@ pub fn Round.advance(edit self) {
   // Every kick ends, since its ticks count up to a limit.
   claim if @phase is :rolling(roll) and old @phase is :rolling(before) {
     roll.ticks == before.ticks + 1 and roll.ticks < 4800
+  }
+
+  // The kick that ends is the one that's added to the list.
+  claim if old @phase is :rolling(before) and @phase is not :rolling(_) {
+    @kicks.last() is some(kick)
+      and identical(kick.roll.start, before.start)
+      and kick.roll.strength == before.strength
   }
 
   // A kick gains ground only by parking.

@@ -42,6 +42,8 @@ pub fn Sheet.place(self, point: Vector) -> Vector { @origin + xy(point.x, -point
 
 // Where each kick's number goes: under where it began, or to the right of any that are in the way.
 pub fn Sheet.labels(self, round: Round) -> List<Vector> {
+  claim result.size == round.kicks.size
+
   var labels = List<Vector>()
   for kick in round.kicks {
     var at = @place(kick.roll.start.under.point) + xy(0.0, 62.0)
@@ -55,14 +57,34 @@ pub fn Sheet.labels(self, round: Round) -> List<Vector> {
 // The part of each kick's path that's been inked, when `progress` of the whole has. Kicks that
 // haven't been reached are left out.
 pub fn inked(round: Round, progress: F64) -> List<List<Vector>> {
+  // Each line is the start of its own kick's path, and in the end every path is there in full.
+  claim result.size <= round.kicks.size
+  claim every i, line in result { is_start_of(line, round.kicks[i].roll.path) }
+  claim if progress >= 1.0 {
+    result.size == round.kicks.size
+      and every i, line in result { line.size == round.kicks[i].roll.path.size }
+  }
+
   total = round.kicks.sum(kick => kick.roll.path.size)
-  var left = (F64(total) * progress).to_int_clamped(0, total)
+  var left = if progress >= 1.0 { total } else { (F64(total) * progress).to_int_clamped(0, total) }
   var paths = List<List<Vector>>()
-  for kick in round.kicks {
+  for done, kick in round.kicks {
+    invariant left >= 0 and paths.size <= done and (left == 0 or paths.size == done)
+    invariant every i, line in paths { is_start_of(line, round.kicks[i].roll.path) }
+    invariant if progress >= 1.0 {
+      paths.size == done
+        and left == round.kicks[done..].sum(later => later.roll.path.size)
+        and every i, line in paths { line.size == round.kicks[i].roll.path.size }
+    }
+
     count = min(left, kick.roll.path.size)
     if count > 0 { paths.push(kick.roll.path[..count]) }
     left -= count
   }
 
   paths
+}
+
+spec fn is_start_of(line: [Vector], path: [Vector]) -> Bool {
+  line.size <= path.size and identical(line, path[..line.size])
 }
