@@ -1,6 +1,11 @@
-import test_tabs { css, wait }
-import ./helpers { played, route }
+import codec
+import random
+import test_tabs { BrowserTab, TestColor, css, wait }
+import ./helpers { Climb, Shot, played, route }
+import ./hills { Hill }
 import ./playing { kicks_left, open_game, play, status }
+import ./round { Kick, Round }
+import ./vector { Vector }
 
 with test_tabs
 
@@ -61,3 +66,102 @@ test "ten kicks that fall short end with a tracing too, and there's no eleventh"
   tab.click("Try again")
   expect kicks_left(tab) == "10 kicks left" and tab.value("Off center") == "100"
 }
+
+// Whether the drawing of this kick could hide a point of an earlier one.
+fn may_cover(kick: Kick, point: Vector) -> Bool {
+  (kick.roll.ball.center - point).length() < 1.3
+    or kick.roll.path.any(other => (other - point).length() < 0.6)
+}
+
+// A line's smoothing can shift its color by a shade.
+fn is_ink(color: TestColor, ink: Str) -> Bool {
+  [r, g, b] = (codec.from_hex(ink.replace("#", "")) else []) else panic("an ink should be #rrggbb")
+  [color.r - r, color.g - g, color.b - b].all(error => error.abs() <= 4)
+}
+
+// Samples each kick's path on the canvas, wherever nothing is drawn over it.
+fn expect_inked(tab: BrowserTab, round: Round) {
+  sheet = Sheet(round)
+  labels = sheet.labels(round)
+  shrink = tab.bounding_box(css(".tracing")).width / 1800.0
+  var sampled = 0
+  for i, kick in round.kicks {
+    uncovered = kick.roll.path.filter(point => {
+      not round.kicks[i + 1..].any(later => may_cover(later, point))
+    })
+
+    // The caption is along the top.
+    clear = uncovered.map(point => sheet.place(point)).filter(at => {
+      at.y > 165.0 and labels.all(label => (label - at).length() > 23.0)
+    })
+
+    for stretch in clear.chunks(30) {
+      color = tab.color_at(css(".tracing"), stretch[0].x * shrink, stretch[0].y * shrink)
+      expect is_ink(color, inks[i])
+      sampled += 1
+    }
+  }
+
+  expect sampled >= 10
+}
+
+// A climb takes seconds to play in a browser, so there's one for each hill, and not hundreds.
+fn random_climb(hill: Hill) -> Climb {
+  var rng = random.new(u64(Int(hill)))
+  shots = List.filled_by(10, _ => {
+    Shot { bearing: rng.below(360), offset: 50 + rng.below(51), strength: 1 + rng.below(100) }
+  })
+
+  Climb { hill, sure_kicks: rng.below(route(hill).size + 1), shots }
+}
+
+test "each hill ends with a tracing of its own kicks, and none from a climb that was given up" {
+  set_time_limit(10m)
+  climb = random_climb(each(Hill.all))
+  tab = open_game()
+  tab.resize(360, 680)
+  play(tab, [(210, 72)])
+  tab.click("Kick")
+  tab.click(match climb.hill {
+    :first_rise => "Start over"
+    hill => "{Int(hill) + 1}. {hill.title}"
+  })
+
+  tab.click("Give up")
+  round = climb.played()
+  var legend = List<Text>()
+  for i, kick in round.kicks {
+    shot = climb.shot(i)
+    tab.type("Off center", "{shot.offset}")
+    play(tab, [(shot.bearing, shot.strength)])
+    legend.push("Strength {shot.strength}: {words.outcome(climb.hill, kick.ending)}")
+  }
+
+  wait(7s)
+  expect tab.texts(css(".legend li")) == legend
+  expect_inked(tab, round)
+}
+
+test "a hill that's left before its tracing comes out doesn't pass that on to the next" {
+  set_time_limit(2m)
+  tab = open_game()
+  tab.resize(360, 680)
+  play(tab, route(:first_rise))
+  tab.click("4. Red Dunes")
+  wait(3s)
+  expect kicks_left(tab) == "10 kicks left" and not tab.is_visible(css(".tracing"))
+
+  play(tab, route(:dunes))
+  wait(7s)
+  expect_inked(tab, played(:dunes, route(:dunes)))
+
+  // A second tracing in one visit is laid out anew.
+  tab.click("On to The Kopje")
+  play(tab, route(:kopje))
+  wait(7s)
+  expect tab.count(css(".legend li")) == 6
+  expect_inked(tab, played(:kopje, route(:kopje)))
+}
+
+// Each of the ten kicks has an ink that no other has.
+expect Set.of(inks.map(ink => "{ink}")).size == 10

@@ -21,6 +21,9 @@ pub var pull: Pull? = none
 pub var stage = Stage(referee.round)
 pub var tracing = Tracing.unseen
 
+// A round has a tracing only once it's over, so it can't inherit the last one's.
+tested claim @tracing == :unseen or referee.round.is_over()
+
 pub live is_aiming = referee.round.phase is :aiming
 
 // A pull sets the strength while it lasts, and leaves it as it was if it's given up.
