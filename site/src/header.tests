@@ -1,6 +1,6 @@
 import test_tabs { BrowserTab, css, wait }
 import ./helpers { route }
-import ./playing { kicks_left, open_game, play, status }
+import ./playing { aim, kicks_left, let_it_settle, open_game, play, status }
 
 with test_tabs
 
@@ -84,4 +84,21 @@ test "a stored best that no round could give is ignored, and the other hills kee
   play(tab, route(:first_rise))
   expect hill_shown(tab) == ["First Rise", "Par 4 · Best 4"]
   expect tab.texts(css("nav .won")) == ["1", "4"]
+}
+
+test "two tabs that are winning at once each save their score, and lose no other" {
+  set_time_limit(5m)
+  (one, other) = (open_game(), open_game())
+  other.click("4. Red Dunes")
+  for tab in [one, other] { tab.resize(360, 680) }
+  play(one, route(:first_rise)[..3])
+  play(other, route(:dunes)[..4])
+
+  // A third tab saves these meanwhile.
+  one.store(:local, "scores", `{"fewest": {"first_rise": 9, "kopje": 2}}`)
+  aim(one, 0, 52)
+  aim(other, 0, 58)
+  for tab in [one, other] { tab.click("Kick") }
+  for tab in [one, other] { let_it_settle(tab) }
+  expect one.stored(:local, "scores") == some(`{"fewest":{"first_rise":4,"kopje":2,"dunes":5}}`)
 }
