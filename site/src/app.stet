@@ -12,10 +12,10 @@ import ./scene { Scene }
 import ./sound
 import ./words
 
-// These cover every handler and task. A climb is lost only if the player agrees to it, and only the
-// referee makes a new round.
+// These cover every handler and task. A climb is lost only if the player agrees to it, since the
+// only other new rounds are the first and those of `start`, which leaves a climb alone.
 claim before referee.give_up_for(_) { dialog.confirm returned true }
-claim never uses Round.new except [referee.new_round]
+claim never uses Round.new except [referee.first_round, referee.start, referee.give_up_for]
 
 // Nothing is saved but a win and the sound setting.
 claim never uses Storage.set except [referee.record_win, sound.toggle]

@@ -12,9 +12,9 @@ const first_pebble = Pebble { offset: 100, angle: 300 }
 live saved = storage.slot("scores", Scores {})
 pub live scores = @saved.value
 
-pub var round = new_round(@scores.first_unwon())
+pub var round = first_round()
 
-fn new_round(hill: Hill) -> Round { Round(hill, first_pebble) }
+fn first_round() -> Round { Round(@scores.first_unwon(), first_pebble) }
 
 // Starts a hill afresh, or returns false if that would lose a climb.
 pub fn start(hill: Hill) -> Bool {
@@ -22,14 +22,14 @@ pub fn start(hill: Hill) -> Bool {
   claim identical(@round, if result { Round(hill, first_pebble) } else { old @round })
 
   if @round.is_under_way() { return false }
-  @round = new_round(hill)
+  @round = Round(hill, first_pebble)
   true
 }
 
 pub fn give_up_for(hill: Hill) {
   claim identical(@round, Round(hill, first_pebble))
 
-  @round = new_round(hill)
+  @round = Round(hill, first_pebble)
 }
 
 pub fn pack(pebble: Pebble) {
