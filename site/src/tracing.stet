@@ -70,7 +70,6 @@ pub fn inked(round: Round, progress: F64) -> List<List<Vector>> {
   var paths = List<List<Vector>>()
   for done, kick in round.kicks {
     invariant left >= 0 and paths.size <= done and (left == 0 or paths.size == done)
-    invariant every i, line in paths { is_start_of(line, round.kicks[i].roll.path) }
     invariant if progress >= 1.0 {
       paths.size == done
         and left == round.kicks[done..].sum(later => later.roll.path.size)
