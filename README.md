@@ -34,13 +34,17 @@ The brief in SPEC.md gives the first three, and the rest were decided here.
 - A hill is won by parking in the lit hollow at the top, even on the tenth kick.
 - A ball that rolls off the bottom is carried back to the foot. One that goes over the top, or hasn't
   parked in 20 seconds of its own time, is carried back to where it was kicked. The kick still counts.
-- A kick that lasts over four seconds is played faster, which doesn't change how it ends.
-- Any hill can be played at any time. The best scores and the sound setting are kept in the browser,
-  but a climb that's under way is lost on a reload.
+- A kick that lasts over four seconds is played faster, and one waits while its tab is hidden. Neither
+  changes how it ends, and nor does the frame rate.
+- Any hill can be played at any time, but leaving a climb that's under way asks first. The best scores
+  and the sound setting are kept in the browser, but a climb is lost on a reload.
+- A best score is the fewest kicks in which that hill was won. A stored number that isn't from 1 to 10
+  counts as no score, for that hill alone, and the next win replaces it.
 
 ## What's proved
 
-These hold for every input, in the files that have the rules.
+These hold for every input, of calls that return. That nothing panics is only tested: an index or a
+range that isn't proved is checked at run time.
 
 - **Parking** (parking.stet, roll.stet). A ball that's called parked is the one that was rolling, and
   it's touching the ground, balanced and within the ground's grip. No ball parks on more than about
@@ -55,16 +59,44 @@ These hold for every input, in the files that have the rules.
   Nothing else takes or gives one, and there's never an eleventh. A kick is over by its 4,800th tick.
 - **The pebble** (round.stet). Packing works while the player is aiming, and otherwise changes nothing.
   The pebble stays in its place in the ball all through a kick.
-- **Winning** (round.stet). A hill is won exactly when the last kick parked in the hollow. A kick
-  leaves the ball balanced on ground that grips, or where it started, or at the foot.
-- **Scores** (scores.stet). Recording a win keeps the lower score, and leaves the other hills' alone.
+- **Winning** (round.stet). A hill is won exactly when the last kick parked in the hollow.
+- **Endings** (roll.stet, round.stet). A kick ends as soon as the ball is past either end of the hill.
+  It's called rolled away only past the bottom, over the top only past the top, and unsettled only
+  after 20 seconds on the hill. The first kick is from the foot. Each later one is from where the last
+  parked, from the foot if that rolled away, and otherwise from where that was kicked.
+- **Frame rates** (roll.stet, round.stet). A kick's path and ending depend only on its hill, the ball
+  that was kicked and the strength, whenever its ticks come and whatever is done between them. That
+  the page supplies those ticks, and how fast, is only tested.
+- **Scores** (scores.stet). A best is from 1 to 10, whatever is stored. Recording a round that was won
+  keeps the lower of the attempts that it used and its hill's best, and leaves the other hills' alone.
+  Recording any other round changes nothing.
+- **The tracing** (roll.stet, round.stet, tracing.stet). A kick's path has the pebble's place at the
+  start, sixty times a second and at the end, and nothing else. Each line to be inked is the start of
+  its own kick's path, and a finished tracing has every path in full. Painting them is only tested.
+- **What the page may do** (app.stet, referee.stet, game.stet). These cover every handler and task,
+  and rest on Stet's experimental model of a page.
+  - Only referee.stet can change the round. Packing, kicking and moving the ball there keep the hill
+    and the kicks that are over, and only a kick that's accepted changes the attempts, by one.
+  - Starting a hill leaves a climb that's under way alone. Giving one up comes only after a yes in a
+    dialog. What that dialog asks isn't proved.
+  - The frame loop never kicks, packs or starts a hill.
+  - Only `record_win` and the sound's `toggle` write to the browser's storage. That the first is called
+    on a win, and that each saves just what it should, is only tested.
+  - A function that's added to referee.stet could still put back an earlier round, so give it claims
+    like its neighbors'.
 
 ## What's only tested
 
 - **The motion.** Gentle rolling is compared with a separate model from Lagrange's equation. Generated
   kicks gain no more than a trace of energy and never sink in.
 - **When a ball parks.** Generated balls that stall near balance park at their first pause if they
-  would stay, and otherwise roll on.
+  would stay, and otherwise roll on. The quarter of a second, and the creep onto clay, are tested too.
+- **Time.** Kicks are played at five frame rates from 2 to 144 a second, and with the tab hidden for up
+  to a day. A short kick takes its own time, and a long one is hurried.
+- **Saved scores.** A win is saved and shown, beside bad numbers in storage and another tab's win.
+- **The tracing's picture.** Generated climbs fit on the sheet. One random climb on each hill is played
+  in the page, and its legend and samples of its ink are read back. That only a round that's over has
+  a tracing is a `tested claim` in game.stet.
 - **The hills.** Each can be won within par, and a plain ball that's kicked from the foot rolls back.
 - **The page.** Tests drag, pull, press keys, interrupt gestures and play whole hills. They read back
   the figures, and sample pixels of the close-up, the arrows, the dots, the map and the tracing.
@@ -80,7 +112,7 @@ It's all in site/src.
 |-|-|
 | The rules, with no page in them | ground, hills, pebble, ball, parking, roll, round, scores |
 | What follows the game, also with no page | camera, stage, dust, pull, tracing, words |
-| The state and its input | game, keys, sound |
+| The state and its input | referee, game, keys, sound |
 | The views | app, header, scene, controls, packer, ending, help |
 | The drawing | paint/ |
 
