@@ -83,6 +83,14 @@ test "a ball that creeps away in balance isn't parked" {
   expect round.kicks[0].roll.ticks == 4800
 }
 
+// It stops within three seconds, and then doesn't move by a thousandth of its radius.
+test "a ball that comes to rest on the grass at the edge of the clay is parked" {
+  round = first_kick(:waterhole, 267, 43, 33)
+
+  // The clay begins 9.47 along the 68.9 from the foot to the hollow.
+  expect status(round) == "Parked on 9° grass, 13% of the way up."
+}
+
 test "a ball that's held on a steep perch, or plain on the level, parks without delay" {
   steep = first_kick(:terraces, 240, 100, 38)
   expect status(steep) == "Parked on 23° earth, 16% of the way up."
