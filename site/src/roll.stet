@@ -56,6 +56,9 @@ pub fn Roll.advance(edit self, course: Course) -> Ending? {
     none => not is_off_the_hill(@ball, course)
   }
 
+  // A ball that has come to rest, balanced on ground that grips, is never called unsettled.
+  claim if result is some(:restless) { not (is_poised(@ball) and stays_put(@ball, course.ground)) }
+
   // The path gains the pebble's place sixty times a second and at the end, and nothing else.
   claim if result is not none or @ticks % (ticks_per_second / 60) == 0 {
     identical(@path, old @path + [@ball.pebble_point()])
