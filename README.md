@@ -29,6 +29,8 @@ The brief in SPEC.md gives the first three, and the rest were decided here.
   kick, and is judged again after each further quarter of a second that it's steady. Those ten seconds
   are worked out at once, and don't count toward the kick's 20. A ball that creeps by less than half a
   radius in that time does park, even if it would go further in the end.
+- When a kick's 20 seconds are up, the ball gets a last look. If it's balanced, gripping and still, and
+  would stay, it's parked, however briefly it has been so, and even against the edge of the clay.
 - Each kick uses exactly one of ten attempts.
 - The pebble can be moved only between kicks. The beetle holds the ball then, so it doesn't roll.
 - A hill is won by parking in the lit hollow at the top, even on the tenth kick.
@@ -53,8 +55,8 @@ range that isn't proved is checked at run time.
 - **Staying put** (parking.stet, roll.stet, round.stet). Left to the game's own motion on its hill, a
   ball that's called parked stays within half a radius for ten seconds, and so does one that wins.
   The game finds that out by playing those seconds ahead, so the rule is checked on every call. The
-  check refuses no ball that's balanced, gripping and still, and would stay. That a kick makes the
-  check in time, so that a ball which comes to rest does park, is only tested.
+  check refuses no ball that's balanced, gripping and still, and would stay, and no such ball is
+  called unsettled. That it parks promptly is only tested.
 - **Kicks** (round.stet). A kick is accepted exactly when the player is aiming, and takes one attempt.
   Nothing else takes or gives one, and there's never an eleventh. A kick is over by its 4,800th tick.
 - **The pebble** (round.stet). Packing works while the player is aiming, and otherwise changes nothing.

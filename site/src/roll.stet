@@ -81,10 +81,16 @@ pub fn Roll.advance(edit self, course: Course) -> Ending? {
 
 fn Roll.ending(self, course: Course) -> Ending? {
   has_settled = @steady_ticks > 0 and @steady_ticks % settling_ticks == 0
-  if has_settled and park(@ball, course.ground) is some(parked) { return :parked(parked) }
+
+  // A ball can rest against the edge of the clay and never count as steady, so it gets a last look.
+  is_time_up = @ticks >= longest_roll
+  if (has_settled or is_time_up) and park(@ball, course.ground) is some(parked) {
+    return :parked(parked)
+  }
+
   if @ball.under.distance < 0.0 { return :rolled_away }
   if @ball.under.distance > course.ground.length { return :overshot }
-  if @ticks >= longest_roll { return :restless }
+  if is_time_up { return :restless }
   none
 }
 
