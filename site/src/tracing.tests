@@ -53,3 +53,8 @@ test "the numbers of many kicks from near the top stay on the sheet" {
   shots: List<Shot> = [Shot { bearing: 0, offset: 100, strength: 100 }]
   expect_all_on_the_sheet(Climb { hill, sure_kicks: route(hill).size - 1, shots }.played())
 }
+
+test "the numbers of kicks that get no further stay on a sheet that's cropped to the climb" {
+  climb: List<(Int, Int)> = [(48, 100), (351, 92), (0, 96), (157, 86)]
+  expect_all_on_the_sheet(played(:waterhole, climb + List.filled(6, (150, 1))))
+}
