@@ -35,7 +35,10 @@ fn expect_all_on_the_sheet(round: Round) {
   sheet = Sheet(round)
   points = round.kicks.flat_map(kick => kick.roll.path.map(point => sheet.place(point)))
   expect points.all(point => 0.0 < point.x < 1800.0 and 0.0 < point.y < F64(sheet.height))
+  expect_numbers_fit(sheet, round)
+}
 
+fn expect_numbers_fit(sheet: Sheet, round: Round) {
   labels = sheet.labels(round)
   expect labels.size == round.kicks.size
   for i, label in labels {
@@ -46,6 +49,15 @@ fn expect_all_on_the_sheet(round: Round) {
 
 test "any climb's paths and numbers are all on its sheet" (climb: Climb) {
   expect_all_on_the_sheet(climb.played())
+}
+
+// Few climbs crowd the edge by chance, so this slides the climb toward it.
+test "the numbers fit however near to the sheet's edge the kicks began" (climb: Climb, room: u8) {
+  round = climb.played()
+  var sheet = Sheet(round)
+  furthest = round.kicks.map(kick => sheet.place(kick.roll.start.under.point).x).max()
+  sheet.origin.x += max(0.0, 1780.0 - F64(room) - (furthest else panic("a climb has a kick")))
+  expect_numbers_fit(sheet, round)
 }
 
 test "the numbers of many kicks from near the top stay on the sheet" {
