@@ -40,14 +40,20 @@ pub fn Sheet.new(round: Round) -> Sheet {
 
 pub fn Sheet.place(self, point: Vector) -> Vector { @origin + xy(point.x, -point.y) * @scale }
 
-// Where each kick's number goes: under where it began, or to the right of any that are in the way.
+// Where each kick's number goes: under where it began, or beside any that are in the way. That's to
+// their right, unless the sheet ends there.
 pub fn Sheet.labels(self, round: Round) -> List<Vector> {
   claim result.size == round.kicks.size
 
   var labels = List<Vector>()
   for kick in round.kicks {
     var at = @place(kick.roll.start.under.point) + xy(0.0, 62.0)
-    while labels.any(other => (other - at).length() < 2.2 * label_radius) { at.x += 4.0 }
+    var step = 4.0
+    while labels.any(other => (other - at).length() < 2.2 * label_radius) {
+      if at.x > F64(width) - side_margin { step = -4.0 }
+      at.x += step
+    }
+
     labels.push(at)
   }
 
