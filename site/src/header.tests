@@ -86,6 +86,17 @@ test "a stored best that no round could give is ignored, and the other hills kee
   expect tab.texts(css("nav .won")) == ["1", "4"]
 }
 
+test "a stored best that isn't a whole number costs no other hill its score" {
+  set_time_limit(2m)
+  tab = open_game()
+  tab.store(:local, "scores", `{"fewest": {"first_rise": 0.5, "dunes": 6}}`)
+  tab.reload()
+  expect tab.texts(css("nav .won")) == ["4"]
+
+  play(tab, route(:first_rise))
+  expect tab.stored(:local, "scores") == some(`{"fewest":{"dunes":6,"first_rise":4}}`)
+}
+
 test "two tabs that are winning at once each save their score, and lose no other" {
   set_time_limit(5m)
   (one, other) = (open_game(), open_game())
