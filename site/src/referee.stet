@@ -5,11 +5,11 @@ import ./ball { Strength }
 import ./hills { Hill }
 import ./pebble { Pebble }
 import ./round { Round }
-import ./scores { Scores }
+import ./scores { Scores, read_scores }
 
 const first_pebble = Pebble { offset: 100, angle: 300 }
 
-live saved = storage.slot("scores", Scores {})
+live saved = storage.slot("scores", Scores {}, from_text: read_scores)
 pub live scores = @saved.value
 
 pub var round = first_round()

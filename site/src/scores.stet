@@ -11,6 +11,8 @@ pub type Score = Int where 1 <= it <= kicks_allowed
 pub data Scores { fewest: Map<Text, Int> = Map() }
 pub Scores is Json
 
+pub fn read_scores(text: Str) -> Scores? { json.try_decode<Scores>(text) }
+
 // A stored number that no round could give counts as no score.
 pub fn Scores.best(self, hill: Hill) -> Score? {
   claim match @fewest.get(hill.name) {

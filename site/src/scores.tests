@@ -38,3 +38,37 @@ test "a stored number that no round could give is no score, and the next win rep
   scores.record(won_in(:first_rise, 10))
   expect scores.best(:first_rise) == some(10) and scores.best(:dunes) == some(1)
 }
+
+// What storage may have for a hill: a score, or any other kind of value that JSON has.
+type Stored = absent | score(Score) | whole(Int) | fraction(u8) | huge(u8) | text | null | list
+
+test "each hill's best is read by itself, whatever is stored for the others" (stored: [Stored; 6]) {
+  var members = List<Text>()
+  for i, hill in Hill.all {
+    value = match stored[i] {
+      :absent => continue
+      :score(kicks) => "{kicks}"
+      :whole(number) => "{number}"
+      :fraction(number) => "{number}.5"
+      :huge(power) => "1{"0".repeat(19 + Int(power))}"
+      :text => `"4"`
+      :null => "null"
+      :list => "[4]"
+    }
+
+    members.push("\"{hill.name}\": {value}")
+  }
+
+  scores = read_scores("\{\"fewest\": \{{members.join(", ")}}}") else Scores {}
+  for i, hill in Hill.all {
+    expect scores.best(hill) == match stored[i] {
+      :score(kicks) => some(kicks)
+      :whole(number) => Score.of(number)
+      else => none
+    }
+  }
+}
+
+test "scores are read back as they were saved" (scores: Scores) {
+  expect read_scores(json.encode(scores)) == some(scores)
+}
