@@ -40,8 +40,8 @@ The brief in SPEC.md gives the first three, and the rest were decided here.
   changes how it ends, and nor does the frame rate.
 - Any hill can be played at any time, but leaving a climb that's under way asks first. The best scores
   and the sound setting are kept in the browser, but a climb is lost on a reload.
-- A best score is the fewest kicks in which that hill was won. A stored number that isn't from 1 to 10
-  counts as no score, for that hill alone, and the next win replaces it.
+- A best score is the fewest kicks in which that hill was won. Anything stored that isn't a whole number
+  from 1 to 10 counts as no score, for that hill alone, and the next win replaces it.
 
 ## What's proved
 

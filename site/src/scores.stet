@@ -6,12 +6,21 @@ import ./round { Round, kicks_allowed }
 // The number of kicks in a round that was won.
 pub type Score = Int where 1 <= it <= kicks_allowed
 
-// The keys are the hills' names. The values aren't Scores, since one bad number in the browser's
-// storage would then make them all unreadable.
+// The keys are the hills' names. The values are as they were stored, so `best` checks them.
 pub data Scores { fewest: Map<Text, Int> = Map() }
 pub Scores is Json
 
-pub fn read_scores(text: Str) -> Scores? { json.try_decode<Scores>(text) }
+// If the text can't be read as a whole, this keeps the hills whose values can be.
+pub fn read_scores(text: Str) -> Scores? {
+  if json.try_decode<Scores>(text) is some(whole) { return whole }
+  stored = json.parse(text) catch _ { return none }
+  var scores = Scores {}
+  for member in try stored.at("fewest").as_object() {
+    if member.value.as_int() is some(kicks) { scores.fewest[member.name] = kicks }
+  }
+
+  scores
+}
 
 // A stored number that no round could give counts as no score.
 pub fn Scores.best(self, hill: Hill) -> Score? {
