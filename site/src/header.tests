@@ -29,6 +29,23 @@ test "a climb isn't given up without asking, and a new one doesn't inherit its r
   expect kicks_left(tab) == "10 kicks left" and status(tab).starts_with("Get the ball up")
 }
 
+test "the browser asks before a reload only while a climb is under way" {
+  set_time_limit(2m)
+  tab = open_game()
+  tab.click("4. Red Dunes")
+  tab.reload()
+  expect tab.browser_messages() == []
+
+  tab.click("Kick")
+  if each(true, false) { let_it_settle(tab) }
+  tab.reload()
+  expect tab.browser_messages() == ["Leave site?"]
+
+  play(tab, route(:first_rise))
+  tab.reload()
+  expect tab.browser_messages() == ["Leave site?"]
+}
+
 test "a win is remembered, and the page comes back at the next hill" {
   set_time_limit(2m)
   tab = open_game()
