@@ -38,8 +38,9 @@ The brief in SPEC.md gives the first three, and the rest were decided here.
   parked in 20 seconds of its own time, is carried back to where it was kicked. The kick still counts.
 - A kick that lasts over four seconds is played faster, and one waits while its tab is hidden. Neither
   changes how it ends, and nor does the frame rate.
-- Any hill can be played at any time, but leaving a climb that's under way asks first. The best scores
-  and the sound setting are kept in the browser, but a climb is lost on a reload.
+- Any hill can be played at any time, but leaving a climb that's under way asks first, and so does
+  reloading or closing the tab. The best scores and the sound setting are kept in the browser, but a
+  climb isn't.
 - A best score is the fewest kicks in which that hill was won. Anything stored that isn't a whole number
   from 1 to 10 counts as no score, for that hill alone, and the next win replaces it.
 

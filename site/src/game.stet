@@ -1,4 +1,5 @@
 // What the player can do, and the state that surrounds the referee's round.
+import router
 import ./ball { Strength, ticks_per_second }
 import ./dust
 import ./hills { Hill }
@@ -36,6 +37,13 @@ pub fn start(hill: Hill) {
 pub fn give_up_for(hill: Hill) {
   referee.give_up_for(hill)
   set_the_stage()
+}
+
+// A climb isn't saved, so it goes with the page.
+task guard_the_climb {
+  run while referee.round.is_under_way()
+
+  await router.ask_before_leaving("Give up this climb?")
 }
 
 fn set_the_stage() {
