@@ -29,6 +29,27 @@ test "a climb isn't given up without asking, and a new one doesn't inherit its r
   expect kicks_left(tab) == "10 kicks left" and status(tab).starts_with("Get the ball up")
 }
 
+test "the question of giving up goes once the kick behind it ends the climb" {
+  set_time_limit(3m)
+  tab = open_game()
+  tab.resize(360, 680)
+  (kicks, said) =
+    each((route(:first_rise), "Home in 4 kicks!"), (List.filled(10, (180, 1)), "Out of kicks"))
+  play(tab, kicks[..kicks.size - 1])
+  (bearing, strength) = kicks[kicks.size - 1]
+  aim(tab, bearing, strength)
+  tab.click("Kick")
+  tab.click("4. Red Dunes")
+  expect tab.is_visible("Give up this climb?")
+  let_it_settle(tab)
+  expect status(tab) == said and not tab.is_visible("Give up this climb?")
+
+  wait(2s)
+  tab.click("Try again")
+  tab.click("2. The Terraces")
+  expect hill_shown(tab)[0] == "The Terraces"
+}
+
 test "the browser asks before a reload only while a climb is under way" {
   set_time_limit(2m)
   tab = open_game()
