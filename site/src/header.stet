@@ -30,6 +30,9 @@ action start_afresh(hill: Hill) {
   focus_on_hill()
 }
 
+// The question is only ever about a climb that can still be given up.
+tested claim not start_afresh.running or referee.round.is_under_way()
+
 // With the focus on the hill, Space kicks and doesn't press the last button again.
 action focus_on_hill() {
   restart if running
