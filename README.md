@@ -41,6 +41,7 @@ The brief in SPEC.md gives the first three, and the rest were decided here.
 - Any hill can be played at any time, but leaving a climb that's under way asks first, and so does
   reloading or closing the tab. The best scores and the sound setting are kept in the browser, but a
   climb isn't.
+- The ball rolls on while the player is asked about giving up. If that ends the climb, the question goes.
 - A best score is the fewest kicks in which that hill was won. Anything stored that isn't a whole number
   from 1 to 10 counts as no score, for that hill alone, and the next win replaces it.
 

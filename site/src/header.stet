@@ -33,6 +33,13 @@ action start_afresh(hill: Hill) {
 // The question is only ever about a climb that can still be given up.
 tested claim not start_afresh.running or referee.round.is_under_way()
 
+// The ball rolls on behind the question, and may end the climb there.
+task withdraw_question {
+  run while referee.round.is_over()
+
+  start_afresh.stop()
+}
+
 // With the focus on the hill, Space kicks and doesn't press the last button again.
 action focus_on_hill() {
   restart if running
