@@ -111,6 +111,16 @@ test "the keys do nothing behind the help, and work again once it's closed" {
   expect kicks_left(tab) == "9 kicks left"
 }
 
+test "Space kicks after a click on Keep going, and doesn't ask again" {
+  tab = open_game()
+  play(tab, [(210, 72)])
+  tab.click("Start over")
+  tab.click("Keep going")
+  wait(1s)
+  tab.press("space")
+  expect not tab.is_visible("Give up this climb?") and kicks_left(tab) == "8 kicks left"
+}
+
 test "a stored best that no round could give is ignored, and the other hills keep theirs" {
   set_time_limit(2m)
   tab = open_game()
