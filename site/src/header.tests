@@ -121,6 +121,28 @@ test "Space kicks after a click on Keep going, and doesn't ask again" {
   expect not tab.is_visible("Give up this climb?") and kicks_left(tab) == "8 kicks left"
 }
 
+test "whichever button in the header was clicked, Space then kicks" {
+  set_time_limit(3m)
+  tab = open_game()
+  tab.resize(360, 680)
+  for button in tab.bounding_boxes(css("header button")) {
+    tab.click("Start over")
+    if tab.is_visible("Give up") { tab.click("Give up") }
+    tab.click("Kick")
+    let_it_settle(tab)
+    tab.point_at(css("header"), button.x + button.width / 2.0, button.y + button.height / 2.0)
+    tab.pointer_down()
+    tab.pointer_up()
+    for way_back in ["Keep going", "Got it"] {
+      if tab.is_visible(way_back) { tab.click(way_back) }
+    }
+
+    wait(500ms)
+    tab.press("space")
+    expect kicks_left(tab) == "8 kicks left"
+  }
+}
+
 test "a stored best that no round could give is ignored, and the other hills keep theirs" {
   set_time_limit(2m)
   tab = open_game()
