@@ -57,7 +57,11 @@ pub view Header() {
     focus_on_hill()
   }
 
-  <header on.keydown={if event.key == " " { event.stop_propagation() }}>
+  // Space presses a button that has the focus. A click doesn't give it that, so Space still kicks.
+  <header
+    on.keydown={if event.key == " " { event.stop_propagation() }}
+    on.mousedown={event.prevent_default()}
+  >
     <h1>"The Lopsided Dung Ball"</h1>
     <nav aria-label="Hills">
       for choice in Hill.all { <HillButton hill={choice}/> }
