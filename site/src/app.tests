@@ -172,6 +172,27 @@ test "a second finger doesn't let go for the first, and an interrupted touch doe
   expect tab.value("Strength") == "55" and kicks_left(tab) == "10 kicks left"
 }
 
+test "a second finger on the close-up doesn't take the pebble from the first" {
+  tab = open_blank_tab()
+  tab.add_touch_screen()
+  tab.visit("/")
+  side = tab.bounding_box(css(".packer")).width
+  tab.finger_down(css(".packer"), side * 0.656, side * 0.45)
+  tab.finger_down(css(".packer"), side * 0.1, side * 0.9, finger: 2)
+  expect pebble(tab) == ("50", "90")
+  tab.finger_up(finger: 2)
+  tab.finger_move(css(".packer"), side * 0.5, side * 0.05)
+  expect pebble(tab) == ("100", "0")
+}
+
+test "an arrow key in a pull that's then given up leaves the strength as it was" {
+  tab = open_game()
+  pull_back(tab)
+  tab.press("up")
+  tab.press("escape")
+  expect tab.value("Strength") == "55"
+}
+
 test "Space in the middle of a pull makes one kick, and not another on letting go" {
   tab = open_game()
   pull_back(tab)
