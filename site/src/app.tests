@@ -193,6 +193,45 @@ test "an arrow key in a pull that's then given up leaves the strength as it was"
   expect tab.value("Strength") == "55"
 }
 
+type Stray = nothing | tap | swipe | key
+
+// What a drag on one canvas has chosen after each of its steps, with a stray input between them.
+fn dragged(canvas: Str, stray: Stray) -> List<Text> {
+  tab = open_blank_tab()
+  tab.add_touch_screen()
+  tab.visit("/")
+  slider = if canvas == css(".packer") { "Direction" } else { "Strength" }
+  var chosen = List<Text>()
+  tab.finger_down(canvas, 150.0, 20.0)
+  for (x, y) in [(100.0, 120.0), (20.0, 90.0)] {
+    tab.finger_move(canvas, x, y)
+    match stray {
+      :nothing => {}
+      :key => tab.press("down")
+      :tap | :swipe => {
+        tab.finger_down(canvas, 10.0, 10.0, finger: 2)
+        if stray == :swipe { tab.finger_move(canvas, 140.0, 140.0, finger: 2) }
+        tab.finger_up(finger: 2)
+      }
+    }
+
+    chosen.push(tab.value(slider))
+  }
+
+  tab.cancel_touch()
+  chosen.push(tab.value(slider))
+  tab.close()
+  chosen
+}
+
+test "a drag on either canvas goes the same way, whatever strays in" {
+  set_time_limit(2m)
+  canvas = css(each(".packer", ".scene"))
+  alone = dragged(canvas, :nothing)
+  expect alone[0] != alone[1]
+  for stray in Stray.all[1..] { expect dragged(canvas, stray) == alone }
+}
+
 test "Space in the middle of a pull makes one kick, and not another on letting go" {
   tab = open_game()
   pull_back(tab)
