@@ -70,7 +70,7 @@ pub fn pack(offset: Percent, bearing: Degrees) {
 }
 
 pub fn set_strength(strength: Strength) {
-  if @is_aiming { @chosen_strength = strength }
+  if @is_aiming and @pull?.strength() is none { @chosen_strength = strength }
 }
 
 pub fn kick() {

@@ -24,6 +24,10 @@ pub view Packer() {
     game.pack(offset, bearing)
   }
 
+  fn let_go(event: PointerEvent) {
+    if @held_by == some(event.id) { @held_by = none }
+  }
+
   <canvas
     class="packer"
     class.locked={not game.is_aiming}
@@ -31,12 +35,12 @@ pub view Packer() {
     aria-label="The ball, cut in half. Drag the pebble here."
     on.mount={await animate(element)}
     on.pointerdown={
-      if game.is_aiming and event.button == 0 { @held_by = event.id }
+      if game.is_aiming and event.button == 0 and @held_by is none { @held_by = event.id }
       drag(event)
     }
     on.pointermove={drag(event)}
-    on.pointerup={@held_by = none}
-    on.pointercancel={@held_by = none}
+    on.pointerup={let_go(event)}
+    on.pointercancel={let_go(event)}
   ></canvas>
   <dl class="checks">
     <div class.met={is_balanced(@ball)}><dt>"Balance"</dt><dd>{words.balance(@ball)}</dd></div>
