@@ -1,5 +1,5 @@
 import ./helpers { play_kick, played, route }
-import ./words { status }
+import ./words { outcome, status }
 
 test "every hill can be won within par" {
   hill = each(Hill.all)
@@ -99,6 +99,17 @@ test "a ball that's held on a steep perch, or plain on the level, parks without 
   plain = first_kick(:first_rise, 0, 0, 5)
   expect status(plain) == "Parked on level grass, 3% of the way up."
   expect plain.kicks[0].roll.ticks == 694
+}
+
+test "a ball that parks beyond the hollow is said to be past it" {
+  var round = Round(:waterhole, Pebble {})
+  for (bearing, offset, strength) in [(149, 51, 94), (345, 60, 88), (90, 100, 96), (107, 100, 71)] {
+    play_kick(edit round, bearing, strength, offset: offset)
+  }
+
+  expect round.phase is :aiming and round.held.under.distance > round.hill.course().hollow_to
+  expect status(round) == "Parked on 13° earth, past the hollow."
+  expect outcome(round.hill, round.kicks[3].ending) == "parked past the hollow"
 }
 
 type Move = pack(Pebble) | kick(Strength) | wait(u8)
