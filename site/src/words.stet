@@ -18,6 +18,8 @@ pub table advice(hill: Hill) -> Str {
 // How far along the way from the foot to the hollow this spot is, in whole percent. It's 100 only
 // once the hollow has been reached.
 pub fn percent_climbed(hill: Hill, spot: Spot) -> Int {
+  claim (result == 100) == hill.course().is_in_hollow(spot)
+
   course = hill.course()
   share = (spot.distance - course.start) / (course.hollow_from - course.start)
   (100.0 * share).floor().to_int_clamped(0, 100)
