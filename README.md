@@ -33,7 +33,8 @@ The brief in SPEC.md gives the first three, and the rest were decided here.
   would stay, it's parked, however briefly it has been so, and even against the edge of the clay.
 - Each kick uses exactly one of ten attempts.
 - The pebble can be moved only between kicks. The beetle holds the ball then, so it doesn't roll.
-- A hill is won by parking in the lit hollow at the top, even on the tenth kick.
+- A hill is won by parking in the lit hollow at the top, even on the tenth kick. A ball that parks
+  past the hollow is said to have, and is kicked from there.
 - A ball that rolls off the bottom is carried back to the foot. One that goes over the top, or hasn't
   parked in 20 seconds of its own time, is carried back to where it was kicked. The kick still counts.
 - A kick that lasts over four seconds is played faster, and one waits while its tab is hidden. Neither
@@ -63,7 +64,8 @@ range that isn't proved is checked at run time.
   Nothing else takes or gives one, and there's never an eleventh. A kick is over by its 4,800th tick.
 - **The pebble** (round.stet). Packing works while the player is aiming, and otherwise changes nothing.
   The pebble stays in its place in the ball all through a kick.
-- **Winning** (round.stet). A hill is won exactly when the last kick parked in the hollow.
+- **Winning** (round.stet, words.stet). A hill is won exactly when the last kick parked in the hollow.
+  No place outside the hollow counts as 100% of the way up.
 - **Endings** (roll.stet, round.stet). A kick ends as soon as the ball is past either end of the hill.
   It's called rolled away only past the bottom, over the top only past the top, and unsettled only
   after 20 seconds on the hill. The first kick is from the foot. Each later one is from where the last

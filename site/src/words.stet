@@ -15,14 +15,17 @@ pub table advice(hill: Hill) -> Str {
   :star_ridge => "Clay, sand and steep steps, with only the Milky Way to steer by."
 }
 
-// How far along the way from the foot to the hollow this spot is, in whole percent. It's 100 only
-// once the hollow has been reached.
-pub fn percent_climbed(hill: Hill, spot: Spot) -> Int {
-  claim (result == 100) == hill.course().is_in_hollow(spot)
+// How far along the way from the foot to the hollow this spot is, in whole percent, or none if
+// it's past the hollow.
+pub fn percent_climbed(hill: Hill, spot: Spot) -> Int? {
+  claim (result == some(100)) == hill.course().is_in_hollow(spot)
+  claim (result is none) == (spot.distance > hill.course().hollow_to)
 
   course = hill.course()
+  if spot.distance > course.hollow_to { return none }
+  if course.is_in_hollow(spot) { return 100 }
   share = (spot.distance - course.start) / (course.hollow_from - course.start)
-  (100.0 * share).floor().to_int_clamped(0, 100)
+  (100.0 * share).floor().to_int_clamped(0, 99)
 }
 
 pub fn ground_at(spot: Spot) -> Text {
@@ -60,7 +63,10 @@ fn last_kick(round: Round) -> Text {
   kick = round.kicks.last() else return advice(round.hill)
   spot = round.held.under
   match kick.ending {
-    :parked(_) => "Parked on {ground_at(spot)}, {percent_climbed(round.hill, spot)}% of the way up."
+    :parked(_) => match percent_climbed(round.hill, spot) {
+      some(percent) => "Parked on {ground_at(spot)}, {percent}% of the way up."
+      none => "Parked on {ground_at(spot)}, past the hollow."
+    }
     :rolled_away => "It rolled off the bottom. She has carried it back to the foot."
     :overshot => "It went over the top! She has carried it back to where she kicked it."
     :restless => "It wouldn't settle. She has carried it back to where she kicked it."
@@ -70,7 +76,10 @@ fn last_kick(round: Round) -> Text {
 pub fn outcome(hill: Hill, ending: Ending) -> Text {
   match ending {
     :parked(_) if is_home(hill, ending) => "home"
-    :parked(parked) => "parked at {percent_climbed(hill, parked.ball.under)}%"
+    :parked(parked) => match percent_climbed(hill, parked.ball.under) {
+      some(percent) => "parked at {percent}%"
+      none => "parked past the hollow"
+    }
     :rolled_away => "rolled away"
     :overshot => "over the top"
     :restless => "never settled"
