@@ -1,3 +1,4 @@
+import ./camera { Camera }
 import ./helpers { play_kick, played, route }
 
 // The second kick here has ended with the ball lost off the bottom.
@@ -22,4 +23,24 @@ test "a kick cuts the flight short, so that the real ball is the one that's show
   expect round.kick(50)
   stage.follow(round, 0.5, 0.1)
   expect stage.ball == round.ball() and stage.carry is none
+}
+
+// Whether the whole ball is on a screen of this size.
+fn is_in_view(stage: Stage, width: F64, height: F64) -> Bool {
+  camera = Camera { focus: stage.focus, lead: stage.lead, width, height }
+  (at, radius) = (camera.to_screen(stage.ball.center), camera.scale())
+  radius <= at.x <= width - radius and radius <= at.y <= height - radius
+}
+
+// Sixty frames a second, of ten ticks each, is how fast a long kick is played.
+test "a ball that races down the hill stays in view on a phone" {
+  var round = played(:star_ridge, route(:star_ridge)[..6])
+  var stage = Stage(round)
+  round.pack(round.held.pebble_at(0, 0))
+  expect round.kick(1)
+  while round.phase is :rolling(roll) {
+    for _ in 0..if roll.ticks < 2040 { 4 } else { 10 } { round.advance() }
+    stage.follow(round, 0.5, 1.0 / 60.0)
+    expect is_in_view(stage, 375.0, 260.0)
+  }
 }
