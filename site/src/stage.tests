@@ -1,5 +1,5 @@
 import ./camera { Camera }
-import ./helpers { play_kick, played, route }
+import ./helpers { Climb, play_kick, played, route }
 
 // The second kick here has ended with the ball lost off the bottom.
 fn after_a_loss() -> (Round, Stage) {
@@ -42,5 +42,27 @@ test "a ball that races down the hill stays in view on a phone" {
     for _ in 0..if roll.ticks < 2040 { 4 } else { 10 } { round.advance() }
     stage.follow(round, 0.5, 1.0 / 60.0)
     expect is_in_view(stage, 375.0, 260.0)
+  }
+}
+
+test "the ball is in view all through any climb, at any pace and on any screen" (
+  climb: Climb,
+  pace: u8,
+  width: u8,
+  height: u8,
+) {
+  var round = played(climb.hill, [])
+  var stage = Stage(round)
+  while not round.is_over() {
+    // A kick waits for a lost ball to be carried back.
+    if round.phase is :aiming and stage.carry is none {
+      shot = climb.shot(round.kicks.size)
+      round.pack(round.held.pebble_at(shot.offset, shot.bearing))
+      expect round.kick(shot.strength)
+    }
+
+    for _ in 0..4 + Int(pace) { round.advance() }
+    stage.follow(round, 0.5, 1.0 / 60.0)
+    expect is_in_view(stage, 240.0 + 10.0 * F64(width), 240.0 + 5.0 * F64(height))
   }
 }
