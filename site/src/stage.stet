@@ -1,6 +1,7 @@
 // The things on the screen that follow a round without affecting it.
 import math { pi, tau }
 import ./ball { Ball }
+import ./camera { keeping_in_view }
 import ./dust { Dust }
 import ./ground { Ground, Spot }
 import ./round { Phase, Round }
@@ -55,7 +56,8 @@ pub fn Stage.follow(edit self, round: Round, wind_up: F64, seconds: F64) {
   @follow_beetle(round.phase, wind_up, seconds)
   lead = if round.phase is :aiming and @carry is none { aiming_lead } else { rolling_lead }
   @lead += (lead - @lead) * eased(2.5, seconds)
-  @focus = @focus.toward(@ball.center, eased(if @carry is none { 3.0 } else { 12.0 }, seconds))
+  trailing = @focus.toward(@ball.center, eased(if @carry is none { 3.0 } else { 12.0 }, seconds))
+  @focus = keeping_in_view(@ball.center, trailing, @lead)
 }
 
 fn Stage.follow_ball(edit self, round: Round, seconds: F64) {
