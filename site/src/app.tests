@@ -1,4 +1,4 @@
-import test_tabs { BrowserTab, TestColor, css, open_blank_tab, wait }
+import test_tabs { BoundingBox, BrowserTab, TestColor, css, open_blank_tab, wait }
 import ./playing { aim, kicks_left, let_it_settle, open_game, play, status }
 
 with test_tabs
@@ -276,6 +276,26 @@ test "the hill and all the controls fit on a phone, either way up, and on a tabl
       expect box.x + box.width <= F64(width) and box.y + box.height <= F64(height)
     }
   }
+}
+
+// Whether any words are laid over the ball, as it waits to be kicked.
+fn is_ball_covered(tab: BrowserTab) -> Bool {
+  scene = tab.bounding_box(css(".scene"))
+  radius = min(scene.width / 25.0, scene.height / 15.5)
+  ball = BoundingBox {
+    x: scene.x + scene.width * 0.2 - radius,
+    y: scene.y + scene.height * 0.7 - radius,
+    width: 2.0 * radius,
+    height: 2.0 * radius,
+  }
+
+  tab.bounding_boxes(css(".stage > :not(canvas)")).any(words => words.overlaps(ball))
+}
+
+test "the first hint doesn't hide the ball on a phone" {
+  tab = open_game()
+  tab.resize(360, 640)
+  expect not is_ball_covered(tab)
 }
 
 test "pressing things at random breaks nothing" {
