@@ -298,6 +298,25 @@ test "the first hint doesn't hide the ball on a phone" {
   expect not is_ball_covered(tab)
 }
 
+test "on any hill and any size of screen, the ball and the header can be seen" {
+  set_time_limit(2m)
+  tab = open_game()
+  for hill in 1..=6 {
+    tab.click(css("nav > :nth-child({hill})"))
+    for (width, height) in [
+      (320, 568), (375, 553), (412, 780), (667, 331), (844, 340), (1280, 600),
+    ] {
+      tab.resize(width, height)
+      expect not is_ball_covered(tab)
+      parts = tab.bounding_boxes(css("h1, header button"))
+      for i, part in parts {
+        expect part.x + part.width <= F64(width)
+        expect not parts[..i].any(other => other.overlaps(part))
+      }
+    }
+  }
+}
+
 test "pressing things at random breaks nothing" {
   set_time_limit(2m)
   open_game().run_random_steps(60)
