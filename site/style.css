@@ -70,9 +70,8 @@ h1 { margin: 0; font-size: 1.3rem; white-space: nowrap }
 .scene { position: absolute; width: 100%; height: 100%; outline: none; cursor: grab; touch-action: none }
 .scene:active { cursor: grabbing }
 
-.commentary {
+.commentary, .hint {
   position: absolute;
-  inset: auto 0.75rem 0.75rem;
   width: fit-content;
   margin: 0 auto;
   padding: 0.4rem 1.1rem;
@@ -84,8 +83,11 @@ h1 { margin: 0; font-size: 1.3rem; white-space: nowrap }
   pointer-events: none;
 }
 
+.commentary { inset: auto 0.75rem 0.75rem }
 .commentary p { margin: 0 }
-.commentary small { display: block; color: var(--gold); font-size: 0.875rem }
+
+/* It's in the sky beside the map, since a phone has no room for it under the ball. */
+.hint { inset: 0.75rem 0.75rem auto auto; max-width: calc(58% - 3.25rem); color: var(--gold) }
 
 /* The controls */
 
@@ -227,13 +229,13 @@ dialog.help { width: min(38rem, 100vw - 1.5rem); max-width: none }
 
 @media (width < 48rem) {
   .game > header { display: grid; grid-template: "title tools" "hills hill" / auto minmax(0, 1fr) }
-  h1 { grid-area: title }
-  .tools { grid-area: tools }
+  h1 { grid-area: title; justify-self: start; font-size: min(1.1rem, 4.7vw) }
+  .tools { grid-area: tools; justify-self: end; margin: 0 }
   .game nav { grid-area: hills; gap: 0.25rem; margin: 0 }
   .hill { grid-area: hill; display: grid; gap: 0; font-size: 0.75rem; line-height: 1.2; text-align: right }
   .hill strong { font-size: 0.95rem }
   .commentary { inset: auto 0.5rem 0.5rem; padding: 0.3rem 0.7rem; font-size: 0.85rem; line-height: 1.3 }
-  .commentary small { font-size: 0.75rem }
+  .hint { padding: 0.4rem 0.6rem; font-size: 0.75rem; line-height: 1.3 }
   .ending h2 { font-size: 1.5rem }
 
   .controls {

@@ -28,12 +28,12 @@ view Page() {
     <Header/>
     <div class="stage">
       <Scene/>
-      <div class="commentary">
-        <p role="status">{words.status(referee.round)}</p>
-        if referee.round.hill == :first_rise and referee.round.kicks_left == kicks_allowed {
-          <small>"Drag the pebble in the close-up. Then pull back on the hill, and let go."</small>
-        }
-      </div>
+      <div class="commentary"><p role="status">{words.status(referee.round)}</p></div>
+      if referee.round.hill == :first_rise and referee.round.kicks_left == kicks_allowed {
+        <p class="hint">
+          "Drag the pebble in the close-up. Then pull back on the hill, and let go."
+        </p>
+      }
     </div>
     <Controls/>
     if game.tracing == :shown { <Ending/> }
