@@ -49,7 +49,7 @@ pub fn Roll.advance(edit self, course: Course) -> Ending? {
 
   // A ball is lost as soon as it leaves the hill, and one that doesn't has 20 seconds to park.
   claim match result {
-    some(:parked(_)) => true
+    some(:parked(_)) => not is_off_the_hill(@ball, course)
     some(:rolled_away) => @ball.under.distance < 0.0
     some(:overshot) => @ball.under.distance > course.ground.length
     some(:restless) => not is_off_the_hill(@ball, course) and @ticks >= 20 * ticks_per_second
@@ -80,6 +80,8 @@ pub fn Roll.advance(edit self, course: Course) -> Ending? {
 }
 
 fn Roll.ending(self, course: Course) -> Ending? {
+  if @ball.under.distance < 0.0 { return :rolled_away }
+  if @ball.under.distance > course.ground.length { return :overshot }
   has_settled = @steady_ticks > 0 and @steady_ticks % settling_ticks == 0
 
   // A ball can rest against the edge of the clay and never count as steady, so it gets a last look.
@@ -88,8 +90,6 @@ fn Roll.ending(self, course: Course) -> Ending? {
     return :parked(parked)
   }
 
-  if @ball.under.distance < 0.0 { return :rolled_away }
-  if @ball.under.distance > course.ground.length { return :overshot }
   if is_time_up { return :restless }
   none
 }
