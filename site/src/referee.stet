@@ -52,6 +52,13 @@ pub fn kick(strength: Strength) -> Bool {
     identical(@round, old @round)
   }
 
+  // It's the kick that was asked for, with the pebble as it was packed.
+  claim if result {
+    @round.phase is :rolling(roll)
+      and roll.strength == strength
+      and identical(roll.start, old @round.held)
+  }
+
   @round.kick(strength)
 }
 
@@ -59,6 +66,9 @@ pub fn kick(strength: Strength) -> Bool {
 pub fn advance() {
   claim @round.kicks_left == old @round.kicks_left and continues(old @round, @round)
   claim @round.ball().pebble == (old @round).ball().pebble
+  claim if old @round.phase is :rolling(before) and @round.phase is :rolling(roll) {
+    roll.ticks == before.ticks + 1
+  }
 
   @round.advance()
 }
