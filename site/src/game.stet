@@ -25,6 +25,9 @@ pub var tracing = Tracing.unseen
 // A round has a tracing only once it's over, so it can't inherit the last one's.
 tested claim @tracing == :unseen or referee.round.is_over()
 
+// A kick that the player has seen is never taken back, except by starting a hill.
+tested claim @stage.kicks_seen <= referee.round.kicks.size
+
 pub live is_aiming = referee.round.phase is :aiming
 
 // A pull sets the strength while it lasts, and leaves it as it was if it's given up.
