@@ -17,6 +17,27 @@ It's written in Stet, whose pages are experimental. It has been tried only in Ch
     stet test           # runs the tests, which need Node 22.15 or later, and Chromium
     stet release        # writes the site to site/dist
 
+## Open questions
+
+The brief doesn't settle these. A kick is given as Direction, Off center, Strength, and the figures
+are from 434,000 random kicks.
+
+1. **Is ten seconds long enough to judge that a ball stays put?** One parked ball in 80 would move more
+   than half its radius within two minutes, and one in 290 more than seven radii. On The Terraces,
+   209, 100, 47 parks a ball that would start to leave after 13 seconds, and go 11 radii. Three wins in
+   3,057 would have left the hollow. Looking further ahead would refuse most of these, and make more
+   kicks end as unsettled.
+2. **Should the arrows allow for a late skid?** They assume that the ball rolls cleanly once the dots
+   end. Of the kicks that gain ground with the pebble at least 60% out, 47% on Waterhole Bank and 33%
+   on Star Ridge park over half a radius from any arrow, and under 1% elsewhere. Finding the arrows
+   from the whole kick would allow for it, and make those two hills easier.
+3. **Should a ball that parks past the hollow be carried back?** It's kicked from there, and from the
+   far slope almost every kick goes over the top. One that does go over is carried back.
+4. **Should a climb outlast a reload?** The browser asks first, but a phone may close the tab without
+   asking. Saving each kick's pebble and strength would be enough to play the climb back.
+5. **Should a hill's tracing be shown even to a player who leaves at once?** One who picks a hill or
+   starts over in the 1.4 seconds before it comes out never sees it.
+
 ## The rules
 
 The brief in SPEC.md gives the first three, and the rest were decided here.
@@ -59,7 +80,8 @@ range that isn't proved is checked at run time.
   ball that's called parked stays within half a radius for ten seconds, and so does one that wins.
   The game finds that out by playing those seconds ahead, so the rule is checked on every call. The
   check refuses no ball that's balanced, gripping and still, and would stay, and no such ball is
-  called unsettled. That it parks promptly is only tested.
+  called unsettled. That it parks promptly is only tested. A ball that rests right on the edge of the
+  clay has grip at one tick and none at the next, so it waits for the last look, and can miss that.
 - **Kicks** (round.stet). A kick is accepted exactly when the player is aiming, and takes one attempt.
   Nothing else takes or gives one, and there's never an eleventh. A kick is over by its 4,800th tick.
 - **The pebble** (round.stet). Packing works while the player is aiming, and otherwise changes nothing.
@@ -67,29 +89,32 @@ range that isn't proved is checked at run time.
 - **Winning** (round.stet, words.stet). A hill is won exactly when the last kick parked in the hollow.
   No place outside the hollow counts as 100% of the way up.
 - **Endings** (roll.stet, round.stet). A kick ends as soon as the ball is past either end of the hill.
-  It's called rolled away only past the bottom, over the top only past the top, and unsettled only
-  after 20 seconds on the hill. The first kick is from the foot. Each later one is from where the last
-  parked, from the foot if that rolled away, and otherwise from where that was kicked.
+  It's called parked only on the hill, rolled away only past the bottom, over the top only past the
+  top, and unsettled only after 20 seconds on the hill. The first kick is from the foot. Each later one
+  is from where the last parked, from the foot if that rolled away, and otherwise from where that was
+  kicked.
 - **Frame rates** (roll.stet, round.stet). A kick's path and ending depend only on its hill, the ball
   that was kicked and the strength, whenever its ticks come and whatever is done between them. That
   the page supplies those ticks, and how fast, is only tested.
 - **Scores** (scores.stet). A best is from 1 to 10, whatever is stored. Recording a round that was won
   keeps the lower of the attempts that it used and its hill's best, and leaves the other hills' alone.
-  Recording any other round changes nothing.
+  Recording any other round changes nothing. Reading the scores from storage is only tested.
 - **The tracing** (roll.stet, round.stet, tracing.stet). A kick's path has the pebble's place at the
   start, sixty times a second and at the end, and nothing else. Each line to be inked is the start of
   its own kick's path, and a finished tracing has every path in full. Painting them is only tested.
 - **What the page may do** (app.stet, referee.stet, game.stet). These cover every handler and task,
   and rest on Stet's experimental model of a page.
   - Only referee.stet can change the round. Packing, kicking and moving the ball there keep the hill
-    and the kicks that are over, and only a kick that's accepted changes the attempts, by one.
+    and the kicks that are over, and only a kick that's accepted changes the attempts, by one. That
+    kick has the strength that the referee was given, and the pebble as it was packed.
   - Starting a hill leaves a climb that's under way alone. Giving one up comes only after a yes in a
-    dialog. What that dialog asks isn't proved.
+    dialog. What that dialog asks isn't proved, and that it's open only during a climb is a
+    `tested claim` in header.stet.
   - The frame loop never kicks, packs or starts a hill.
   - Only `record_win` and the sound's `toggle` write to the browser's storage. That the first is called
     on a win, and that each saves just what it should, is only tested.
-  - A function that's added to referee.stet could still put back an earlier round, so give it claims
-    like its neighbors'.
+  - A function that's added to referee.stet could still reset the round or put back an earlier one, so
+    give it claims like its neighbors'. A `tested claim` in game.stet notices if a test runs it.
 
 ## What's only tested
 
@@ -99,16 +124,17 @@ range that isn't proved is checked at run time.
   would stay, and otherwise roll on. The quarter of a second, and the creep onto clay, are tested too.
 - **Time.** Kicks are played at five frame rates from 2 to 144 a second, and with the tab hidden for up
   to a day. A short kick takes its own time, and a long one is hurried.
-- **Saved scores.** A win is saved and shown, beside bad numbers in storage and another tab's win.
-- **The tracing's picture.** Generated climbs fit on the sheet. One random climb on each hill is played
-  in the page, and its legend and samples of its ink are read back. That only a round that's over has
-  a tracing is a `tested claim` in game.stet.
+- **Saved scores.** A win is saved and shown, beside bad values in storage and another tab's win.
+- **The camera.** The ball is on the screen all through generated climbs, at any pace and size.
+- **The tracing's picture.** Generated climbs and their numbers fit on the sheet. One random climb on
+  each hill is played in the page, and its legend and samples of its ink are read back. That only a
+  round that's over has a tracing is a `tested claim` in game.stet.
 - **The hills.** Each can be won within par, and a plain ball that's kicked from the foot rolls back.
-- **The page.** Tests drag, pull, press keys, interrupt gestures and play whole hills. They read back
-  the figures, and sample pixels of the close-up, the arrows, the dots, the map and the tracing.
+- **The page.** Tests drag, pull, press keys, interrupt gestures, reload and play whole hills. They
+  read back the figures, and sample pixels of the close-up, the arrows, the dots, the map and the
+  tracing.
 
-The arrows assume that the ball rolls cleanly once the dots end, so a later skid on clay can make them
-wrong. The scenery was checked by eye, and nobody has listened to the sound.
+The scenery was checked by eye, and nobody has listened to the sound.
 
 ## The code
 
