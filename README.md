@@ -17,30 +17,10 @@ It's written in Stet, whose pages are experimental. It has been tried only in Ch
     stet test           # runs the tests, which need Node 22.15 or later, and Chromium
     stet release        # writes the site to site/dist
 
-## Open questions
-
-The brief doesn't settle these. A kick is given as Direction, Off center, Strength, and the figures
-are from 434,000 random kicks.
-
-1. **Is ten seconds long enough to judge that a ball stays put?** One parked ball in 80 would move more
-   than half its radius within two minutes, and one in 290 more than seven radii. On The Terraces,
-   209, 100, 47 parks a ball that would start to leave after 13 seconds, and go 11 radii. Three wins in
-   3,057 would have left the hollow. Looking further ahead would refuse most of these, and make more
-   kicks end as unsettled.
-2. **Should the arrows allow for a late skid?** They assume that the ball rolls cleanly once the dots
-   end. Of the kicks that gain ground with the pebble at least 60% out, 47% on Waterhole Bank and 33%
-   on Star Ridge park over half a radius from any arrow, and under 1% elsewhere. Finding the arrows
-   from the whole kick would allow for it, and make those two hills easier.
-3. **Should a ball that parks past the hollow be carried back?** It's kicked from there, and from the
-   far slope almost every kick goes over the top. One that does go over is carried back.
-4. **Should a climb outlast a reload?** The browser asks first, but a phone may close the tab without
-   asking. Saving each kick's pebble and strength would be enough to play the climb back.
-5. **Should a hill's tracing be shown even to a player who leaves at once?** One who picks a hill or
-   starts over in the 1.4 seconds before it comes out never sees it.
-
 ## The rules
 
-The brief in SPEC.md gives the first three, and the rest were decided here.
+The brief in SPEC.md gives the rules on balance and grip, attempts and moving the pebble. The rest were
+decided since. A kick is given as Direction, Off center, Strength.
 
 - A ball is parked only when its weight is balanced over the contact point and the ground has enough
   grip. Balanced means within a hundredth of the ball's radius. It also has to stay still for a
@@ -48,21 +28,31 @@ The brief in SPEC.md gives the first three, and the rest were decided here.
 - A ball is parked only if it would stay: left alone for ten more seconds, it never gets more than half
   its radius from where it was called parked. One that only hesitates is still rolling, in the same
   kick, and is judged again after each further quarter of a second that it's steady. Those ten seconds
-  are worked out at once, and don't count toward the kick's 20. A ball that creeps by less than half a
-  radius in that time does park, even if it would go further in the end.
+  are worked out at once, and don't count toward the kick's 20.
+- Ten seconds is the measure of staying put, for a win too. A ball that creeps by less than half a
+  radius in that time does park, even if it would go further in the end. In 434,000 random kicks, one
+  parked ball in 80 would have done so within two minutes, and 3 wins of 3,057 would have left the
+  hollow. On The Terraces, 209, 100, 47 parks a ball that would leave after 13 seconds, and go 11 radii.
 - When a kick's 20 seconds are up, the ball gets a last look. If it's balanced, gripping and still, and
   would stay, it's parked, however briefly it has been so, and even against the edge of the clay.
 - Each kick uses exactly one of ten attempts.
 - The pebble can be moved only between kicks. The beetle holds the ball then, so it doesn't roll.
-- A hill is won by parking in the lit hollow at the top, even on the tenth kick. A ball that parks
-  past the hollow is said to have, and is kicked from there.
-- A ball that rolls off the bottom is carried back to the foot. One that goes over the top, or hasn't
-  parked in 20 seconds of its own time, is carried back to where it was kicked. The kick still counts.
+- A hill is won by parking in the lit hollow at the top, even on the tenth kick.
+- A ball that rolls off the bottom is carried back to the foot. One that goes over the top, parks past
+  the hollow, or hasn't parked in 20 seconds of its own time, is carried back to where it was kicked,
+  with its pebble as it was at that kick. The kick still counts, and the tracing has its whole path.
+- No kick is ever made from past the hollow.
+- The arrows assume that the ball rolls cleanly once the dots end, since arrows that were found from the
+  whole kick would give its end away. A late skid is the risk of clay. Of the kicks that gain ground
+  with the pebble at least 60% out, 47% on Waterhole Bank and 33% on Star Ridge park over half a radius
+  from any arrow, and under 1% elsewhere.
 - A kick that lasts over four seconds is played faster, and one waits while its tab is hidden. Neither
   changes how it ends, and nor does the frame rate.
 - Any hill can be played at any time, but leaving a climb that's under way asks first, and so does
   reloading or closing the tab. The best scores and the sound setting are kept in the browser, but a
-  climb isn't.
+  climb isn't, so it's lost if a phone closes the tab without asking.
+- The tracing comes out 1.4 seconds after a hill ends. A player who picks a hill or starts over before
+  then isn't shown it.
 - The ball rolls on while the player is asked about giving up. If that ends the climb, the question goes.
 - A best score is the fewest kicks in which that hill was won. Anything stored that isn't a whole number
   from 1 to 10 counts as no score, for that hill alone, and the next win replaces it.
