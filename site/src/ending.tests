@@ -67,6 +67,57 @@ test "ten kicks that fall short end with a tracing too, and there's no eleventh"
   expect kicks_left(tab) == "10 kicks left" and tab.value("Off center") == "100"
 }
 
+const stopped_past = "It stopped past the hollow. She has carried it back to where she kicked it."
+
+// Three kicks up First Rise, after which 315, 100, 100 parks past the hollow.
+fn approach_the_hollow() -> BrowserTab {
+  tab = open_game()
+  tab.resize(360, 680)
+  play(tab, [(210, 72), (0, 72), (300, 52)])
+  expect status(tab).ends_with(", 80% of the way up.")
+  tab
+}
+
+test "a ball that parks past the hollow costs one kick, and the hill can still be won" {
+  set_time_limit(2m)
+  tab = approach_the_hollow()
+  play(tab, [(315, 100)])
+  expect status(tab) == stopped_past and kicks_left(tab) == "6 kicks left"
+  expect tab.value("Direction") == "315" and tab.value("Off center") == "100"
+  expect tab.texts(css(".checks dd"))[1] == "Holds on 14° earth"
+
+  play(tab, [(0, 52)])
+  expect status(tab) == "Home in 5 kicks!"
+  expect tab.texts(css(".hill > *")) == ["First Rise", "Par 4 · Best 5"]
+  wait(7s)
+  expect tab.texts(css(".legend li")) == [
+    "Strength 72: parked at 32%",
+    "Strength 72: parked at 61%",
+    "Strength 52: parked at 80%",
+    "Strength 100: parked past the hollow",
+    "Strength 52: home",
+  ]
+
+  expect_inked(tab, played(:first_rise, [(210, 72), (0, 72), (300, 52), (315, 100), (0, 52)]))
+}
+
+test "a tenth kick that parks past the hollow ends the climb with no score" {
+  set_time_limit(3m)
+  tab = approach_the_hollow()
+  for left in reverse 0..7 {
+    play(tab, [(315, 100)])
+    expect status(tab) == if left > 0 { stopped_past } else { "Out of kicks" }
+    expect kicks_left(tab) == "{words.kicks(left)} left"
+  }
+
+  wait(2s)
+  legend = tab.texts(css(".legend li"))
+  expect legend.size == 10
+  expect legend[3..].all(line => line == "Strength 100: parked past the hollow")
+  expect tab.texts(css(".hill > *")) == ["First Rise", "Par 4"]
+  expect tab.stored(:local, "scores") is none
+}
+
 // Whether the drawing of this kick could hide a point of an earlier one.
 fn may_cover(kick: Kick, point: Vector) -> Bool {
   (kick.roll.ball.center - point).length() < 1.3

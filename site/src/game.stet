@@ -6,6 +6,7 @@ import ./hills { Hill }
 import ./pebble { Degrees, Pebble, Percent }
 import ./pull { Pull }
 import ./referee
+import ./round { is_carried_back }
 import ./sound
 import ./stage { Stage }
 import ./vector { xy }
@@ -125,7 +126,9 @@ fn tick() {
 fn end_kick() {
   is_home = referee.round.phase is :home
   if is_home { referee.record_win() }
-  if referee.round.kicks.last() is some(last) { sound.ending(last.ending, is_home) }
+  if referee.round.kicks.last() is some(last) {
+    sound.ending(is_home, is_carried_back(referee.round.hill, last.ending))
+  }
 }
 
 // A kick that drags on is played faster and faster, up to two and a half times.

@@ -69,3 +69,5 @@ pub fn Course.foot(self) -> Spot { @ground.at(@start) }
 pub fn Course.burrow(self) -> Spot { @ground.at((@hollow_from + @hollow_to) / 2.0) }
 
 pub fn Course.is_in_hollow(self, spot: Spot) -> Bool { @hollow_from <= spot.distance <= @hollow_to }
+
+pub fn Course.is_past_hollow(self, spot: Spot) -> Bool { spot.distance > @hollow_to }

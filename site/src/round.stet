@@ -67,6 +67,7 @@ spec fn is_placed_after(ball: Ball, last: Kick?, hill: Hill) -> Bool {
   at_foot = Ball.resting_on(hill.course().foot(), ball.pebble)
   kick = last else return identical(ball, at_foot)
   place = match kick.ending {
+    :parked(_) if kick.roll.ball.under.distance > hill.course().hollow_to => kick.roll.start
     :parked(_) => kick.roll.ball
     :rolled_away => Ball { ..at_foot, turn: kick.roll.start.turn }
     :overshot | :restless => kick.roll.start
@@ -84,6 +85,12 @@ pub fn Round.new(hill: Hill, pebble: Pebble) -> Round {
 
 pub fn is_home(hill: Hill, ending: Ending) -> Bool {
   ending is :parked(parked) and hill.course().is_in_hollow(parked.ball.under)
+}
+
+// Whether the beetle has to fetch the ball, which she leaves only if it parked where it's of use.
+pub fn is_carried_back(hill: Hill, ending: Ending) -> Bool {
+  :parked(parked) = ending else return true
+  hill.course().is_past_hollow(parked.ball.under)
 }
 
 // The ball as it is now.
@@ -161,14 +168,14 @@ pub fn Round.advance(edit self) {
   }
 }
 
-// Where the next kick starts. If the ball didn't park, the beetle carries it back, to the foot if
-// it went that way and otherwise to where she kicked it.
+// Where the next kick starts. A ball that's carried back goes to the foot if it went that way, and
+// otherwise to where it was kicked.
 fn left_by(kick: Kick, hill: Hill) -> Ball {
-  claim if kick.ending is :parked(_) { is_balanced(result) and has_grip(result.under) }
+  claim is_carried_back(hill, kick.ending) or (is_balanced(result) and has_grip(result.under))
 
   start = kick.roll.start
   match kick.ending {
-    :parked(parked) => parked.ball
+    :parked(parked) => if is_carried_back(hill, kick.ending) { start } else { parked.ball }
     :rolled_away => Ball { ..Ball.resting_on(hill.course().foot(), start.pebble), turn: start.turn }
     :overshot | :restless => start
   }

@@ -101,15 +101,30 @@ test "a ball that's held on a steep perch, or plain on the level, parks without 
   expect plain.kicks[0].roll.ticks == 694
 }
 
-test "a ball that parks beyond the hollow is said to be past it" {
+const stopped_past = "It stopped past the hollow. She has carried it back to where she kicked it."
+
+test "a ball that parks beyond the hollow is said to be past it, and is brought back" {
   var round = Round(:waterhole, Pebble {})
   for (bearing, offset, strength) in [(149, 51, 94), (345, 60, 88), (90, 100, 96), (107, 100, 71)] {
     play_kick(edit round, bearing, strength, offset: offset)
   }
 
-  expect round.phase is :aiming and round.held.under.distance > round.hill.course().hollow_to
-  expect status(round) == "Parked on 13° earth, past the hollow."
+  roll = round.kicks[3].roll
+  expect round.phase is :aiming and roll.ball.under.distance > round.hill.course().hollow_to
+  expect round.held == roll.start and round.held.pebble_bearing() == 107 and round.kicks_left == 6
+  expect status(round) == stopped_past
   expect outcome(round.hill, round.kicks[3].ending) == "parked past the hollow"
+}
+
+test "a ball that stops a hair past the hollow is brought back, and the next kick can win" {
+  var round = played(:waterhole, [(315, 34), (135, 100), (330, 98), (210, 100)])
+  expect round.kicks.map(kick => outcome(:waterhole, kick.ending))
+    == ["parked at 13%", "parked at 37%", "parked at 63%", "parked at 89%"]
+
+  play_kick(edit round, 300, 46)
+  expect status(round) == stopped_past and round.kicks_left == 5
+  play_kick(edit round, 300, 47)
+  expect status(round) == "Home in 6 kicks!"
 }
 
 type Move = pack(Pebble) | kick(Strength) | wait(u8)

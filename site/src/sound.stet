@@ -1,7 +1,6 @@
 // The game's few sounds, which are all made of plain tones.
 import browser
 import storage
-import ./roll { Ending }
 
 pub live is_muted = storage.slot("muted", false)
 
@@ -14,13 +13,13 @@ pub fn kick(strength: Int) { tone(170.0 + F64(strength), 55.0, 0.18, 0.35) }
 
 pub fn thud(jolt: F64) { tone(120.0, 45.0, 0.12, min(0.05 * jolt, 0.35)) }
 
-pub fn ending(how: Ending, is_home: Bool) {
+pub fn ending(is_home: Bool, is_carried_back: Bool) {
   if is_home {
     chime([523.25, 659.25, 783.99, 1046.5])
-  } else if how is :parked(_) {
-    chime([587.33, 880.0])
-  } else {
+  } else if is_carried_back {
     tone(330.0, 150.0, 0.6, 0.12)
+  } else {
+    chime([587.33, 880.0])
   }
 }
 

@@ -4,7 +4,7 @@ import ./ball { Ball }
 import ./camera { keeping_in_view }
 import ./dust { Dust }
 import ./ground { Ground, Spot }
-import ./round { Phase, Round }
+import ./round { Phase, Round, is_carried_back }
 import ./vector { Vector, xy }
 
 // While the player aims, the ball sits to the left so that the way ahead is in view.
@@ -63,7 +63,7 @@ pub fn Stage.follow(edit self, round: Round, wind_up: F64, seconds: F64) {
 fn Stage.follow_ball(edit self, round: Round, seconds: F64) {
   if round.kicks.size > @kicks_seen and round.kicks.last() is some(kick) {
     @kicks_seen = round.kicks.size
-    if kick.ending is not :parked(_) { @carry = Carry { from: kick.roll.ball } }
+    if is_carried_back(round.hill, kick.ending) { @carry = Carry { from: kick.roll.ball } }
   }
 
   @ball = round.ball()

@@ -18,6 +18,21 @@ test "a lost ball is flown back, and then the beetle lands behind it" {
   expect stage.beetle.flight < 0.01 and stage.beetle.point.x < round.held.center.x - 1.0
 }
 
+test "a ball that parks past the hollow is flown back, and one that parks short of it is left" {
+  var round = played(:first_rise, route(:first_rise)[..3])
+  var stage = Stage(round)
+  stage.follow(round, 0.5, 0.1)
+  expect stage.carry is none and stage.ball == round.held
+
+  play_kick(edit round, 315, 100)
+  stage.follow(round, 0.5, 0.1)
+  expect stage.ball.under.distance.is_near(round.kicks[3].roll.ball.under.distance, 0.5)
+  for _ in 0..5 { stage.follow(round, 0.5, 0.1) }
+  expect stage.ball.gap() > 2.0
+  for _ in 0..8 { stage.follow(round, 0.5, 0.1) }
+  expect stage.ball == round.kicks[3].roll.start
+}
+
 test "a kick cuts the flight short, so that the real ball is the one that's shown" {
   var (round, stage) = after_a_loss()
   expect round.kick(50)

@@ -22,7 +22,7 @@ pub fn percent_climbed(hill: Hill, spot: Spot) -> Int? {
   claim (result is none) == (spot.distance > hill.course().hollow_to)
 
   course = hill.course()
-  if spot.distance > course.hollow_to { return none }
+  if course.is_past_hollow(spot) { return none }
   if course.is_in_hollow(spot) { return 100 }
   share = (spot.distance - course.start) / (course.hollow_from - course.start)
   (100.0 * share).floor().to_int_clamped(0, 99)
@@ -61,11 +61,10 @@ pub fn status(round: Round) -> Text {
 
 fn last_kick(round: Round) -> Text {
   kick = round.kicks.last() else return advice(round.hill)
-  spot = round.held.under
   match kick.ending {
-    :parked(_) => match percent_climbed(round.hill, spot) {
-      some(percent) => "Parked on {ground_at(spot)}, {percent}% of the way up."
-      none => "Parked on {ground_at(spot)}, past the hollow."
+    :parked(parked) => match percent_climbed(round.hill, parked.ball.under) {
+      some(percent) => "Parked on {ground_at(parked.ball.under)}, {percent}% of the way up."
+      none => "It stopped past the hollow. She has carried it back to where she kicked it."
     }
     :rolled_away => "It rolled off the bottom. She has carried it back to the foot."
     :overshot => "It went over the top! She has carried it back to where she kicked it."
