@@ -81,8 +81,10 @@ range that isn't proved is checked at run time.
 - **Endings** (roll.stet, round.stet). A kick ends as soon as the ball is past either end of the hill.
   It's called parked only on the hill, rolled away only past the bottom, over the top only past the
   top, and unsettled only after 20 seconds on the hill. The first kick is from the foot. Each later one
-  is from where the last parked, from the foot if that rolled away, and otherwise from where that was
-  kicked.
+  is from where the last parked, unless that was past the hollow, from the foot if it rolled away, and
+  otherwise from where it was kicked.
+- **Past the hollow** (round.stet). No kick is ever made from there. A ball that parks there is put back
+  as it was kicked, with the same pebble. Showing it carried, and what's said of it, are only tested.
 - **Frame rates** (roll.stet, round.stet). A kick's path and ending depend only on its hill, the ball
   that was kicked and the strength, whenever its ticks come and whatever is done between them. That
   the page supplies those ticks, and how fast, is only tested.

@@ -40,6 +40,12 @@ pub type Round {
   claim is_placed_after(@held, @kicks.last(), @hill)
   claim every i, kick in @kicks { is_placed_after(kick.roll.start, @kicks.get(i - 1), @hill) }
 
+  // No kick is ever made from past the hollow.
+  claim not (@held.under.distance > @hill.course().hollow_to)
+  claim every kick in @kicks {
+    not (kick.roll.start.under.distance > @hill.course().hollow_to)
+  }
+
   // Whenever its ticks came, and whatever was done between them, a kick has gone as it would alone.
   claim if @phase is :rolling(roll) { is_undisturbed(roll, none, @hill.course()) }
   claim every kick in @kicks { is_undisturbed(kick.roll, kick.ending, @hill.course()) }
@@ -172,6 +178,10 @@ pub fn Round.advance(edit self) {
 // otherwise to where it was kicked.
 fn left_by(kick: Kick, hill: Hill) -> Ball {
   claim is_carried_back(hill, kick.ending) or (is_balanced(result) and has_grip(result.under))
+  claim hill.course().is_past_hollow(kick.roll.start.under)
+    or not hill.course().is_past_hollow(result.under)
+
+  prove not hill.course().is_past_hollow(hill.course().foot()) by { cases hill }
 
   start = kick.roll.start
   match kick.ending {
