@@ -89,6 +89,20 @@ test "a ball that comes to rest on the grass at the edge of the clay is parked" 
 
   // The clay begins 9.47 along the 68.9 from the foot to the hollow.
   expect status(round) == "Parked on 9° grass, 13% of the way up."
+  expect round.kicks[0].roll.ticks <= 5 * 240
+}
+
+// It gets there after 15 seconds, and at 20 it happens to be on the clay.
+test "a ball that comes to rest against the clay late in its kick isn't called unsettled" {
+  round = first_kick(:waterhole, 130, 56, 44)
+  expect status(round) == "Parked on 9° grass, 13% of the way up."
+  expect round.kicks[0].roll.ticks <= 18 * 240
+}
+
+// It's at rest within 14 seconds, and never touches the clay that it leans toward.
+test "a ball that comes to rest just short of the clay isn't kept waiting" {
+  round = first_kick(:waterhole, 43, 49, 94)
+  expect round.kicks[0].ending is :parked(_) and round.kicks[0].roll.ticks <= 16 * 240
 }
 
 test "a ball that's held on a steep perch, or plain on the level, parks without delay" {
