@@ -43,11 +43,15 @@ spec fn left_alone(ball: Ball, ground: Ground, ticks: Int) -> Ball {
   if ticks <= 0 { ball } else { left_alone(ball, ground, ticks - 1).advanced(ground) }
 }
 
-// Left alone for ten seconds, the ball never gets more than half its radius from where it is.
-pub spec fn stays_put(ball: Ball, ground: Ground) -> Bool {
-  every ticks in 1..=10 * ticks_per_second {
+// Left alone for this many ticks, the ball never gets more than half its radius from where it is.
+pub spec fn stays_for(ball: Ball, ground: Ground, duration: Int) -> Bool {
+  every ticks in 1..=duration {
     (left_alone(ball, ground, ticks).center - ball.center).length() <= 0.5
   }
+}
+
+pub spec fn stays_put(ball: Ball, ground: Ground) -> Bool {
+  stays_for(ball, ground, 10 * ticks_per_second)
 }
 
 // Lets a copy of the ball go on, to see what it would do.

@@ -1,7 +1,7 @@
 // One kick, from the moment that the beetle lets go until it ends.
 import ./ball { Ball, Strength, ticks_per_second }
 import ./hills { Course }
-import ./parking { Parked, is_creeping_off_grip, is_poised, park, stays_put }
+import ./parking { Parked, has_grip, is_creeping_off_grip, is_poised, park, stays_for, stays_put }
 import ./vector { Vector }
 
 // A ball has to be steady for this long before it can park. If it wouldn't stay, it's tried again
@@ -126,6 +126,29 @@ pub proof fn stays_ended(start: Ball, strength: Strength, course: Course, ticks:
   )
 
   if later > ticks { stays_ended(start, strength, course, ticks, later - 1) }
+}
+
+// The ball could park and has nowhere to go, or else it's on the edge of the clay, where it may
+// slip at any moment.
+spec fn is_at_rest(roll: Roll, course: Course) -> Bool {
+  (ball, ground) = (roll.ball, course.ground)
+  if is_poised(ball) {
+    stays_put(ball, ground) and stays_for(ball, ground, 20 * ticks_per_second - roll.ticks)
+  } else {
+    has_grip(ground.at(ball.under.distance - 0.03))
+      != has_grip(ground.at(ball.under.distance + 0.03))
+  }
+}
+
+// Once a ball has been at rest for a quarter of a second, its kick is over by the first moment at
+// which it's balanced, gripping and still.
+pub proof fn is_never_left_waiting(start: Ball, strength: Strength, course: Course, now: Int) {
+  require now >= 60 and is_poised(replayed(start, strength, course, now).0.ball)
+  require every ticks in now - 59..=now {
+    is_at_rest(replayed(start, strength, course, ticks).0, course)
+  }
+
+  claim replayed(start, strength, course, now).1 is not none
 }
 
 // Plays the kick to its end at once.

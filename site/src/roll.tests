@@ -100,6 +100,53 @@ test "a ball that pauses is parked there and then if it would stay, and otherwis
   }
 }
 
+// A ball that has stalled within an eighth of its radius of either end of a stretch of clay.
+data EdgeStall { edge: u8, gap: i8, offset: Percent, is_pebble_high: Bool, nudge: i8 }
+
+fn EdgeStall.begin(self) -> (Course, Roll) {
+  course = (if @edge % 2 == 0 { Hill.waterhole } else { Hill.star_ridge }).course()
+  spots = course.ground.survey(0.0, course.hollow_to, 0.01)
+  var edges = List<F64>()
+  for i in 1..spots.size {
+    if (spots[i].surface == :clay) != (spots[i - 1].surface == :clay) {
+      edges.push(spots[i].distance)
+    }
+  }
+
+  spot = course.ground.at(edges[Int(@edge) / 2 % edges.size] + F64(@gap) / 1000.0)
+  (course, stalled(spot, @offset, @is_pebble_high, F64(@nudge) / 800.0))
+}
+
+// Where a ball is at each tick of the next 30 seconds, if nothing ever stops it.
+fn unstopped(start: Ball, course: Course) -> List<Ball> {
+  var balls: List<Ball> = [start]
+  for tick in 0..30 * ticks_per_second { balls.push(balls[tick].advanced(course.ground)) }
+  balls
+}
+
+fn keeps_within(balls: [Ball], room: F64) -> Bool {
+  balls.all(ball => (ball.center - balls[0].center).length() <= room)
+}
+
+// Rest is judged here as a player would judge it, by how far the ball moves.
+test "a ball that comes to rest by the clay parks within two seconds, if it would stay" (
+  stall: EdgeStall,
+) {
+  var (course, roll) = stall.begin()
+  balls = unstopped(roll.ball, course)
+  ending = roll.finish(course)
+  for rest in 0..=18 * ticks_per_second by 24 {
+    deadline = rest + 2 * ticks_per_second
+    if not keeps_within(balls[rest..=deadline], 0.01) { continue }
+    for tick in reverse rest + 60..=deadline {
+      if not is_poised(balls[tick]) { continue }
+      if not keeps_within(balls[rest..=max(tick + 2400, 4800)], 0.48) { break }
+      expect ending is :parked(_) and roll.ticks <= deadline
+      return
+    }
+  }
+}
+
 // It's steady all the way, so nothing but a later look ahead can park it.
 test "a ball that's refused while it creeps still parks once it's near its rest" {
   course = Hill.dunes.course()
