@@ -23,8 +23,8 @@ The brief in SPEC.md gives the rules on balance and grip, attempts and moving th
 decided since. A kick is given as Direction, Off center, Strength.
 
 - A ball is parked only when its weight is balanced over the contact point and the ground has enough
-  grip. Balanced means within a hundredth of the ball's radius. It also has to stay still for a
-  quarter of a second, and not be about to creep onto ground that has no grip.
+  grip. Balanced means within a hundredth of the ball's radius. It also has to have been still, or on
+  the edge of the clay, for a quarter of a second.
 - A ball is parked only if it would stay: left alone for ten more seconds, it never gets more than half
   its radius from where it was called parked. One that only hesitates is still rolling, in the same
   kick, and is judged again after each further quarter of a second that it's steady. Those ten seconds
@@ -33,8 +33,15 @@ decided since. A kick is given as Direction, Off center, Strength.
   radius in that time does park, even if it would go further in the end. In 434,000 random kicks, one
   parked ball in 80 would have done so within two minutes, and 3 wins of 3,057 would have left the
   hollow. On The Terraces, 209, 100, 47 parks a ball that would leave after 13 seconds, and go 11 radii.
+- A ball that has come to rest where it could park isn't left waiting for the time to run out. One that
+  rests against the edge of the clay has grip at some moments and none at others. It parks within two
+  seconds of coming to rest, if it would stay, at a moment when it's balanced and has grip. One that's
+  still turning on the spot, off balance, isn't yet at rest.
+- A ball that's creeping toward the clay, or slipping on its edge, isn't at rest either if it would get
+  over half its radius away before the kick's 20 seconds are up. It rolls on, and may park elsewhere.
 - When a kick's 20 seconds are up, the ball gets a last look. If it's balanced, gripping and still, and
-  would stay, it's parked, however briefly it has been so, and even against the edge of the clay.
+  would stay, it's parked, however briefly it has been so. A ball that comes to rest against the clay
+  only in the last two seconds may still miss that, if it's slipping at that moment.
 - Each kick uses exactly one of ten attempts.
 - The pebble can be moved only between kicks. The beetle holds the ball then, so it doesn't roll.
 - A hill is won by parking in the lit hollow at the top, even on the tenth kick.
@@ -70,8 +77,13 @@ range that isn't proved is checked at run time.
   ball that's called parked stays within half a radius for ten seconds, and so does one that wins.
   The game finds that out by playing those seconds ahead, so the rule is checked on every call. The
   check refuses no ball that's balanced, gripping and still, and would stay, and no such ball is
-  called unsettled. That it parks promptly is only tested. A ball that rests right on the edge of the
-  clay has grip at one tick and none at the next, so it waits for the last look, and can miss that.
+  called unsettled. A ball that's creeping toward the clay is parked only if it would also stay for the
+  rest of the kick's 20 seconds.
+- **No waiting** (roll.stet). Call a ball ready when it's balanced, gripping and still. Say that for a
+  quarter of a second it has been ready, or within 0.03 radii of the clay's edge, and that whenever it
+  was ready it would have stayed for ten seconds and for the rest of the kick's 20. Then its kick is
+  over by the next moment at which it's ready. That such a moment comes within two seconds is only
+  tested.
 - **Kicks** (round.stet). A kick is accepted exactly when the player is aiming, and takes one attempt.
   Nothing else takes or gives one, and there's never an eleventh. A kick is over by its 4,800th tick.
 - **The pebble** (round.stet). Packing works while the player is aiming, and otherwise changes nothing.
@@ -113,7 +125,10 @@ range that isn't proved is checked at run time.
 - **The motion.** Gentle rolling is compared with a separate model from Lagrange's equation. Generated
   kicks gain no more than a trace of energy and never sink in.
 - **When a ball parks.** Generated balls that stall near balance park at their first pause if they
-  would stay, and otherwise roll on. The quarter of a second, and the creep onto clay, are tested too.
+  would stay, and otherwise roll on. Those that stall at either end of the clay park within two seconds
+  of coming to rest, as judged by how far they move. A slow model looks at a ball only at its pauses and
+  at 20 seconds. Wherever that parks one, so does the game: no later and within half a radius by the
+  clay, and at the same tick and place on the four hills that have none.
 - **Time.** Kicks are played at five frame rates from 2 to 144 a second, and with the tab hidden for up
   to a day. A short kick takes its own time, and a long one is hurried.
 - **Saved scores.** A win is saved and shown, beside bad values in storage and another tab's win.

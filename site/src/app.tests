@@ -56,6 +56,18 @@ test "a ball that only hesitates at the lip of the hollow wins nothing" {
   expect tab.stored(:local, "scores") is none
 }
 
+// Its 3.7 seconds are played at their own pace.
+test "a ball that rests against the clay gives the controls back without a wait" {
+  tab = open_game()
+  tab.click("3. Waterhole Bank")
+  tab.type("Off center", "43")
+  aim(tab, 267, 33)
+  tab.click("Kick")
+  wait(5s)
+  expect status(tab) == "Parked on 9° grass, 13% of the way up." and tab.is_enabled("Kick")
+  expect tab.texts(css(".checks .met dd")) == ["Over the contact", "Holds on 9° grass"]
+}
+
 // Points at a place in the close-up, given in ball radii from the ball's center.
 fn point_in_ball(tab: BrowserTab, x: F64, y: F64) {
   side = tab.bounding_box(css(".packer")).width

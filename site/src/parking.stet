@@ -16,6 +16,9 @@ const staying_ticks = 10 * ticks_per_second
 const last_creep = 0.12
 const no_lean = 0.0001
 
+// A ball that rests against the clay jitters across its edge by less than this.
+const edge_reach = 0.03
+
 // How far the center of mass is ahead of the contact point, measured on the level. On a slope, the
 // contact point is ahead of the ball's center by the slope's sine.
 pub fn lean(ball: Ball) -> F64 { ball.weight_offset().x - ball.under.slope.sin() }
@@ -55,11 +58,11 @@ pub spec fn stays_put(ball: Ball, ground: Ground) -> Bool {
 }
 
 // Lets a copy of the ball go on, to see what it would do.
-fn would_stay(ball: Ball, ground: Ground) -> Bool {
-  claim result == stays_put(ball, ground)
+pub fn would_stay(ball: Ball, ground: Ground, duration: Int) -> Bool {
+  claim result == stays_for(ball, ground, duration)
 
   var later = ball
-  for done in 0..staying_ticks {
+  for done in 0..duration {
     later = later.advanced(ground)
     prove identical(later, left_alone(ball, ground, done + 1))
     is_near = (later.center - ball.center).length() <= staying_room
@@ -81,7 +84,7 @@ pub fn park(ball: Ball, ground: Ground) -> Parked? {
     == (is_balanced(ball) and has_grip(ball.under) and is_still(ball) and stays_put(ball, ground))
   claim if result is some(parked) { identical(parked.ball, ball) }
 
-  if is_poised(ball) and would_stay(ball, ground) { Parked { ball } } else { none }
+  if is_poised(ball) and would_stay(ball, ground, staying_ticks) { Parked { ball } } else { none }
 }
 
 // No ball is left hanging on a slope that its weight couldn't hold. These sines are those of about
@@ -108,6 +111,13 @@ proof fn balances_within(side: F64, eccentricity: F64, sine: F64) {
 pub fn is_creeping_off_grip(ball: Ball, ground: Ground) -> Bool {
   lean(ball).abs() > no_lean
     and not has_grip(ground.at(ball.under.distance + last_creep * lean(ball).sign()))
+}
+
+// A ball that leans on the clay from here slips back off it again and again, and so has grip at
+// some ticks and none at others.
+pub fn is_on_edge_of_grip(ball: Ball, ground: Ground) -> Bool {
+  distance = ball.under.distance
+  has_grip(ground.at(distance - edge_reach)) != has_grip(ground.at(distance + edge_reach))
 }
 
 // A place where the ball would rock back into balance, and whether the ground could hold it there.

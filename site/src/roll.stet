@@ -1,7 +1,10 @@
 // One kick, from the moment that the beetle lets go until it ends.
 import ./ball { Ball, Strength, ticks_per_second }
 import ./hills { Course }
-import ./parking { Parked, has_grip, is_creeping_off_grip, is_poised, park, stays_for, stays_put }
+import ./parking {
+  Parked, has_grip, is_creeping_off_grip, is_on_edge_of_grip, is_poised, park, stays_for, stays_put,
+  would_stay,
+}
 import ./vector { Vector }
 
 // A ball has to be steady for this long before it can park. If it wouldn't stay, it's tried again
@@ -16,7 +19,9 @@ const preview_ticks = ticks_per_second * 7 / 4
 
 pub type Ending = parked(Parked) | rolled_away | overshot | restless
 
-// `path` has where the pebble has been.
+// `path` has where the pebble has been. `steady_ticks` is how long the ball has been poised without
+// creeping toward the clay. `resting_ticks` is how long it has been poised at all, or on the clay's
+// edge, since it was last judged for that.
 pub type Roll {
   pub readonly start: Ball,
   pub readonly strength: Strength,
@@ -24,7 +29,10 @@ pub type Roll {
   pub readonly path: List<Vector>,
   pub readonly ticks: Int = 0,
   steady_ticks: Int = 0,
+  resting_ticks: Int = 0,
 }
+  claim @resting_ticks >= 0
+
   // The pebble stays where it was packed.
   claim @ball.pebble == @start.pebble
 
@@ -59,6 +67,16 @@ pub fn Roll.advance(edit self, course: Course) -> Ending? {
   // A ball that has come to rest, balanced on ground that grips, is never called unsettled.
   claim if result is some(:restless) { not (is_poised(@ball) and stays_put(@ball, course.ground)) }
 
+  // A ball's rest is counted, and after a quarter of a second it parks as soon as it's poised.
+  claim if result is none and is_at_rest(self, course) {
+    @resting_ticks == old @resting_ticks + 1 and not (@resting_ticks >= 60 and is_poised(@ball))
+  }
+
+  // A ball that's creeping toward the clay isn't parked if it would slide away in the kick's time.
+  claim if result is some(:parked(_)) and is_creeping_off_grip(@ball, course.ground) {
+    stays_for(@ball, course.ground, 20 * ticks_per_second - @ticks)
+  }
+
   // The path gains the pebble's place sixty times a second and at the end, and nothing else.
   claim if result is not none or @ticks % (ticks_per_second / 60) == 0 {
     identical(@path, old @path + [@ball.pebble_point()])
@@ -74,22 +92,30 @@ pub fn Roll.advance(edit self, course: Course) -> Ending? {
   @ticks += 1
   is_steady = is_poised(@ball) and not is_creeping_off_grip(@ball, course.ground)
   @steady_ticks = if is_steady { @steady_ticks + 1 } else { 0 }
+  is_resting = is_poised(@ball) or is_on_edge_of_grip(@ball, course.ground)
+  @resting_ticks = if is_resting { @resting_ticks + 1 } else { 0 }
   ending = @ending(course)
+  if @has_rested() { @resting_ticks = 0 }
   if ending is not none or @ticks % ticks_per_mark == 0 { @path.push(@ball.pebble_point()) }
   ending
 }
+
+fn Roll.has_rested(self) -> Bool { @resting_ticks >= settling_ticks and is_poised(@ball) }
 
 fn Roll.ending(self, course: Course) -> Ending? {
   if @ball.under.distance < 0.0 { return :rolled_away }
   if @ball.under.distance > course.ground.length { return :overshot }
   has_settled = @steady_ticks > 0 and @steady_ticks % settling_ticks == 0
 
-  // A ball can rest against the edge of the clay and never count as steady, so it gets a last look.
+  // A ball may come to rest only just in time, so it gets a last look.
   is_time_up = @ticks >= longest_roll
-  if (has_settled or is_time_up) and park(@ball, course.ground) is some(parked) {
-    return :parked(parked)
-  }
 
+  // One that rests by the clay may never count as steady. It needn't wait for that look, unless it
+  // would leave before then.
+  is_due = has_settled
+    or is_time_up
+    or (@has_rested() and would_stay(@ball, course.ground, longest_roll - @ticks))
+  if is_due and park(@ball, course.ground) is some(parked) { return :parked(parked) }
   if is_time_up { return :restless }
   none
 }
@@ -148,7 +174,29 @@ pub proof fn is_never_left_waiting(start: Ball, strength: Strength, course: Cour
     is_at_rest(replayed(start, strength, course, ticks).0, course)
   }
 
+  require every ticks in now - 60..now {
+    a_tick_later(replayed(start, strength, course, ticks).0, course) returns _
+  }
+
   claim replayed(start, strength, course, now).1 is not none
+
+  counts_its_rest(start, strength, course, now - 60, now - 1)
+}
+
+proof fn counts_its_rest(start: Ball, strength: Strength, course: Course, from: Int, to: Int) {
+  require 0 <= from <= to
+  require every ticks in from + 1..=to {
+    is_at_rest(replayed(start, strength, course, ticks).0, course)
+  }
+
+  require every ticks in from..to {
+    a_tick_later(replayed(start, strength, course, ticks).0, course) returns _
+  }
+
+  claim replayed(start, strength, course, to).1 is not none
+    or replayed(start, strength, course, to).0.resting_ticks >= to - from
+
+  if to > from { counts_its_rest(start, strength, course, from, to - 1) }
 }
 
 // Plays the kick to its end at once.

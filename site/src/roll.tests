@@ -79,6 +79,25 @@ fn first_pause(start: Ball, course: Course) -> (Int, Ball)? {
   none
 }
 
+fn is_by_the_clay(ball: Ball, course: Course) -> Bool {
+  [-0.2, 0.2].any(gap => course.ground.at(ball.under.distance + gap).surface == :clay)
+}
+
+// Only by the clay may a ball be parked before it pauses.
+fn expect_judged_at_its_pause(take roll: Roll, course: Course) {
+  (tick, paused) = first_pause(roll.ball, course) else return
+  ending = roll.finish(course)
+  if roll.ticks < tick {
+    expect ending is :parked(_) and is_by_the_clay(roll.ball, course)
+    expect (roll.ball.center - paused.center).length() <= 0.5
+  } else if drift(paused, course) <= 0.5 {
+    expect ending is :parked(_) and roll.ticks == tick and roll.ball == paused
+  } else {
+    expect roll.ticks > tick or (tick == 4800 and ending is :restless)
+    if ending is :parked(parked) { expect drift(parked.ball, course) <= 0.5 }
+  }
+}
+
 // Few kicks hesitate, so this starts from the moment at which one might.
 test "a ball that pauses is parked there and then if it would stay, and otherwise rolls on" (
   hill: Hill,
@@ -89,15 +108,7 @@ test "a ball that pauses is parked there and then if it would stay, and otherwis
 ) {
   course = hill.course()
   spot = course.ground.at(course.hollow_to * F64(place) / 255.0)
-  var roll = stalled(spot, offset, is_pebble_high, F64(nudge) / 4000.0)
-  (tick, paused) = first_pause(roll.ball, course) else return
-  ending = roll.finish(course)
-  if drift(paused, course) <= 0.5 {
-    expect ending is :parked(_) and roll.ticks == tick and roll.ball == paused
-  } else {
-    expect roll.ticks > tick or (tick == 4800 and ending is :restless)
-    if ending is :parked(parked) { expect drift(parked.ball, course) <= 0.5 }
-  }
+  expect_judged_at_its_pause(stalled(spot, offset, is_pebble_high, F64(nudge) / 4000.0), course)
 }
 
 // A ball that has stalled within an eighth of its radius of either end of a stretch of clay.
@@ -115,6 +126,11 @@ fn EdgeStall.begin(self) -> (Course, Roll) {
 
   spot = course.ground.at(edges[Int(@edge) / 2 % edges.size] + F64(@gap) / 1000.0)
   (course, stalled(spot, @offset, @is_pebble_high, F64(@nudge) / 800.0))
+}
+
+test "a ball by the clay is parked no later than its pause, if it would stay" (stall: EdgeStall) {
+  (course, roll) = stall.begin()
+  expect_judged_at_its_pause(roll, course)
 }
 
 // Where a ball is at each tick of the next 30 seconds, if nothing ever stops it.
@@ -145,6 +161,53 @@ test "a ball that comes to rest by the clay parks within two seconds, if it woul
       return
     }
   }
+}
+
+// When and where a ball would park if it were looked at only after each quarter of a second that
+// it's steady, and when its time is up.
+fn parked_by_pauses(start: Ball, course: Course) -> (Int, Ball)? {
+  var ball = start, steady = 0
+  for tick in 1..=4800 {
+    ball = ball.advanced(course.ground)
+    if not (0.0 <= ball.under.distance <= course.ground.length) { break }
+    is_steady = is_poised(ball) and not is_creeping_off_grip(ball, course.ground)
+    steady = if is_steady { steady + 1 } else { 0 }
+    is_looked_at = (is_steady and steady % 60 == 0) or tick == 4800
+    if is_looked_at and is_poised(ball) and drift(ball, course) <= 0.5 { return (tick, ball) }
+  }
+
+  none
+}
+
+test "not waiting by the clay never costs a ball its place, or moves it by half a radius" (
+  stall: EdgeStall,
+) {
+  var (course, roll) = stall.begin()
+  (tick, waited) = parked_by_pauses(roll.ball, course) else return
+  expect roll.finish(course) is :parked(_) and roll.ticks <= tick
+  expect (roll.ball.center - waited.center).length() <= 0.5
+}
+
+test "on a hill with no clay, a ball parks only at a pause or when its time is up" (
+  place: u8,
+  pebble: Pebble,
+  strength: Strength,
+) {
+  course = each(Hill.first_rise, Hill.terraces, Hill.dunes, Hill.kopje).course()
+  var roll = kick_from(course, course.hollow_to * F64(place) / 255.0, pebble, strength)
+  expected = parked_by_pauses(roll.ball, course)
+  is_parked = roll.finish(course) is :parked(_)
+  expect expected == if is_parked { some((roll.ticks, roll.ball)) } else { none }
+}
+
+// It moves by a three-hundredth of its radius each second, and reaches the clay after twelve.
+test "a ball that would creep onto the clay later in its kick slides down it, and parks below" {
+  course = Hill.waterhole.course()
+  ball = Ball.resting_on(course.ground.at(61.88443392673484), Pebble { offset: 87 })
+  start = Ball { ..ball, turn: 2.1660270917811264 }
+  var roll = Roll { start, strength: 1, ball: start, path: [start.pebble_point()] }
+  expect is_poised(start) and drift(start, course) < 0.05
+  expect roll.finish(course) is :parked(_) and roll.ball.under.distance < 53.0
 }
 
 // It's steady all the way, so nothing but a later look ahead can park it.
