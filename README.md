@@ -35,8 +35,8 @@ decided since. A kick is given as Direction, Off center, Strength.
   hollow. On The Terraces, 209, 100, 47 parks a ball that would leave after 13 seconds, and go 11 radii.
 - A ball that has come to rest where it could park isn't left waiting for the time to run out. One that
   rests against the edge of the clay has grip at some moments and none at others. It parks within two
-  seconds of coming to rest, if it would stay, at a moment when it's balanced and has grip. One that's
-  still turning on the spot, off balance, isn't yet at rest.
+  seconds of coming to rest, if it would stay, at a moment when it's balanced and has grip. One that
+  goes on turning on the spot, off balance, isn't yet at rest.
 - A ball that's creeping toward the clay, or slipping on its edge, isn't at rest either if it would get
   over half its radius away before the kick's 20 seconds are up. It rolls on, and may park elsewhere.
 - When a kick's 20 seconds are up, the ball gets a last look. If it's balanced, gripping and still, and
@@ -78,7 +78,7 @@ range that isn't proved is checked at run time.
   The game finds that out by playing those seconds ahead, so the rule is checked on every call. The
   check refuses no ball that's balanced, gripping and still, and would stay, and no such ball is
   called unsettled. A ball that's creeping toward the clay is parked only if it would also stay for the
-  rest of the kick's 20 seconds.
+  rest of the kick's 20 seconds. Telling that it's creeping there is only tested.
 - **No waiting** (roll.stet). Call a ball ready when it's balanced, gripping and still. Say that for a
   quarter of a second it has been ready, or within 0.03 radii of the clay's edge, and that whenever it
   was ready it would have stayed for ten seconds and for the rest of the kick's 20. Then its kick is
