@@ -55,14 +55,61 @@ decided since. A kick is given as Direction, Off center, Strength.
   from any arrow, and under 1% elsewhere.
 - A kick that lasts over four seconds is played faster, and one waits while its tab is hidden. Neither
   changes how it ends, and nor does the frame rate.
-- Any hill can be played at any time, but leaving a climb that's under way asks first, and so does
-  reloading or closing the tab. The best scores and the sound setting are kept in the browser, but a
-  climb isn't, so it's lost if a phone closes the tab without asking.
+- Any hill can be played at any time, but leaving a climb that's under way asks first. The best scores
+  and the sound setting are kept in the browser.
 - The tracing comes out 1.4 seconds after a hill ends. A player who picks a hill or starts over before
   then isn't shown it.
 - The ball rolls on while the player is asked about giving up. If that ends the climb, the question goes.
 - A best score is the fewest kicks in which that hill was won. Anything stored that isn't a whole number
   from 1 to 10 counts as no score, for that hill alone, and the next win replaces it.
+
+### Keeping a climb
+
+- A climb that's brought back, watched or sent goes just as it was played: the same paths, endings and
+  tracing. Reloading, closing or another tab never gives back a kick of the same climb.
+- The browser keeps the climb that's under way, from the moment that each kick is made. Opening the page
+  brings it back as its last kick left it, so any aiming since then is forgotten.
+- A kick that was still rolling counts, and has ended as it would have by the time that the page opens.
+  If that ends the climb, it's scored and its tracing is shown. Otherwise a climb that has ended, or
+  been given up, doesn't come back.
+- Open tabs share that one climb. A kick that's made in one is spent in all, and rolls in those that are
+  in view. Giving up in one leaves the others at the foot of the same hill. Choosing a hill isn't shared
+  until the first kick on it. A tab that has missed a change catches up in place of making its kick.
+- A question about giving up goes if another tab gives that climb up, and never gives up a different one.
+- Reloading or closing asks first only if the browser won't keep the climb. Its earlier kicks are then
+  taken out of storage too, since bringing those back would give back the later ones. The climb is that
+  tab's alone until a later kick can be kept.
+- A stored climb that's unreadable or impossible is dropped, and costs no best score.
+- A win that sets a hill's best is kept with it, and in a tie the earlier climb stays. A best that has no
+  climb stands, and gets the next win that equals or beats it.
+
+### Watching a climb
+
+- Watching, or opening any link, never spends a kick, earns a score or changes the player's own climb.
+- The legend gives each kick's Direction, Off center and Strength, as the controls showed them.
+- Every tracing offers "Watch again". A hill whose best has a climb offers "Watch your best", except
+  while a ball is rolling or a climb is being watched.
+- The climb plays itself from the foot, at the usual pace. The controls are locked, and show each kick's
+  settings for a second before it's made. That second begins once a lost ball has been carried back.
+- It ends with that climb's tracing, which has "Stop watching" in place of "Try again" and the next
+  hill. "Skip to the end" goes straight there.
+- "Stop watching", or closing that tracing, goes back to the player's own game without a question, and
+  with the aim as it was. A ball of theirs that was rolling has waited. A tracing of theirs that was open
+  has been put away.
+- Choosing a hill or starting over stops the watching, and then acts on the player's own game.
+
+### Links
+
+- Every tracing offers "Copy a link". If the browser refuses, it shows the link instead.
+- A link is the page's address, then `#climb=`, the hill, and each kick after a slash, as in
+  `#climb=first-rise/210.100.72/0.100.72/300.100.52/0.100.52`. The hills are first-rise, terraces,
+  waterhole, dunes, kopje and star-ridge.
+- Opening a link, or pasting it over an open game's address, starts watching it. Stopping takes it out of
+  the address, and going Back from it stops the watching.
+- A link is refused whole if its hill is unknown, a setting isn't a whole number that the controls allow,
+  it stops before the climb ends, or it goes on afterward. A number is digits alone. The page says so,
+  takes the link out of the address, and goes on with the player's own game. An address whose `#` isn't
+  followed by `climb=` isn't a link, and is left alone.
 
 ## What's proved
 
