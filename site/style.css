@@ -194,7 +194,7 @@ dialog.ending {
 
 .legend {
   display: grid;
-  grid-template-columns: repeat(auto-fill, minmax(13rem, 1fr));
+  grid-template-columns: repeat(auto-fill, minmax(min(21rem, 100%), 1fr));
   gap: 0.2rem 0.5rem;
   margin: 0;
   padding: 1rem 0 0;

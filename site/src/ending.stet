@@ -34,9 +34,7 @@ pub view Ending() {
     <ol class="legend">
       for i, kick in referee.round.kicks key i {
         <li style.color={inks[i]}>
-          <span>
-            "Strength {kick.roll.strength}: {words.outcome(referee.round.hill, kick.ending)}"
-          </span>
+          <span>{words.legend(referee.round.hill, kick)}</span>
         </li>
       }
     </ol>

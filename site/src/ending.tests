@@ -1,7 +1,8 @@
 import codec
 import random
 import test_tabs { BrowserTab, TestColor, css, wait }
-import ./helpers { Climb, Shot, played, route }
+import ./climb { Shot }
+import ./helpers { Plan, played, route }
 import ./hills { Hill }
 import ./playing { kicks_left, open_game, play, status }
 import ./round { Kick, Round }
@@ -18,10 +19,10 @@ test "a hill that's won ends with its tracing, and leads on to the next" {
   tab.press("space")
   expect tab.is_visible("That's par. Her prize is safe in the hollow.")
   expect tab.texts(css(".legend li")) == [
-    "Strength 72: parked at 32%",
-    "Strength 72: parked at 61%",
-    "Strength 52: parked at 80%",
-    "Strength 52: home",
+    "210°, 100%, strength 72: parked at 32%",
+    "0°, 100%, strength 72: parked at 61%",
+    "300°, 100%, strength 52: parked at 80%",
+    "0°, 100%, strength 52: home",
   ]
 
   tab.click("On to The Terraces")
@@ -91,11 +92,11 @@ test "a ball that parks past the hollow costs one kick, and the hill can still b
   expect tab.texts(css(".hill > *")) == ["First Rise", "Par 4 · Best 5"]
   wait(7s)
   expect tab.texts(css(".legend li")) == [
-    "Strength 72: parked at 32%",
-    "Strength 72: parked at 61%",
-    "Strength 52: parked at 80%",
-    "Strength 100: parked past the hollow",
-    "Strength 52: home",
+    "210°, 100%, strength 72: parked at 32%",
+    "0°, 100%, strength 72: parked at 61%",
+    "300°, 100%, strength 52: parked at 80%",
+    "315°, 100%, strength 100: parked past the hollow",
+    "0°, 100%, strength 52: home",
   ]
 
   expect_inked(tab, played(:first_rise, [(210, 72), (0, 72), (300, 52), (315, 100), (0, 52)]))
@@ -113,7 +114,7 @@ test "a tenth kick that parks past the hollow ends the climb with no score" {
   wait(2s)
   legend = tab.texts(css(".legend li"))
   expect legend.size == 10
-  expect legend[3..].all(line => line == "Strength 100: parked past the hollow")
+  expect legend[3..].all(line => line == "315°, 100%, strength 100: parked past the hollow")
   expect tab.texts(css(".hill > *")) == ["First Rise", "Par 4"]
   expect tab.stored(:local, "scores") is none
 }
@@ -157,35 +158,36 @@ fn expect_inked(tab: BrowserTab, round: Round) {
 }
 
 // A climb takes seconds to play in a browser, so there's one for each hill, and not hundreds.
-fn random_climb(hill: Hill) -> Climb {
+fn random_plan(hill: Hill) -> Plan {
   var rng = random.new(u64(Int(hill)))
   shots = List.filled_by(10, _ => {
     Shot { bearing: rng.below(360), offset: 50 + rng.below(51), strength: 1 + rng.below(100) }
   })
 
-  Climb { hill, sure_kicks: rng.below(route(hill).size + 1), shots }
+  Plan { hill, sure_kicks: rng.below(route(hill).size + 1), shots }
 }
 
 test "each hill ends with a tracing of its own kicks, and none from a climb that was given up" {
   set_time_limit(10m)
-  climb = random_climb(each(Hill.all))
+  plan = random_plan(each(Hill.all))
   tab = open_game()
   tab.resize(360, 680)
   play(tab, [(210, 72)])
   tab.click("Kick")
-  tab.click(match climb.hill {
+  tab.click(match plan.hill {
     :first_rise => "Start over"
     hill => "{Int(hill) + 1}. {hill.title}"
   })
 
   tab.click("Give up")
-  round = climb.played()
+  round = plan.played()
   var legend = List<Text>()
   for i, kick in round.kicks {
-    shot = climb.shot(i)
+    shot = plan.shot(i)
     tab.type("Off center", "{shot.offset}")
     play(tab, [(shot.bearing, shot.strength)])
-    legend.push("Strength {shot.strength}: {words.outcome(climb.hill, kick.ending)}")
+    settings = "{shot.bearing}°, {shot.offset}%, strength {shot.strength}"
+    legend.push("{settings}: {words.outcome(plan.hill, kick.ending)}")
   }
 
   wait(7s)

@@ -1,6 +1,6 @@
-import ./ball { Strength }
+import ./climb { Shot }
 import ./hills { Hill }
-import ./pebble { Degrees, Pebble, Percent }
+import ./pebble { Pebble }
 import ./round { Round }
 
 // A way home within par, as each kick's bearing and strength, with the pebble right out.
@@ -25,13 +25,11 @@ pub fn played(hill: Hill, kicks: [(Int, Int)]) -> Round {
   round
 }
 
-pub data Shot { bearing: Degrees, offset: Percent, strength: Strength }
-
 // A whole round. It follows the route for `sure_kicks`, and then repeats the shots until it's over.
-pub data Climb { hill: Hill, sure_kicks: Int, shots: List<Shot> }
+pub data Plan { hill: Hill, sure_kicks: Int, shots: List<Shot> }
   where 0 <= sure_kicks <= 7 and 1 <= shots.size <= 10
 
-pub fn Climb.shot(self, index: Int) -> Shot {
+pub fn Plan.shot(self, index: Int) -> Shot {
   if index < @sure_kicks and route(@hill).get(index) is some((bearing, strength)) {
     return Shot { bearing, offset: 100, strength }
   }
@@ -39,7 +37,7 @@ pub fn Climb.shot(self, index: Int) -> Shot {
   @shots[index % @shots.size]
 }
 
-pub fn Climb.played(self) -> Round {
+pub fn Plan.played(self) -> Round {
   var round = Round(@hill, Pebble {})
   while not round.is_over() {
     shot = @shot(round.kicks.size)

@@ -174,6 +174,11 @@ pub fn Round.advance(edit self) {
   }
 }
 
+// Plays a rolling ball to its end at once.
+pub fn Round.finish_kick(edit self) {
+  while @phase is :rolling(_) { @advance() }
+}
+
 // Where the next kick starts. A ball that's carried back goes to the foot if it went that way, and
 // otherwise to where it was kicked.
 fn left_by(kick: Kick, hill: Hill) -> Ball {

@@ -1,5 +1,5 @@
 import ./camera { Camera }
-import ./helpers { Climb, play_kick, played, route }
+import ./helpers { Plan, play_kick, played, route }
 
 // The second kick here has ended with the ball lost off the bottom.
 fn after_a_loss() -> (Round, Stage) {
@@ -61,17 +61,17 @@ test "a ball that races down the hill stays in view on a phone" {
 }
 
 test "the ball is in view all through any climb, at any pace and on any screen" (
-  climb: Climb,
+  plan: Plan,
   pace: u8,
   width: u8,
   height: u8,
 ) {
-  var round = played(climb.hill, [])
+  var round = played(plan.hill, [])
   var stage = Stage(round)
   while not round.is_over() {
     // A kick waits for a lost ball to be carried back.
     if round.phase is :aiming and stage.carry is none {
-      shot = climb.shot(round.kicks.size)
+      shot = plan.shot(round.kicks.size)
       round.pack(round.held.pebble_at(shot.offset, shot.bearing))
       expect round.kick(shot.strength)
     }

@@ -1,4 +1,5 @@
-import ./helpers { Climb, Shot, played, route }
+import ./climb { Shot }
+import ./helpers { Plan, played, route }
 import ./hills { Hill }
 
 test "the whole path is on the sheet, and fills most of its width" {
@@ -47,13 +48,13 @@ fn expect_numbers_fit(sheet: Sheet, round: Round) {
   }
 }
 
-test "any climb's paths and numbers are all on its sheet" (climb: Climb) {
-  expect_all_on_the_sheet(climb.played())
+test "any climb's paths and numbers are all on its sheet" (plan: Plan) {
+  expect_all_on_the_sheet(plan.played())
 }
 
 // Few climbs crowd the edge by chance, so this slides the climb toward it.
-test "the numbers fit however near to the sheet's edge the kicks began" (climb: Climb, room: u8) {
-  round = climb.played()
+test "the numbers fit however near to the sheet's edge the kicks began" (plan: Plan, room: u8) {
+  round = plan.played()
   var sheet = Sheet(round)
   furthest = round.kicks.map(kick => sheet.place(kick.roll.start.under.point).x).max()
   sheet.origin.x += max(0.0, 1780.0 - F64(room) - (furthest else panic("a climb has a kick")))
@@ -63,10 +64,10 @@ test "the numbers fit however near to the sheet's edge the kicks began" (climb: 
 test "the numbers of many kicks from near the top stay on the sheet" {
   hill = each(Hill.all)
   shots: List<Shot> = [Shot { bearing: 0, offset: 100, strength: 100 }]
-  expect_all_on_the_sheet(Climb { hill, sure_kicks: route(hill).size - 1, shots }.played())
+  expect_all_on_the_sheet(Plan { hill, sure_kicks: route(hill).size - 1, shots }.played())
 }
 
 test "the numbers of kicks that get no further stay on a sheet that's cropped to the climb" {
-  climb: List<(Int, Int)> = [(48, 100), (351, 92), (0, 96), (157, 86)]
-  expect_all_on_the_sheet(played(:waterhole, climb + List.filled(6, (150, 1))))
+  kicks: List<(Int, Int)> = [(48, 100), (351, 92), (0, 96), (157, 86)]
+  expect_all_on_the_sheet(played(:waterhole, kicks + List.filled(6, (150, 1))))
 }

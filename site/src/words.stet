@@ -1,10 +1,11 @@
 // What the page says about a round.
 import ./ball { Ball }
+import ./climb { shot_of }
 import ./ground { Spot }
 import ./hills { Hill }
 import ./parking { has_grip, is_balanced, lean }
 import ./roll { Ending }
-import ./round { Round, is_home }
+import ./round { Kick, Round, is_home }
 
 pub table advice(hill: Hill) -> Str {
   :first_rise => "Get the ball up to the flag. It can park at the green arrows."
@@ -83,6 +84,12 @@ pub fn outcome(hill: Hill, ending: Ending) -> Text {
     :overshot => "over the top"
     :restless => "never settled"
   }
+}
+
+// A kick's line in the tracing's legend.
+pub fn legend(hill: Hill, kick: Kick) -> Text {
+  shot = shot_of(kick.roll)
+  "{shot.bearing}°, {shot.offset}%, strength {shot.strength}: {outcome(hill, kick.ending)}"
 }
 
 // How a round that's over went.
