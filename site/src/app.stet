@@ -5,6 +5,7 @@ import ./controls { Controls }
 import ./ending { Ending }
 import ./game
 import ./header { Header }
+import ./keeper
 import ./keys
 import ./referee
 import ./round { Round, kicks_allowed }
@@ -17,11 +18,11 @@ import ./words
 claim before referee.give_up_for(_) { dialog.confirm returned true }
 claim never uses Round.new except [referee.first_round, referee.start, referee.give_up_for]
 
-// Nothing is saved but a win and the sound setting.
-claim never uses Storage.set except [referee.record_win, sound.toggle]
+// Nothing is saved but the climb, a win and the sound setting.
+claim never uses Storage.set except [keeper.keep, referee.record_win, sound.toggle]
 
-// The ball moves only where the end of a kick is looked for, so that no win goes unnoticed.
-claim never uses Round.advance except [game.tick]
+// The player's ball moves only where the end of a kick is looked for, so that no win goes unnoticed.
+claim never uses referee.advance except [game.tick]
 
 view Page() {
   <main class="game dark" on.keydown={keys.press(event)}>

@@ -1,6 +1,7 @@
 // What the player can do, and the state that surrounds the referee's round.
 import router
 import ./ball { Strength, ticks_per_second }
+import ./climb { climb_of }
 import ./dust
 import ./hills { Hill }
 import ./pebble { Degrees, Pebble, Percent }
@@ -18,7 +19,7 @@ const longest_frame = 0.25
 
 pub type Tracing = unseen | shown | put_away
 
-var chosen_strength: Strength = first_strength
+var chosen_strength: Strength = last_strength()
 pub var pull: Pull? = none
 pub var stage = Stage(referee.round)
 pub var tracing = Tracing.unseen
@@ -43,16 +44,20 @@ pub fn give_up_for(hill: Hill) {
   set_the_stage()
 }
 
-// A climb isn't saved, so it goes with the page.
+// The kick that was rolling when the page was closed may have ended the climb.
+task conclude_what_came_back { referee.conclude() }
+
 task guard_the_climb {
-  run while referee.round.is_under_way()
+  run while referee.is_unkept
 
   await router.ask_before_leaving("Give up this climb?")
 }
 
+fn last_strength() -> Strength { climb_of(referee.round).shots.last()?.strength else first_strength }
+
 fn set_the_stage() {
   @stage = Stage(referee.round)
-  @chosen_strength = first_strength
+  @chosen_strength = last_strength()
   @pull = none
   @tracing = :unseen
 }
@@ -124,8 +129,8 @@ fn tick() {
 }
 
 fn end_kick() {
+  referee.conclude()
   is_home = referee.round.phase is :home
-  if is_home { referee.record_win() }
   if referee.round.kicks.last() is some(last) {
     sound.ending(is_home, is_carried_back(referee.round.hill, last.ending))
   }

@@ -1,10 +1,8 @@
-import test_tabs { BrowserTab, css, wait }
+import test_tabs { css, wait }
 import ./helpers { route }
-import ./playing { aim, kicks_left, let_it_settle, open_game, play, status }
+import ./playing { aim, hill_shown, kicks_left, let_it_settle, open_game, play, status }
 
 with test_tabs
-
-fn hill_shown(tab: BrowserTab) -> List<Text> { tab.texts(css(".hill > *")) }
 
 test "any hill can be chosen, and Space then kicks on it" {
   tab = open_game()
@@ -50,9 +48,10 @@ test "the question of giving up goes once the kick behind it ends the climb" {
   expect hill_shown(tab)[0] == "The Terraces"
 }
 
-test "the browser asks before a reload only while a climb is under way" {
+test "a browser that keeps nothing asks before a reload only while a climb is under way" {
   set_time_limit(2m)
   tab = open_game()
+  tab.set_storage_full(true)
   tab.click("4. Red Dunes")
   tab.reload()
   expect tab.browser_messages() == []

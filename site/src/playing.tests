@@ -7,6 +7,27 @@ pub fn open_game() -> BrowserTab {
   tab
 }
 
+// A small window keeps the frames cheap.
+pub fn open_small(address: Str = "/", browser: Str = "tab") -> BrowserTab {
+  tab = open_tab(address, browser: browser)
+  tab.resize(360, 680)
+  tab.set_frame_rate(4)
+  tab
+}
+
+// Three kicks up First Rise, after which 0, 100, 52 wins with this legend.
+pub const approach: List<(Int, Int)> = [(210, 72), (0, 72), (300, 52)]
+pub const legend_of_four: List<Text> = [
+  "210°, 100%, strength 72: parked at 32%",
+  "0°, 100%, strength 72: parked at 61%",
+  "300°, 100%, strength 52: parked at 80%",
+  "0°, 100%, strength 52: home",
+]
+
+pub fn legend(tab: BrowserTab) -> List<Text> { tab.texts(css(".legend li")) }
+
+pub fn hill_shown(tab: BrowserTab) -> List<Text> { tab.texts(css(".hill > *")) }
+
 pub fn status(tab: BrowserTab) -> Text { tab.texts(css(".commentary p")).join("") }
 
 pub fn kicks_left(tab: BrowserTab) -> Text { tab.texts(css(".kicks-left")).join("") }
@@ -14,6 +35,12 @@ pub fn kicks_left(tab: BrowserTab) -> Text { tab.texts(css(".kicks-left")).join(
 pub fn aim(tab: BrowserTab, bearing: Int, strength: Int) {
   tab.type("Direction", "{bearing}")
   tab.type("Strength", "{strength}")
+}
+
+pub fn kick(tab: BrowserTab, bearing: Int, offset: Int, strength: Int) {
+  tab.type("Off center", "{offset}")
+  aim(tab, bearing, strength)
+  tab.click("Kick")
 }
 
 pub fn let_it_settle(tab: BrowserTab) { expect becomes_true(21s, () => status(tab) != "Rolling…") }

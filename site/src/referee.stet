@@ -2,7 +2,10 @@
 // functions here are all that a handler can do to the round. Keep everything else out of this file.
 import storage
 import ./ball { Strength }
+import ./climb { climb_of }
 import ./hills { Hill }
+import ./keeper
+import ./keeping { Kept, brought_back }
 import ./pebble { Pebble }
 import ./round { Round }
 import ./scores { Scores, read_scores }
@@ -14,7 +17,12 @@ pub live scores = @saved.value
 
 pub var round = first_round()
 
-fn first_round() -> Round { Round(@scores.first_unwon(), first_pebble) }
+// Whether closing the page would lose a climb.
+pub live is_unkept = @round.is_under_way() and keeper.has_failed
+
+fn first_round() -> Round {
+  brought_back(keeper.kept()) else Round(@scores.first_unwon(), first_pebble)
+}
 
 // Starts a hill afresh, or returns false if that would lose a climb.
 pub fn start(hill: Hill) -> Bool {
@@ -30,6 +38,7 @@ pub fn give_up_for(hill: Hill) {
   claim identical(@round, Round(hill, first_pebble))
 
   @round = Round(hill, first_pebble)
+  keeper.keep(none)
 }
 
 pub fn pack(pebble: Pebble) {
@@ -59,7 +68,9 @@ pub fn kick(strength: Strength) -> Bool {
       and identical(roll.start, old @round.held)
   }
 
-  @round.kick(strength)
+  if not @round.kick(strength) { return false }
+  keeper.keep(Kept { climb: climb_of(@round) })
+  true
 }
 
 // Moves a rolling ball on by one tick.
@@ -80,8 +91,15 @@ spec fn continues(before: Round, after: Round) -> Bool {
     and every i, kick in before.kicks { identical(after.kicks[i], kick) }
 }
 
+// Scores a round that's over, and sees that it doesn't come back.
+pub fn conclude() {
+  if not @round.is_over() { return }
+  if @round.phase is :home { record_win() }
+  keeper.keep(none)
+}
+
 // It takes no arguments, so that the only round which can be scored is the one that was played.
-pub fn record_win() {
+fn record_win() {
   won = @round
   @saved.change(it => it.record(won))
 }

@@ -42,6 +42,7 @@ pub fn Stage.new(round: Round) -> Stage {
     ball: round.held,
     beetle: Beetle { point: stance(round.held, 0.0) },
     focus: round.held.center,
+    kicks_seen: round.kicks.size,
   }
 }
 

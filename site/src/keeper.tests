@@ -1,0 +1,121 @@
+import test_tabs { wait }
+import ./helpers { route }
+import ./words
+import ./playing {
+  aim, approach, hill_shown, kick, kicks_left, legend, legend_of_four, open_small, play, status,
+}
+
+with test_tabs
+
+test "a reload brings the climb back as its last kick left it, and it can go on to a win" {
+  set_time_limit(2m)
+  tab = open_small()
+  play(tab, approach[..2])
+  aim(tab, 5, 9)
+  tab.reload()
+  expect tab.browser_messages() == [] and hill_shown(tab) == ["First Rise", "Par 4"]
+  expect status(tab) == "Parked on 17° earth, 61% of the way up."
+  expect kicks_left(tab) == "8 kicks left"
+  expect tab.value("Direction") == "133" and tab.value("Strength") == "72"
+
+  play(tab, [(300, 52), (0, 52)])
+  expect status(tab) == "Home in 4 kicks!" and hill_shown(tab)[1] == "Par 4 · Best 4"
+  wait(2s)
+  expect legend(tab) == legend_of_four
+}
+
+test "a kick that's rolling at a reload counts, and is scored if it wins" {
+  set_time_limit(2m)
+  tab = open_small()
+  kick(tab, 0, 60, 71)
+  expect status(tab) == "Rolling…"
+  tab.reload()
+  expect status(tab) == "It rolled off the bottom. She has carried it back to the foot."
+  expect kicks_left(tab) == "9 kicks left"
+
+  tab.type("Off center", "100")
+  play(tab, approach)
+  kick(tab, 0, 100, 52)
+  expect status(tab) == "Rolling…"
+  tab.reload()
+  expect status(tab) == "Home in 5 kicks!" and hill_shown(tab)[1] == "Par 4 · Best 5"
+  wait(2s)
+  expect legend(tab) == ["0°, 60%, strength 71: rolled away"] + legend_of_four
+
+  tab.reload()
+  expect hill_shown(tab)[0] == "The Terraces" and kicks_left(tab) == "10 kicks left"
+  expect tab.browser_messages() == []
+}
+
+test "closing the tab on each kick gives none back, and the lost climb is shown once" {
+  set_time_limit(2m)
+  for left in reverse 1..=10 {
+    tab = open_small()
+    expect kicks_left(tab) == "{words.kicks(left)} left"
+    kick(tab, 0, 60, 71)
+    tab.close()
+  }
+
+  last = open_small()
+  wait(2s)
+  expect status(last) == "Out of kicks" and legend(last).size == 10
+  last.reload()
+  expect kicks_left(last) == "10 kicks left" and last.stored(:local, "scores") is none
+}
+
+test "a climb that's given up doesn't come back" {
+  tab = open_small()
+  tab.click("4. Red Dunes")
+  tab.click("Kick")
+  tab.click(each("Start over", "5. The Kopje"))
+  tab.click("Give up")
+  tab.reload()
+  expect hill_shown(tab)[0] == "First Rise" and kicks_left(tab) == "10 kicks left"
+}
+
+test "a stored climb that's unreadable or impossible is dropped, and costs no best" {
+  set_time_limit(2m)
+  tab = open_small()
+  play(tab, route(:first_rise))
+  wait(2s)
+  tab.click("On to The Terraces")
+  kick(tab, 0, 60, 71)
+  good = tab.stored(:local, "climb") else panic("the kick should be kept")
+  shot = `{"bearing":0,"offset":60,"strength":71}`
+  for spoiled in [
+    good.first_bytes(30),
+    good.replace("terraces", "everest"),
+    good.replace("71", "0"),
+    good.replace(shot, ""),
+    good.replace(shot, List.filled(11, shot).join(",")),
+  ] {
+    tab.store(:local, "climb", spoiled, is_heard: false)
+    tab.reload()
+    expect hill_shown(tab)[0] == "The Terraces" and kicks_left(tab) == "10 kicks left"
+  }
+
+  tab.click("1. First Rise")
+  expect hill_shown(tab) == ["First Rise", "Par 4 · Best 4"]
+}
+
+test "if the browser won't keep a kick, a reload asks first, and doesn't give that kick back" {
+  tab = open_small()
+  play(tab, approach[..1])
+  tab.set_storage_full(true)
+  play(tab, approach[1..2])
+  expect kicks_left(tab) == "8 kicks left"
+  tab.reload()
+  expect tab.browser_messages() == ["Leave site?"] and kicks_left(tab) == "10 kicks left"
+  tab.reload()
+  expect tab.browser_messages() == ["Leave site?"]
+}
+
+test "once there's room again, the next kick keeps the whole climb" {
+  tab = open_small()
+  tab.set_storage_full(true)
+  play(tab, approach[..1])
+  tab.set_storage_full(false)
+  play(tab, approach[1..2])
+  tab.reload()
+  expect tab.browser_messages() == [] and kicks_left(tab) == "8 kicks left"
+}
