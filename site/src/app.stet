@@ -14,9 +14,12 @@ import ./sound
 import ./words
 
 // These cover every handler and task. A climb is lost only if the player agrees to it, since the
-// only other new rounds are the first and those of `start`, which leaves a climb alone.
+// only other new rounds are the first, another tab's and those of `start`, which leaves a climb alone.
 claim before referee.give_up_for(_) { dialog.confirm returned true }
-claim never uses Round.new except [referee.first_round, referee.start, referee.give_up_for]
+claim never uses Round.new except [referee.first_round, referee.catch_up, referee.start, referee.give_up_for]
+
+// No kick is made by a tab that's behind the others.
+claim before referee.kick(_) { last referee.catch_up returned false }
 
 // Nothing is saved but the climb, a win and the sound setting.
 claim never uses Storage.set except [keeper.keep, referee.record_win, sound.toggle]

@@ -26,6 +26,12 @@ pub fn climb_of(round: Round) -> Climb {
   Climb { hill: round.hill, shots }
 }
 
+// Whether this is the same climb, with any number of further kicks.
+pub fn Climb.continues(self, earlier: Climb) -> Bool {
+  count = earlier.shots.size
+  @hill == earlier.hill and count <= @shots.size and @shots[..count] == earlier.shots
+}
+
 // The round at the moment that the last kick was made, or none if there's no kick, or the climb
 // goes on after it has ended.
 pub fn Climb.at_last_kick(self) -> Round? {

@@ -1,9 +1,11 @@
 // What the player can do, and the state that surrounds the referee's round.
 import router
+import storage
 import ./ball { Strength, ticks_per_second }
 import ./climb { climb_of }
 import ./dust
 import ./hills { Hill }
+import ./keeper
 import ./pebble { Degrees, Pebble, Percent }
 import ./pull { Pull }
 import ./referee
@@ -42,6 +44,15 @@ pub fn start(hill: Hill) {
 pub fn give_up_for(hill: Hill) {
   referee.give_up_for(hill)
   set_the_stage()
+}
+
+live other_tabs = storage.watch(keeper.key, on.outside_change: _ = catch_up())
+
+// Returns whether another tab had changed the round.
+pub fn catch_up() -> Bool {
+  has_changed = referee.catch_up()
+  if has_changed { set_the_stage() }
+  has_changed
 }
 
 // The kick that was rolling when the page was closed may have ended the climb.
@@ -83,7 +94,8 @@ pub fn set_strength(strength: Strength) {
 }
 
 pub fn kick() {
-  if not referee.kick(@strength) { return }
+  // A tab that was frozen may not have heard of a kick, and has aimed from the wrong place.
+  if catch_up() or not referee.kick(@strength) { return }
   @chosen_strength = @strength
   @pull = none
   @stage.dust.raise(referee.round.held, 6)

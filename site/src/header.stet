@@ -1,6 +1,7 @@
 // The bar along the top, where a hill is chosen.
 import icons { Icon }
 import widgets/dialog
+import ./climb { climb_of }
 import ./game
 import ./help { Help }
 import ./hills { Hill }
@@ -11,7 +12,9 @@ import ./words
 action start_afresh(hill: Hill) {
   skip if running
 
+  _ = game.catch_up()
   if referee.round.is_under_way() {
+    asked_about = climb_of(referee.round)
     detail = "The kicks that you've made on it will be lost."
     if not await dialog.confirm(
       "Give up this climb?",
@@ -22,7 +25,13 @@ action start_afresh(hill: Hill) {
       return
     }
 
-    game.give_up_for(hill)
+    // Another tab may have begun a different climb meanwhile, which `start` leaves alone.
+    _ = game.catch_up()
+    if climb_of(referee.round).continues(asked_about) {
+      game.give_up_for(hill)
+    } else {
+      game.start(hill)
+    }
   } else {
     game.start(hill)
   }
@@ -33,9 +42,9 @@ action start_afresh(hill: Hill) {
 // The question is only ever about a climb that can still be given up.
 tested claim not start_afresh.running or referee.round.is_under_way()
 
-// The ball rolls on behind the question, and may end the climb there.
+// The ball rolls on behind the question, and may end the climb there. So may another tab.
 task withdraw_question {
-  run while referee.round.is_over()
+  run while not referee.round.is_under_way()
 
   start_afresh.stop()
 }

@@ -166,19 +166,17 @@ test "a stored best that isn't a whole number costs no other hill its score" {
   expect tab.stored(:local, "scores") == some(`{"fewest":{"dunes":6,"first_rise":4}}`)
 }
 
-test "two tabs that are winning at once each save their score, and lose no other" {
+test "two tabs that see one win at once both score it, and lose no other score" {
   set_time_limit(5m)
   (one, other) = (open_game(), open_game())
-  other.click("4. Red Dunes")
   for tab in [one, other] { tab.resize(360, 680) }
   play(one, route(:first_rise)[..3])
-  play(other, route(:dunes)[..4])
+  let_it_settle(other)
 
   // A third tab saves these meanwhile.
   one.store(:local, "scores", `{"fewest": {"first_rise": 9, "kopje": 2}}`)
-  aim(one, 0, 52)
-  aim(other, 0, 58)
-  for tab in [one, other] { tab.click("Kick") }
-  for tab in [one, other] { let_it_settle(tab) }
-  expect one.stored(:local, "scores") == some(`{"fewest":{"first_rise":4,"kopje":2,"dunes":5}}`)
+  play(other, [(0, 52)])
+  let_it_settle(one)
+  expect [one, other].all(tab => hill_shown(tab) == ["First Rise", "Par 4 · Best 4"])
+  expect one.stored(:local, "scores") == some(`{"fewest":{"first_rise":4,"kopje":2}}`)
 }

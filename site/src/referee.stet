@@ -5,7 +5,7 @@ import ./ball { Strength }
 import ./climb { climb_of }
 import ./hills { Hill }
 import ./keeper
-import ./keeping { Kept, brought_back }
+import ./keeping { Kept, brought_back, news_for, skipped }
 import ./pebble { Pebble }
 import ./round { Round }
 import ./scores { Scores, read_scores }
@@ -39,6 +39,19 @@ pub fn give_up_for(hill: Hill) {
 
   @round = Round(hill, first_pebble)
   keeper.keep(none)
+}
+
+// Takes up what other tabs have done, and returns whether that changed the round. A climb that
+// couldn't be kept isn't shared, so nothing that they do is about it.
+pub fn catch_up() -> Bool {
+  if @is_unkept or not keeper.look_again() { return false }
+  @round = match news_for(@round, keeper.kept()) {
+    :nothing => return false
+    :kicked(latest) => if Window.is_visible() { latest } else { skipped(latest) }
+    :given_up => Round(@round.hill, first_pebble)
+  }
+
+  true
 }
 
 pub fn pack(pebble: Pebble) {
@@ -95,7 +108,7 @@ spec fn continues(before: Round, after: Round) -> Bool {
 pub fn conclude() {
   if not @round.is_over() { return }
   if @round.phase is :home { record_win() }
-  keeper.keep(none)
+  keeper.keep(Kept { climb: climb_of(@round), has_ended: true })
 }
 
 // It takes no arguments, so that the only round which can be scored is the one that was played.
