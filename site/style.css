@@ -71,7 +71,6 @@ h1 { margin: 0; font-size: 1.3rem; white-space: nowrap }
 .scene:active { cursor: grabbing }
 
 .commentary, .hint {
-  position: absolute;
   width: fit-content;
   margin: 0 auto;
   padding: 0.4rem 1.1rem;
@@ -83,11 +82,25 @@ h1 { margin: 0; font-size: 1.3rem; white-space: nowrap }
   pointer-events: none;
 }
 
-.commentary { inset: auto 0.75rem 0.75rem }
+.commentary { position: absolute; inset: auto 0.75rem 0.75rem }
 .commentary p { margin: 0 }
 
-/* It's in the sky beside the map, since a phone has no room for it under the ball. */
-.hint { inset: 0.75rem 0.75rem auto auto; max-width: calc(58% - 3.25rem); color: var(--gold) }
+/* These are beside the map, since a phone has no room for them under the ball. */
+.sky {
+  position: absolute;
+  inset: 0.75rem 0.75rem auto auto;
+  display: flex;
+  flex-wrap: wrap;
+  align-items: start;
+  justify-content: end;
+  gap: 0.4rem;
+  max-width: calc(58% - 3.25rem);
+  pointer-events: none;
+}
+
+.sky button { border-radius: 1.1rem; background: #21140ed0; color: var(--cream); pointer-events: auto }
+.sky button:hover { background: var(--soil) }
+.hint { margin: 0; color: var(--gold) }
 
 /* The controls */
 

@@ -8,15 +8,21 @@ import ./header { Header }
 import ./keeper
 import ./keys
 import ./referee
+import ./replay { Replay }
 import ./round { Round, kicks_allowed }
 import ./scene { Scene }
 import ./sound
+import ./watching { WatchButtons }
 import ./words
 
 // These cover every handler and task. A climb is lost only if the player agrees to it, since the
 // only other new rounds are the first, another tab's and those of `start`, which leaves a climb alone.
 claim before referee.give_up_for(_) { dialog.confirm returned true }
-claim never uses Round.new except [referee.first_round, referee.catch_up, referee.start, referee.give_up_for]
+claim never uses Round.new except [referee.first_round, referee.catch_up, referee.start, referee.give_up_for, Replay.new]
+
+// The player's round goes on only when they aren't watching another.
+claim never uses referee.kick except [game.kick]
+claim never uses referee.pack except [game.pack]
 
 // No kick is made by a tab that's behind the others.
 claim before referee.kick(_) { last referee.catch_up returned false }
@@ -28,16 +34,21 @@ claim never uses Storage.set except [keeper.keep, referee.record_win, sound.togg
 claim never uses referee.advance except [game.tick]
 
 view Page() {
+  live commentary = if game.replay is some(replay) { words.watching(replay) } else { words.status(game.round) }
+
   <main class="game dark" on.keydown={keys.press(event)}>
     <Header/>
     <div class="stage">
       <Scene/>
-      <div class="commentary"><p role="status">{words.status(referee.round)}</p></div>
-      if referee.round.hill == :first_rise and referee.round.kicks_left == kicks_allowed {
-        <p class="hint">
-          "Drag the pebble in the close-up. Then pull back on the hill, and let go."
-        </p>
-      }
+      <div class="commentary"><p role="status">{@commentary}</p></div>
+      <div class="sky">
+        <WatchButtons/>
+        if game.is_aiming and game.round.hill == :first_rise and game.round.kicks_left == kicks_allowed {
+          <p class="hint">
+            "Drag the pebble in the close-up. Then pull back on the hill, and let go."
+          </p>
+        }
+      </div>
     </div>
     <Controls/>
     if game.tracing == :shown { <Ending/> }

@@ -1,7 +1,6 @@
 // The controls under the hill.
 import ./game
 import ./packer { Packer }
-import ./referee
 import ./round { kicks_allowed }
 import ./words
 
@@ -14,8 +13,8 @@ pub view Controls() {
 }
 
 view PebbleSliders() {
-  live offset = referee.round.held.pebble.offset
-  live bearing = referee.round.ball().pebble_bearing()
+  live offset = game.round.held.pebble.offset
+  live bearing = game.round.ball().pebble_bearing()
 
   <fieldset class="pebble" disabled={not game.is_aiming}>
     <legend>"Pack the pebble"</legend>
@@ -53,7 +52,7 @@ view KickControls() {
     </fieldset>
     <KicksLeft/>
   </div>
-  if referee.round.is_over() {
+  if game.round.is_over() {
     <button
       class="primary kick over"
       on.click={game.show_tracing()}
@@ -71,9 +70,9 @@ view KickControls() {
 view KicksLeft() {
   <p class="kicks-left">
     <span class="pips" aria-hidden="true">
-      for number in 0..kicks_allowed { <i class.spent={number >= referee.round.kicks_left}></i> }
+      for number in 0..kicks_allowed { <i class.spent={number >= game.round.kicks_left}></i> }
     </span>
-    <span>"{words.kicks(referee.round.kicks_left)} left"</span>
+    <span>"{words.kicks(game.round.kicks_left)} left"</span>
   </p>
 }
 

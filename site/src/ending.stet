@@ -5,21 +5,20 @@ import extra/zoomable { Zoomable }
 import widgets/dialog
 import ./game
 import ./paint/plate { inks, paint_plate }
-import ./referee
 import ./tracing { Sheet }
 import ./words
 
 const inking_ms = 4000.0
 
 pub view Ending() {
-  live sheet = Sheet(referee.round)
-  live next_hill = if referee.round.phase is :home { referee.round.hill.next() } else { none }
+  live sheet = Sheet(game.round)
+  live next_hill = if game.round.phase is :home { game.round.hill.next() } else { none }
 
   <dialog.Dialog class="ending" aria-label="The tracing" on.close={game.put_away_tracing()}>
     // The focus starts here, so that one more press of Space doesn't skip the tracing.
     <hgroup tabindex="-1" autofocus>
-      <h2>{words.status(referee.round)}</h2>
-      <p>{words.verdict(referee.round)}</p>
+      <h2>{words.status(game.round)}</h2>
+      <p>{words.verdict(game.round)}</p>
     </hgroup>
     <Zoomable label="The tracing" most={5.0}>
       <canvas
@@ -32,9 +31,9 @@ pub view Ending() {
       ></canvas>
     </Zoomable>
     <ol class="legend">
-      for i, kick in referee.round.kicks key i {
+      for i, kick in game.round.kicks key i {
         <li style.color={inks[i]}>
-          <span>{words.legend(referee.round.hill, kick)}</span>
+          <span>{words.legend(game.round.hill, kick)}</span>
         </li>
       }
     </ol>
@@ -42,11 +41,18 @@ pub view Ending() {
       <button class="ghost" on.click={await save(@sheet)}>
         <Icon name={icons.download}/>"Save the tracing"
       </button>
-      <button class.primary={@next_hill is none} on.click={game.start(referee.round.hill)}>
-        "Try again"
+      <button class="ghost" on.click={game.watch(game.round)}>
+        <Icon name={icons.play}/>"Watch again"
       </button>
-      if @next_hill is some(hill) {
-        <button class="primary" on.click={game.start(hill)}>"On to {hill.title}"</button>
+      if game.is_watching {
+        <button class="primary" on.click={game.stop_watching()}>"Stop watching"</button>
+      } else {
+        <button class.primary={@next_hill is none} on.click={game.start(game.round.hill)}>
+          "Try again"
+        </button>
+        if @next_hill is some(hill) {
+          <button class="primary" on.click={game.start(hill)}>"On to {hill.title}"</button>
+        }
       }
     </footer>
   </dialog.Dialog>
@@ -60,18 +66,18 @@ fn ink(canvas: HTMLCanvasElement, sheet: Sheet) {
   while progress < 1.0 {
     now = await Window.next_frame()
     progress = if is_instant { 1.0 } else { (now - began) / inking_ms }
-    paint_plate(pen, sheet, referee.round, progress)
+    paint_plate(pen, sheet, game.round, progress)
   }
 }
 
 // This paints a sheet of its own, since the one on the screen may be only half inked.
 fn save(sheet: Sheet) {
-  name = "dung-ball-{referee.round.hill.name.replace("_", "-")}.png"
+  name = "dung-ball-{game.round.hill.name.replace("_", "-")}.png"
   canvas = document.create_element("canvas")
   canvas.width = tracing.width
   canvas.height = sheet.height
   pen = canvas.get_context("2d") else return
-  paint_plate(pen, sheet, referee.round, 1.0)
+  paint_plate(pen, sheet, game.round, 1.0)
   picture = await canvas.blob("image/png") else return
   Files.download(File([picture], name, type: "image/png"))
 }

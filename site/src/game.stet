@@ -9,7 +9,8 @@ import ./keeper
 import ./pebble { Degrees, Pebble, Percent }
 import ./pull { Pull }
 import ./referee
-import ./round { is_carried_back }
+import ./replay { Replay }
+import ./round { Round, is_carried_back }
 import ./sound
 import ./stage { Stage }
 import ./vector { xy }
@@ -24,18 +25,28 @@ pub type Tracing = unseen | shown | put_away
 var chosen_strength: Strength = last_strength()
 pub var pull: Pull? = none
 pub var stage = Stage(referee.round)
-pub var tracing = Tracing.unseen
+var own_tracing = Tracing.unseen
+
+// The climb that's being watched. The player's own round waits meanwhile.
+pub var replay: Replay? = none
+var replay_tracing = Tracing.unseen
+pub live is_watching = @replay is not none
+
+// These are what's on the screen.
+pub live round = @replay?.round else referee.round
+pub live tracing = if @is_watching { @replay_tracing } else { @own_tracing }
 
 // A round has a tracing only once it's over, so it can't inherit the last one's.
-tested claim @tracing == :unseen or referee.round.is_over()
+tested claim @tracing == :unseen or @round.is_over()
+tested claim @own_tracing == :unseen or referee.round.is_over()
 
 // A kick that the player has seen is never taken back, except by starting a hill.
-tested claim @stage.kicks_seen <= referee.round.kicks.size
+tested claim @stage.kicks_seen <= @round.kicks.size
 
-pub live is_aiming = referee.round.phase is :aiming
+pub live is_aiming = not @is_watching and referee.round.phase is :aiming
 
 // A pull sets the strength while it lasts, and leaves it as it was if it's given up.
-pub live strength: Strength = @pull?.strength() else @chosen_strength
+pub live strength: Strength = @replay?.strength() else @pull?.strength() else @chosen_strength
 
 pub fn start(hill: Hill) {
   if referee.start(hill) { set_the_stage() }
@@ -67,26 +78,53 @@ task guard_the_climb {
 fn last_strength() -> Strength { climb_of(referee.round).shots.last()?.strength else first_strength }
 
 fn set_the_stage() {
-  @stage = Stage(referee.round)
+  if not @is_watching { @stage = Stage(referee.round) }
   @chosen_strength = last_strength()
   @pull = none
-  @tracing = :unseen
+  @own_tracing = :unseen
 }
 
-pub fn show_tracing() { @tracing = :shown }
+// Begins to play a round that's over.
+pub fn watch(whole: Round) {
+  @replay = Replay(whole)
+  @replay_tracing = :unseen
+  if @own_tracing == :shown { @own_tracing = :put_away }
+  @stage = Stage(@round)
+  @pull = none
+}
 
-pub fn put_away_tracing() { @tracing = :put_away }
+pub fn skip_to_end() {
+  if edit @replay is some(replay) {
+    replay.skip_to_end()
+    @stage = Stage(@round)
+    show_tracing()
+  }
+}
+
+pub fn stop_watching() {
+  if not @is_watching { return }
+  @replay = none
+  @stage = Stage(referee.round)
+}
+
+pub fn show_tracing() {
+  if @is_watching { @replay_tracing = :shown } else { @own_tracing = :shown }
+}
+
+pub fn put_away_tracing() {
+  if @is_watching { stop_watching() } else { @own_tracing = :put_away }
+}
 
 // The pause lets the player see where the last kick ended.
 task bring_out_tracing {
-  run while referee.round.is_over() and @tracing == :unseen
+  run while @round.is_over() and @tracing == :unseen
 
   await sleep(1400ms)
   show_tracing()
 }
 
 pub fn pack(offset: Percent, bearing: Degrees) {
-  referee.pack(referee.round.held.pebble_at(offset, bearing))
+  if not @is_watching { referee.pack(referee.round.held.pebble_at(offset, bearing)) }
 }
 
 pub fn set_strength(strength: Strength) {
@@ -94,11 +132,17 @@ pub fn set_strength(strength: Strength) {
 }
 
 pub fn kick() {
+  if @is_watching { return }
+
   // A tab that was frozen may not have heard of a kick, and has aimed from the wrong place.
   if catch_up() or not referee.kick(@strength) { return }
   @chosen_strength = @strength
   @pull = none
-  @stage.dust.raise(referee.round.held, 6)
+  show_kick()
+}
+
+fn show_kick() {
+  @stage.dust.raise(@round.held, 6)
   sound.kick(@strength)
 }
 
@@ -129,9 +173,9 @@ task cancel_pull_on_leaving {
 }
 
 fn tick() {
-  before = referee.round.ball()
-  referee.advance()
-  :rolling(roll) = referee.round.phase else return end_kick()
+  before = @round.ball()
+  if edit @replay is some(replay) { replay.advance() } else { referee.advance() }
+  :rolling(roll) = @round.phase else return end_kick()
   if dust.landing(before, roll.ball) is some(jolt) {
     @stage.dust.raise(roll.ball, 7)
     sound.thud(jolt)
@@ -141,16 +185,21 @@ fn tick() {
 }
 
 fn end_kick() {
-  referee.conclude()
-  is_home = referee.round.phase is :home
-  if referee.round.kicks.last() is some(last) {
-    sound.ending(is_home, is_carried_back(referee.round.hill, last.ending))
+  if not @is_watching { referee.conclude() }
+  if @round.kicks.last() is some(last) {
+    sound.ending(@round.phase is :home, is_carried_back(@round.hill, last.ending))
   }
+}
+
+// A watched kick waits for a lost ball to be carried back.
+fn wait_for_watched_kick(seconds: F64) {
+  if @stage.carry is not none { return }
+  if edit @replay is some(replay) and replay.wait(seconds) { show_kick() }
 }
 
 // A kick that drags on is played faster and faster, up to two and a half times.
 fn pace() -> F64 {
-  :rolling(roll) = referee.round.phase else return 1.0
+  :rolling(roll) = @round.phase else return 1.0
   seconds = F64(roll.ticks) / F64(ticks_per_second)
   1.0 + ((seconds - 4.0) / 3.0).clamp(0.0, 1.5)
 }
@@ -171,10 +220,11 @@ task play {
     last_frame = now
     ticks_due += seconds * pace() * F64(ticks_per_second)
     while ticks_due >= 1.0 {
-      if referee.round.phase is :rolling(_) { tick() }
+      if @round.phase is :rolling(_) { tick() }
       ticks_due -= 1.0
     }
 
-    @stage.follow(referee.round, F64(@strength) / 100.0, seconds)
+    @stage.follow(@round, F64(@strength) / 100.0, seconds)
+    wait_for_watched_kick(seconds)
   }
 }

@@ -9,6 +9,16 @@ import ./referee
 import ./sound
 import ./words
 
+fn start_over() {
+  game.stop_watching()
+  start_afresh(referee.round.hill)
+}
+
+fn choose(hill: Hill) {
+  game.stop_watching()
+  if hill != referee.round.hill { start_afresh(hill) }
+}
+
 action start_afresh(hill: Hill) {
   skip if running
 
@@ -59,7 +69,7 @@ action focus_on_hill() {
 
 pub view Header() {
   var is_help_shown = false
-  live hill = referee.round.hill
+  live hill = game.round.hill
 
   fn close_help() {
     @is_help_shown = false
@@ -84,7 +94,7 @@ pub view Header() {
         class="ghost icon"
         aria-label="Start over"
         data-tip="Start over"
-        on.click={start_afresh(@hill)}
+        on.click={start_over()}
       >
         <Icon name={icons.rotate_ccw}/>
       </button>
@@ -112,7 +122,7 @@ pub view Header() {
 
 view HillButton(hill: Hill) {
   live best = referee.scores.best(hill)
-  live is_current = hill == referee.round.hill
+  live is_current = hill == game.round.hill
 
   <button
     class="plain"
@@ -121,7 +131,7 @@ view HillButton(hill: Hill) {
     aria-label="{Int(hill) + 1}. {hill.title}"
     aria-pressed={@is_current}
     data-tip="{hill.title} · {words.record(hill, @best)}"
-    on.click={if not @is_current { start_afresh(hill) }}
+    on.click={choose(hill)}
   >
     "{Int(hill) + 1}"
   </button>

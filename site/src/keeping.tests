@@ -1,12 +1,10 @@
-import test_tabs { BrowserTab, becomes_true, wait }
+import test_tabs { wait }
 import ./playing {
-  approach, hill_shown, kick, kicks_left, legend, legend_of_four, let_it_settle, open_small, play,
+  approach, comes_to_say, hill_shown, kick, kicks_left, legend, legend_of_four, let_it_settle, open_small, play,
   status,
 }
 
 with test_tabs
-
-fn comes_to_say(tab: BrowserTab, said: Str) -> Bool { becomes_true(21s, () => status(tab) == said) }
 
 const at_32 = "Parked on 13° grass, 32% of the way up."
 const at_61 = "Parked on 17° earth, 61% of the way up."

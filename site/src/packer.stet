@@ -5,7 +5,6 @@ import ./paint/cutaway { paint_cutaway }
 import ./paint/pen { fitted_pen, in_radii }
 import ./parking { has_grip, is_balanced }
 import ./pebble
-import ./referee
 import ./vector { xy }
 import ./words
 
@@ -15,7 +14,7 @@ const radius = 0.4
 
 pub view Packer() {
   var held_by: Int? = none
-  live ball = referee.round.ball()
+  live ball = game.round.ball()
 
   fn drag(event: PointerEvent) {
     if @held_by != some(event.id) { return }

@@ -30,6 +30,13 @@ pub fn hill_shown(tab: BrowserTab) -> List<Text> { tab.texts(css(".hill > *")) }
 
 pub fn status(tab: BrowserTab) -> Text { tab.texts(css(".commentary p")).join("") }
 
+pub fn comes_to_say(tab: BrowserTab, said: Str) -> Bool { becomes_true(21s, () => status(tab) == said) }
+
+// Direction, Off center and Strength.
+pub fn settings(tab: BrowserTab) -> Text {
+  ["Direction", "Off center", "Strength"].map(name => tab.value(name)).join(", ")
+}
+
 pub fn kicks_left(tab: BrowserTab) -> Text { tab.texts(css(".kicks-left")).join("") }
 
 pub fn aim(tab: BrowserTab, bearing: Int, strength: Int) {

@@ -12,12 +12,11 @@ import ./paint/pen { Pen, fitted_pen, in_radii }
 import ./paint/terrain { paint_ground }
 import ./paint/theme { theme_of }
 import ./parking { perches }
-import ./referee
 import ./roll { preview }
 import ./vector { Vector }
 
-live course = referee.round.hill.course()
-live held = referee.round.held
+live course = game.round.hill.course()
+live held = game.round.held
 
 live foretold = preview(@held, game.strength, @course)
 
@@ -53,7 +52,7 @@ fn animate(canvas: HTMLCanvasElement) {
 }
 
 fn paint(pen: Pen, camera: Camera) {
-  theme = theme_of(referee.round.hill)
+  theme = theme_of(game.round.hill)
   stage = game.stage
   spots = stage.spots.filter(spot => camera.may_show(spot.point))
   paint_backdrop(pen, camera, theme, stage.time)
@@ -63,10 +62,10 @@ fn paint(pen: Pen, camera: Camera) {
     paint_ground(pen, spots, theme)
     paint_grit(pen, spots)
     paint_hollow(pen, @course, stage.time)
-    paint_trail(pen, referee.round)
+    paint_trail(pen, game.round)
     paint_ball(pen, stage.ball)
     paint_dust(pen, stage.dust)
-    if game.is_aiming and stage.carry is none {
+    if game.round.phase is :aiming and stage.carry is none {
       paint_perches(pen, @perches_ahead)
       paint_preview(pen, @foretold.path)
     }

@@ -39,9 +39,9 @@ pub fn Stage.new(round: Round) -> Stage {
   ground = round.hill.course().ground
   Stage {
     spots: ground.survey(-60.0, ground.length + 90.0, 0.25),
-    ball: round.held,
-    beetle: Beetle { point: stance(round.held, 0.0) },
-    focus: round.held.center,
+    ball: round.ball(),
+    beetle: Beetle { point: stance(round.ball(), 0.0) },
+    focus: round.ball().center,
     kicks_seen: round.kicks.size,
   }
 }

@@ -4,6 +4,7 @@ import ./climb { shot_of }
 import ./ground { Spot }
 import ./hills { Hill }
 import ./parking { has_grip, is_balanced, lean }
+import ./replay { Replay }
 import ./roll { Ending }
 import ./round { Kick, Round, is_home }
 
@@ -58,6 +59,11 @@ pub fn status(round: Round) -> Text {
     :out_of_kicks => "Out of kicks"
     :aiming => last_kick(round)
   }
+}
+
+pub fn watching(replay: Replay) -> Text {
+  if replay.round.is_over() { return status(replay.round) }
+  "Watching: kick {replay.index + 1} of {replay.whole.kicks.size}"
 }
 
 fn last_kick(round: Round) -> Text {

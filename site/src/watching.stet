@@ -1,0 +1,20 @@
+// The buttons in the sky, for watching a climb.
+import ./game
+
+pub view WatchButtons() {
+  if game.is_watching and game.tracing != :shown {
+    <SkyButton label="Skip to the end" on.press={game.skip_to_end()}/>
+    <SkyButton label="Stop watching" on.press={game.stop_watching()}/>
+  }
+}
+
+// As in the header, Space presses it only if the keyboard has given it the focus.
+view SkyButton(label: Str, on.press) {
+  <button
+    on.click={on.press()}
+    on.keydown={if event.key == " " { event.stop_propagation() }}
+    on.mousedown={event.prevent_default()}
+  >
+    {label}
+  </button>
+}

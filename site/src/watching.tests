@@ -1,0 +1,70 @@
+import test_tabs { BrowserTab, becomes_true, css, wait }
+import ./helpers { route }
+import ./playing {
+  comes_to_say, hill_shown, kick, kicks_left, legend, legend_of_four, let_it_settle, open_small,
+  play, settings, status,
+}
+
+with test_tabs
+
+// A page that has just won First Rise in four, and shows the tracing.
+fn won() -> BrowserTab {
+  tab = open_small()
+  play(tab, route(:first_rise))
+  wait(2s)
+  tab
+}
+
+test "a climb plays itself again with the controls locked, and ends with its tracing" {
+  set_time_limit(2m)
+  tab = won()
+  tab.click("Watch again")
+  expect not tab.is_visible(css(".tracing"))
+  for i, (bearing, strength) in route(:first_rise) {
+    expect comes_to_say(tab, "Watching: kick {i + 1} of 4")
+    wait(500ms)
+    expect settings(tab) == "{bearing}, 100, {strength}"
+    expect kicks_left(tab) == "{10 - i} kicks left"
+    expect ["Direction", "Off center", "Strength", "Kick"].all(name => tab.is_disabled(name))
+    wait(1s)
+    expect kicks_left(tab) == "{9 - i} kicks left"
+  }
+
+  expect becomes_true(21s, () => tab.is_visible(css(".tracing")))
+  expect legend(tab) == legend_of_four and tab.texts(css(".ending h2")) == ["Home in 4 kicks!"]
+
+  // The player's own tracing doesn't come out in its place.
+  tab.press("escape")
+  wait(3s)
+  expect not tab.is_visible(css(".tracing")) and not tab.is_visible("Stop watching")
+  tab.click("See the tracing")
+  expect tab.is_visible("On to The Terraces")
+}
+
+test "a watched climb can be skipped to its end, watched once more and stopped" {
+  set_time_limit(2m)
+  tab = won()
+  tab.click("Watch again")
+  wait(2s)
+  tab.click("Skip to the end")
+  expect legend(tab) == legend_of_four and not tab.is_visible("Try again")
+  tab.click("Watch again")
+  expect status(tab) == "Watching: kick 1 of 4"
+  if each(true, false) { tab.click("Skip to the end") }
+  tab.click("Stop watching")
+  wait(3s)
+  expect status(tab) == "Home in 4 kicks!" and not tab.is_visible(css(".tracing"))
+}
+
+test "another tab's kick doesn't disturb the watching, and is there afterward" {
+  set_time_limit(2m)
+  tab = won()
+  other = open_small()
+  tab.click("Watch again")
+  other.click("4. Red Dunes")
+  kick(other, 10, 100, 32)
+  expect comes_to_say(tab, "Watching: kick 2 of 4") and hill_shown(tab)[0] == "First Rise"
+  tab.click("Stop watching")
+  let_it_settle(tab)
+  expect status(tab) == "Parked on 12° sand, 15% of the way up." and tab.value("Strength") == "32"
+}
