@@ -1,6 +1,7 @@
 // A game in which a dung beetle kicks a lopsided ball up a hill.
 import widgets/dialog
 import widgets/tooltips
+import ./climb { Climb }
 import ./controls { Controls }
 import ./ending { Ending }
 import ./game
@@ -18,7 +19,7 @@ import ./words
 // These cover every handler and task. A climb is lost only if the player agrees to it, since the
 // only other new rounds are the first, another tab's and those of `start`, which leaves a climb alone.
 claim before referee.give_up_for(_) { dialog.confirm returned true }
-claim never uses Round.new except [referee.first_round, referee.catch_up, referee.start, referee.give_up_for, Replay.new]
+claim never uses Round.new except [referee.first_round, referee.catch_up, referee.start, referee.give_up_for, Replay.new, Climb.at_last_kick]
 
 // The player's round goes on only when they aren't watching another.
 claim never uses referee.kick except [game.kick]

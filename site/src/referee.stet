@@ -2,6 +2,7 @@
 // functions here are all that a handler can do to the round. Keep everything else out of this file.
 import storage
 import ./ball { Strength }
+import ./best_climbs { BestClimbs, read_best_climbs }
 import ./climb { climb_of }
 import ./hills { Hill }
 import ./keeper
@@ -15,7 +16,13 @@ const first_pebble = Pebble { offset: 100, angle: 300 }
 live saved = storage.slot("scores", Scores {}, from_text: read_scores)
 pub live scores = @saved.value
 
+live saved_climbs = storage.slot("best climbs", BestClimbs {}, from_text: read_best_climbs)
+
 pub var round = first_round()
+
+// The win that set this hill's best. It's played when the hill changes, and not at every tick.
+live current_hill = @round.hill
+pub live best_win = @saved_climbs.value.win(@current_hill, @scores.best(@current_hill))
 
 // Whether closing the page would lose a climb.
 pub live is_unkept = @round.is_under_way() and keeper.has_failed
@@ -114,5 +121,11 @@ pub fn conclude() {
 // It takes no arguments, so that the only round which can be scored is the one that was played.
 fn record_win() {
   won = @round
-  @saved.change(it => it.record(won))
+  best_before = @saved.change(it => {
+    best = it.best(won.hill)
+    it.record(won)
+    best
+  })
+
+  @saved_climbs.change(it => it.record(won, best_before))
 }

@@ -1,10 +1,14 @@
 // The buttons in the sky, for watching a climb.
 import ./game
+import ./referee
 
 pub view WatchButtons() {
-  if game.is_watching and game.tracing != :shown {
+  if game.is_watching {
+    if game.tracing == :shown { return }
     <SkyButton label="Skip to the end" on.press={game.skip_to_end()}/>
     <SkyButton label="Stop watching" on.press={game.stop_watching()}/>
+  } else if referee.round.phase is not :rolling(_) and referee.best_win is some(win) {
+    <SkyButton label="Watch your best" on.press={game.watch(win)}/>
   }
 }
 

@@ -1,8 +1,8 @@
 import test_tabs { BrowserTab, becomes_true, css, wait }
 import ./helpers { route }
 import ./playing {
-  comes_to_say, hill_shown, kick, kicks_left, legend, legend_of_four, let_it_settle, open_small,
-  play, settings, status,
+  aim, approach, comes_to_say, hill_shown, kick, kicks_left, legend, legend_of_four, let_it_settle,
+  open_small, play, settings, status,
 }
 
 with test_tabs
@@ -67,4 +67,76 @@ test "another tab's kick doesn't disturb the watching, and is there afterward" {
   tab.click("Stop watching")
   let_it_settle(tab)
   expect status(tab) == "Parked on 12° sand, 15% of the way up." and tab.value("Strength") == "32"
+}
+
+// Plays a whole climb, and goes back to the foot.
+fn win(tab: BrowserTab, kicks: [(Int, Int)]) {
+  play(tab, kicks)
+  expect status(tab) == "Home in {kicks.size} kicks!"
+  tab.click("Start over")
+}
+
+fn best_legend(tab: BrowserTab) -> List<Text> {
+  tab.click("Watch your best")
+  tab.click("Skip to the end")
+  lines = legend(tab)
+  tab.press("escape")
+  lines
+}
+
+test "an old best gets a climb once a win equals it, and keeps that until one beats it" {
+  set_time_limit(4m)
+  tab = open_small()
+  tab.store(:local, "scores", `{"fewest":{"first_rise":4}}`)
+  tab.reload()
+  tab.click("1. First Rise")
+  expect not tab.is_visible("Watch your best")
+  win(tab, approach + [(315, 100), (0, 52)])
+  expect not tab.is_visible("Watch your best") and hill_shown(tab)[1] == "Par 4 · Best 4"
+  win(tab, approach + [(0, 52)])
+  expect tab.is_visible("Watch your best")
+  win(tab, approach + [(0, 100)])
+  expect best_legend(tab) == legend_of_four
+  win(tab, [(180, 85), (330, 100), (345, 90)])
+  expect hill_shown(tab)[1] == "Par 4 · Best 3"
+
+  tab.reload()
+  expect not tab.is_visible("Watch your best")
+  tab.click("1. First Rise")
+  tab.click("Watch your best")
+  expect status(tab) == "Watching: kick 1 of 3" and settings(tab) == "180, 100, 85"
+}
+
+test "a best's climb that's spoiled is dropped, and the best stands" {
+  set_time_limit(2m)
+  tab = won()
+  good = tab.stored(:local, "best climbs") else panic("the win should be kept")
+  for (stored, is_offered) in [
+    (good.first_bytes(50), false),
+    (good.replace("210", "20"), false),
+    (good, true),
+  ] {
+    tab.store(:local, "best climbs", stored)
+    tab.reload()
+    tab.click("1. First Rise")
+    expect hill_shown(tab)[1] == "Par 4 · Best 4"
+      and tab.is_visible("Watch your best") == is_offered
+  }
+}
+
+test "a best can be watched between kicks, and leaves the climb and the aim as they were" {
+  set_time_limit(2m)
+  tab = won()
+  tab.click("Try again")
+  kick(tab, 210, 100, 72)
+  expect not tab.is_visible("Watch your best")
+  let_it_settle(tab)
+  aim(tab, 17, 23)
+  tab.click("Watch your best")
+  expect comes_to_say(tab, "Watching: kick 3 of 4")
+  tab.click("Stop watching")
+  expect status(tab) == "Parked on 13° grass, 32% of the way up."
+  expect settings(tab) == "17, 100, 23" and kicks_left(tab) == "9 kicks left"
+  tab.press("space")
+  expect kicks_left(tab) == "8 kicks left"
 }
