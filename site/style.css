@@ -219,6 +219,9 @@ dialog.ending {
 .legend li { margin: 0 }
 .legend span { color: #3a2a1a; font-weight: 400 }
 
+.link-to-copy { margin: 0.5rem 0 0; font-size: 0.85rem; overflow-wrap: anywhere }
+.link-to-copy span { font-weight: 600; user-select: all }
+
 /* The help */
 
 dialog.help { width: min(38rem, 100vw - 1.5rem); max-width: none }

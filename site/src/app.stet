@@ -1,6 +1,8 @@
 // A game in which a dung beetle kicks a lopsided ball up a hill.
 import widgets/dialog
+import widgets/toasts
 import widgets/tooltips
+import ./address { BrowserCopier, Copier }
 import ./climb { Climb }
 import ./controls { Controls }
 import ./ending { Ending }
@@ -15,6 +17,8 @@ import ./scene { Scene }
 import ./sound
 import ./watching { WatchButtons }
 import ./words
+
+with Copier = BrowserCopier {}
 
 // These cover every handler and task. A climb is lost only if the player agrees to it, since the
 // only other new rounds are the first, another tab's and those of `start`, which leaves a climb alone.
@@ -54,6 +58,7 @@ view Page() {
     <Controls/>
     if game.tracing == :shown { <Ending/> }
     <dialog.ConfirmDialog/>
+    <toasts.ToastList/>
     <tooltips.Tooltips/>
   </main>
 }

@@ -3,16 +3,27 @@ import browser
 import icons { Icon }
 import extra/zoomable { Zoomable }
 import widgets/dialog
+import widgets/toasts
+import ./address { Copier }
 import ./game
 import ./paint/plate { inks, paint_plate }
+import ./sound
 import ./tracing { Sheet }
 import ./words
 
 const inking_ms = 4000.0
 
 pub view Ending() {
+  var link_to_copy: Text? = none
   live sheet = Sheet(game.round)
   live next_hill = if game.round.phase is :home { game.round.hill.next() } else { none }
+
+  fn copy_link() {
+    link = address.link_to(game.round)
+    is_copied = (await Copier.copy_text(link)) is :copied
+    @link_to_copy = if is_copied { none } else { link }
+    if is_copied { toasts.show("Link copied", kind: :success) }
+  }
 
   <dialog.Dialog class="ending" aria-label="The tracing" on.close={game.put_away_tracing()}>
     // The focus starts here, so that one more press of Space doesn't skip the tracing.
@@ -37,13 +48,17 @@ pub view Ending() {
         </li>
       }
     </ol>
+    if @link_to_copy is some(link) {
+      <p class="link-to-copy" role="status">"Copy this link: " <span>{link}</span></p>
+    }
     <footer>
       <button class="ghost" on.click={await save(@sheet)}>
         <Icon name={icons.download}/>"Save the tracing"
       </button>
-      <button class="ghost" on.click={game.watch(game.round)}>
+      <button class="ghost" on.click={sound.wake(); game.watch(game.round)}>
         <Icon name={icons.play}/>"Watch again"
       </button>
+      <button class="ghost" on.click={await copy_link()}><Icon name={icons.link}/>"Copy a link"</button>
       if game.is_watching {
         <button class="primary" on.click={game.stop_watching()}>"Stop watching"</button>
       } else {
@@ -72,7 +87,7 @@ fn ink(canvas: HTMLCanvasElement, sheet: Sheet) {
 
 // This paints a sheet of its own, since the one on the screen may be only half inked.
 fn save(sheet: Sheet) {
-  name = "dung-ball-{game.round.hill.name.replace("_", "-")}.png"
+  name = "dung-ball-{game.round.hill.slug()}.png"
   canvas = document.create_element("canvas")
   canvas.width = tracing.width
   canvas.height = sheet.height

@@ -1,11 +1,14 @@
 // What the player can do, and the state that surrounds the referee's round.
 import router
 import storage
+import widgets/toasts
+import ./address
 import ./ball { Strength, ticks_per_second }
 import ./climb { climb_of }
 import ./dust
 import ./hills { Hill }
 import ./keeper
+import ./link
 import ./pebble { Degrees, Pebble, Percent }
 import ./pull { Pull }
 import ./referee
@@ -102,9 +105,19 @@ pub fn skip_to_end() {
 }
 
 pub fn stop_watching() {
+  address.take_out_link()
   if not @is_watching { return }
   @replay = none
   @stage = Stage(referee.round)
+}
+
+task follow_the_address {
+  restart on router.fragment()
+
+  fragment = router.fragment()
+  if link.open(fragment) is some(whole) { return watch(whole) }
+  if link.is_link(fragment) { toasts.show("That link isn't a climb.", duration: 10s) }
+  stop_watching()
 }
 
 pub fn show_tracing() {
@@ -136,6 +149,7 @@ pub fn kick() {
 
   // A tab that was frozen may not have heard of a kick, and has aimed from the wrong place.
   if catch_up() or not referee.kick(@strength) { return }
+  sound.wake()
   @chosen_strength = @strength
   @pull = none
   show_kick()

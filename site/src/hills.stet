@@ -61,6 +61,9 @@ const courses: List<Course> = Hill.all.map(hill => lay_out(hill))
 
 pub fn Hill.course(self) -> read Course { courses[Int(self)] }
 
+// Its name in a link or a file's name.
+pub fn Hill.slug(self) -> Text { @name.replace("_", "-") }
+
 pub fn Hill.next(self) -> Hill? { Hill.all.get(Int(self) + 1) }
 
 pub fn Course.foot(self) -> Spot { @ground.at(@start) }

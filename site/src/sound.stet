@@ -4,10 +4,18 @@ import storage
 
 pub live is_muted = storage.slot("muted", false)
 
-// A browser allows sound only after a click or a key press, so this is made for the first kick.
+// A browser allows sound only after a click or a key press, so this waits for one. If it were made
+// for a link's first kick, it would hold every tone back, and play them all at once later.
 var audio: AudioContext? = none
 
-pub fn toggle() { @is_muted.set(not @is_muted.value) }
+pub fn wake() {
+  if @audio is none and not @is_muted.value and window.supports("AudioContext") { @audio = AudioContext() }
+}
+
+pub fn toggle() {
+  @is_muted.set(not @is_muted.value)
+  wake()
+}
 
 pub fn kick(strength: Int) { tone(170.0 + F64(strength), 55.0, 0.18, 0.35) }
 
@@ -30,7 +38,6 @@ fn chime(pitches: [F64]) {
 // A note that slides from one pitch to another as it dies away.
 fn tone(from: F64, to: F64, seconds: F64, loudness: F64, delay: F64 = 0.0) {
   if @is_muted.value { return }
-  if @audio is none and window.supports("AudioContext") { @audio = AudioContext() }
   context = @audio else return
   start = context.current_time + delay
   wave = OscillatorNode(context, type: :triangle)

@@ -1,6 +1,7 @@
 // The buttons in the sky, for watching a climb.
 import ./game
 import ./referee
+import ./sound
 
 pub view WatchButtons() {
   if game.is_watching {
@@ -8,7 +9,13 @@ pub view WatchButtons() {
     <SkyButton label="Skip to the end" on.press={game.skip_to_end()}/>
     <SkyButton label="Stop watching" on.press={game.stop_watching()}/>
   } else if referee.round.phase is not :rolling(_) and referee.best_win is some(win) {
-    <SkyButton label="Watch your best" on.press={game.watch(win)}/>
+    <SkyButton
+      label="Watch your best"
+      on.press={
+        sound.wake()
+        game.watch(win)
+      }
+    />
   }
 }
 

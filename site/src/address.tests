@@ -1,0 +1,160 @@
+import test_tabs { BrowserTab, becomes_true, css, wait }
+import ./helpers { route }
+import ./playing {
+  approach, comes_to_say, hill_shown, kick, kicks_left, legend, legend_of_four, let_it_settle,
+  open_small, play, settings, status,
+}
+
+with test_tabs
+
+const in_four = "#climb=first-rise/210.100.72/0.100.72/300.100.52/0.100.52"
+const at_32 = "Parked on 13° grass, 32% of the way up."
+const refusal = "That link isn't a climb."
+
+fn all_stored(tab: BrowserTab) -> List<(Text, Text?)> {
+  tab.stored_keys(:local).map(key => (key, tab.stored(:local, key)))
+}
+
+test "a link is the page's address and the climb" {
+  set_time_limit(2m)
+  tab = open_small("/?from=a#friend")
+  play(tab, route(:first_rise))
+  wait(2s)
+  expect not tab.is_visible(refusal) and tab.address() == "/?from=a#friend"
+  tab.click("Copy a link")
+  expect becomes_true(1s, () => tab.is_visible("Link copied"))
+  link = tab.copied() else panic("a link should be copied")
+  expect link.starts_with("http") and link.ends_with("/?from=a{in_four}")
+  expect not tab.is_visible(css(".link-to-copy"))
+}
+
+data Refusing {}
+
+Refusing is Copier {
+  fn copy_text(self, _text: Str) -> Copier.copy_text { :refused }
+}
+
+test "a link that the browser won't copy is shown instead" with Copier = Refusing {} {
+  tab = open_small("/{in_four}")
+  tab.click("Skip to the end")
+  tab.click("Copy a link")
+  expect becomes_true(1s, () => tab.has_text(css(".link-to-copy"), "/{in_four}"))
+  expect not tab.is_visible("Link copied")
+}
+
+test "a friend's link plays to its tracing, and changes nothing of the player's own" {
+  set_time_limit(2m)
+  tab = open_small()
+  tab.click("4. Red Dunes")
+  kick(tab, 10, 100, 32)
+  let_it_settle(tab)
+  before = all_stored(tab)
+  tab.visit(each("/{in_four}", "/?anew{in_four}"))
+  expect hill_shown(tab)[0] == "First Rise" and status(tab) == "Watching: kick 1 of 4"
+  for key in ["space", "left", "up", "i"] { tab.press(key) }
+  tab.point_at(css(".scene"), 150.0, 200.0)
+  tab.pointer_down()
+  tab.point_at(css(".scene"), 20.0, 200.0)
+  tab.pointer_up()
+  expect settings(tab) == "210, 100, 72" and kicks_left(tab) == "10 kicks left"
+
+  expect becomes_true(60s, () => tab.is_visible(css(".tracing")))
+  expect legend(tab) == legend_of_four and tab.address().ends_with(in_four)
+  tab.press("escape")
+  for _ in 0..2 {
+    expect hill_shown(tab)[0] == "Red Dunes" and not tab.address().has('#')
+    expect status(tab) == "Parked on 12° sand, 15% of the way up."
+    expect kicks_left(tab) == "9 kicks left" and settings(tab) == "147, 100, 32"
+    expect tab.count(css("nav .won")) == 0 and all_stored(tab) == before
+    tab.reload()
+  }
+}
+
+test "a link can have every kind of ending, and earns no best" {
+  set_time_limit(2m)
+  tab = open_small(
+    "/#climb=waterhole/0.30.87/315.100.34/135.100.100/330.100.98/210.100.100/0.100.100/300.100.46/300.100.47"
+  )
+
+  tab.click("Skip to the end")
+  expect tab.texts(css(".ending h2")) == ["Home in 8 kicks!"]
+  expect legend(tab).map(line => line.cut_text(": ").1 else "").join(", ")
+    == "never settled, parked at 13%, parked at 37%, parked at 63%, parked at 89%, over the top, "
+      + "parked past the hollow, home"
+  expect hill_shown(tab) == ["Waterhole Bank", "Par 6"]
+
+  lost = "/#climb=first-rise{"/0.60.71".repeat(10)}"
+  tab.visit(lost)
+  tab.click("Skip to the end")
+  expect tab.texts(css(".ending h2")) == ["Out of kicks"]
+  expect legend(tab) == List.filled(10, "0°, 60%, strength 71: rolled away")
+  tab.click("Copy a link")
+  expect becomes_true(1s, () => tab.copied() is some(link) and link.ends_with(lost))
+  expect all_stored(tab).is_empty()
+}
+
+test "a link that isn't a climb is refused, and the player's game goes on" {
+  set_time_limit(2m)
+  tab = open_small()
+  play(tab, approach[..1])
+  for i, link in [
+    in_four.replace("first-rise", "everest"),
+    in_four.replace("210.100.72", "570.100.72"),
+    in_four.replace("210.100.72", "210.101.72"),
+    in_four.replace("210.100.72", "210.100.0"),
+    in_four.replace("210.100.72", "210.100"),
+    in_four.replace("/0.100.52", ""),
+    "{in_four}/0.100.52",
+    "#climb=first-rise",
+    "#climb=first-rise{"/0.60.71".repeat(11)}",
+  ] {
+    // Every other one loads the page anew.
+    page = "/?{i / 2}"
+    tab.visit("{page}{link}")
+    expect tab.is_visible(refusal) and tab.address() == page
+    expect status(tab) == at_32 and kicks_left(tab) == "9 kicks left"
+    tab.click("Dismiss")
+    expect becomes_true(2s, () => not tab.is_visible(refusal))
+  }
+}
+
+test "going Back, or pasting a bad link, stops the watching" {
+  tab = open_small()
+  tab.visit("/{in_four}")
+  expect status(tab) == "Watching: kick 1 of 4"
+  if each(true, false) { tab.back() } else { tab.visit("/#climb=%zz") }
+  expect tab.is_enabled("Kick") and tab.address() == "/"
+}
+
+test "a ball that's rolling waits while a link is watched, and a question about it goes" {
+  set_time_limit(2m)
+  tab = open_small()
+  play(tab, approach)
+  kick(tab, 0, 100, 52)
+  tab.click("Start over")
+  tab.visit("/{in_four}")
+  expect comes_to_say(tab, "Watching: kick 3 of 4") and not tab.is_visible("Give up this climb?")
+  expect hill_shown(tab)[1] == "Par 4"
+  tab.click("Stop watching")
+  expect status(tab) == "Rolling…" and comes_to_say(tab, "Home in 4 kicks!")
+  expect hill_shown(tab)[1] == "Par 4 · Best 4"
+}
+
+test "choosing a hill or starting over stops the watching, and then acts on the player's game" {
+  set_time_limit(2m)
+  tab = open_small()
+  tab.click("4. Red Dunes")
+  kick(tab, 10, 100, 32)
+  for (button, asks) in [("4. Red Dunes", false), ("1. First Rise", true), ("Start over", true)] {
+    tab.visit("/{in_four}")
+    tab.click(button)
+    expect tab.is_visible("Give up this climb?") == asks and tab.address() == "/"
+    if asks { tab.click("Keep going") }
+    expect hill_shown(tab)[0] == "Red Dunes" and kicks_left(tab) == "9 kicks left"
+  }
+
+  tab.visit("/{in_four}")
+  tab.click("Start over")
+  tab.click("Give up")
+  expect hill_shown(tab)[0] == "Red Dunes" and kicks_left(tab) == "10 kicks left"
+}
