@@ -219,8 +219,15 @@ dialog.ending {
 .legend li { margin: 0 }
 .legend span { color: #3a2a1a; font-weight: 400 }
 
-.link-to-copy { margin: 0.5rem 0 0; font-size: 0.85rem; overflow-wrap: anywhere }
+.link-to-copy { flex-basis: 100%; margin: 0; font-size: 0.85rem; overflow-wrap: anywhere }
 .link-to-copy span { font-weight: 600; user-select: all }
+
+/* A window that's too short for the tracing scrolls it behind its buttons. */
+.ending > footer { position: sticky; bottom: 0; background: #f7eed9; box-shadow: 0 2rem #f7eed9 }
+
+/* A notice keeps clear of the controls, and of the tracing's picture and buttons. */
+.toasts { --toasts-inset: 6rem 0.75rem auto auto }
+.game:has(.ending) .toasts { --toasts-inset: 0.75rem 0.75rem auto auto }
 
 /* The help */
 
@@ -268,6 +275,22 @@ dialog.help { width: min(38rem, 100vw - 1.5rem); max-width: none }
   .kicking legend { display: none }
 }
 
+/* A small tracing has no corner to spare, so its zoom buttons go under it. */
+@media (width < 62rem) or (height < 34rem) {
+  dialog.ending { max-height: calc(100dvh - 1rem) }
+  .ending hgroup { padding-bottom: 0.5rem }
+  .ending hgroup p { font-size: 0.9rem }
+  .ending .zoomable-buttons { position: static; justify-content: end; margin-top: 0.25rem }
+  .ending > footer { gap: 0.25rem 0.5rem; margin-top: 0.75rem }
+  .ending > footer button { padding-inline: 0.6rem; font-size: 0.875rem }
+  .legend { gap: 0 0.5rem; padding-top: 0.5rem; font-size: 0.8rem }
+  .link-to-copy { font-size: 0.75rem; line-height: 1.25 }
+}
+
+@media (width < 30rem) {
+  .ending > footer button { flex: 1 1 40% }
+}
+
 /* A phone on its side has the controls beside the hill. */
 @media (height < 34rem) and (orientation: landscape) {
   .game { grid-template: auto minmax(0, 1fr) / minmax(0, 1fr) 19rem }
@@ -287,4 +310,23 @@ dialog.help { width: min(38rem, 100vw - 1.5rem); max-width: none }
   .controls legend, .pips { display: none }
   .kicking { gap: 0.4rem }
   .checks { grid-template-columns: 7rem 1fr; gap: 0.75rem; font-size: 0.8rem }
+
+  /* The legend goes beside the tracing. */
+  dialog.ending[open] {
+    display: grid;
+    grid-template:
+      "heading legend" auto
+      "picture legend" 1fr
+      "buttons buttons" auto / minmax(0, 1fr) minmax(0, 20rem);
+    gap: 0.25rem 0.75rem;
+    padding: 0.6rem 1rem;
+  }
+
+  .ending hgroup { grid-area: heading; padding-bottom: 0.25rem }
+  .ending h2 { font-size: 1.25rem }
+  .ending hgroup p { margin: 0 }
+  .ending .zoomable { grid-area: picture; align-self: center; margin: 0 }
+  .ending > footer { grid-area: buttons; margin: 0 }
+  .tracing { max-height: calc(100dvh - 14rem) }
+  .legend { grid-area: legend; align-content: start; padding: 0; border: 0; line-height: 1.4 }
 }

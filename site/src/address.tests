@@ -1,7 +1,7 @@
 import test_tabs { BrowserTab, becomes_true, css, wait }
 import ./helpers { route }
 import ./playing {
-  approach, comes_to_say, hill_shown, kick, kicks_left, legend, legend_of_four, let_it_settle,
+  Refusing, approach, comes_to_say, hill_shown, kick, kicks_left, legend, legend_of_four, let_it_settle,
   open_small, play, settings, status,
 }
 
@@ -26,12 +26,6 @@ test "a link is the page's address and the climb" {
   link = tab.copied() else panic("a link should be copied")
   expect link.starts_with("http") and link.ends_with("/?from=a{in_four}")
   expect not tab.is_visible(css(".link-to-copy"))
-}
-
-data Refusing {}
-
-Refusing is Copier {
-  fn copy_text(self, _text: Str) -> Copier.copy_text { :refused }
 }
 
 test "a link that the browser won't copy is shown instead" with Copier = Refusing {} {

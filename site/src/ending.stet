@@ -48,17 +48,25 @@ pub view Ending() {
         </li>
       }
     </ol>
-    if @link_to_copy is some(link) {
-      <p class="link-to-copy" role="status">"Copy this link: " <span>{link}</span></p>
-    }
     <footer>
+      if @link_to_copy is some(link) {
+        <p class="link-to-copy" role="status">"Copy this link: " <span>{link}</span></p>
+      }
       <button class="ghost" on.click={await save(@sheet)}>
         <Icon name={icons.download}/>"Save the tracing"
       </button>
-      <button class="ghost" on.click={sound.wake(); game.watch(game.round)}>
+      <button
+        class="ghost"
+        on.click={
+          sound.wake()
+          game.watch(game.round)
+        }
+      >
         <Icon name={icons.play}/>"Watch again"
       </button>
-      <button class="ghost" on.click={await copy_link()}><Icon name={icons.link}/>"Copy a link"</button>
+      <button class="ghost" on.click={await copy_link()}>
+        <Icon name={icons.link}/>"Copy a link"
+      </button>
       if game.is_watching {
         <button class="primary" on.click={game.stop_watching()}>"Stop watching"</button>
       } else {

@@ -1,10 +1,13 @@
 import codec
+import json
 import random
-import test_tabs { BrowserTab, TestColor, css, wait }
-import ./climb { Shot }
+import test_tabs { BrowserTab, TestColor, css, open_blank_tab, wait }
+import ./address { Copier }
+import ./climb { Shot, climb_of }
 import ./helpers { Plan, played, route }
 import ./hills { Hill }
-import ./playing { kicks_left, open_game, play, status }
+import ./keeping { Kept }
+import ./playing { Refusing, kicks_left, open_game, play, status }
 import ./round { Kick, Round }
 import ./vector { Vector }
 
@@ -218,3 +221,40 @@ test "a hill that's left before its tracing comes out doesn't pass that on to th
 
 // Each of the ten kicks has an ink that no other has.
 expect Set.of(inks.map(ink => "{ink}")).size == 10
+
+fn expect_clear_and_in_view(tab: BrowserTab) {
+  sheet = tab.bounding_box(css(".ending"))
+  expect tab.bounding_box(css(".tracing")).width > 300.0
+  parts = tab.bounding_boxes(css(".tracing, .ending :is(h2, li, button), .link-to-copy"))
+  for i, part in parts {
+    expect part.x >= sheet.x and part.x + part.width <= sheet.x + sheet.width
+    expect part.y >= sheet.y and part.y + part.height <= sheet.y + sheet.height
+    expect not parts[..i].any(other => other.overlaps(part))
+  }
+}
+
+// The first has the most buttons and the longest lines, and the second has a taller picture.
+test "on a phone, either way up, the tracing is clear and all its buttons are in view"
+    with Copier = Refusing {} {
+  set_time_limit(2m)
+  round = each(
+    played(:first_rise, route(:first_rise)[..3].list() + List.filled(6, (315, 100)) + [(0, 52)]),
+    played(:terraces, route(:terraces)[..2].list() + List.filled(8, (180, 1))),
+  )
+
+  (width, height) = each((390, 800), (844, 390))
+  tab = open_blank_tab()
+  tab.add_touch_screen()
+  tab.store(:local, "climb", json.encode(Kept { climb: climb_of(round) }))
+  tab.visit("/")
+  tab.set_frame_rate(4)
+  tab.resize(width, height)
+  wait(7s)
+  sheet = tab.bounding_box(css(".ending"))
+  expect sheet.y >= 0.0 and sheet.y + sheet.height <= F64(height)
+  expect tab.count(css(".legend li")) == 10
+  expect_clear_and_in_view(tab)
+  tab.click("Copy a link")
+  expect tab.is_visible(css(".link-to-copy"))
+  expect_clear_and_in_view(tab)
+}

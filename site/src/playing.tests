@@ -1,5 +1,6 @@
 // Steps that the page tests share.
 import test_tabs { BrowserTab, becomes_true, css, open_tab }
+import ./address { Copier }
 
 pub fn open_game() -> BrowserTab {
   tab = open_tab("/")
@@ -58,4 +59,10 @@ pub fn play(tab: BrowserTab, kicks: [(Int, Int)]) {
     tab.click("Kick")
     let_it_settle(tab)
   }
+}
+
+// A browser that won't copy a link.
+pub data Refusing {}
+pub Refusing is Copier {
+  fn copy_text(self, _text: Str) -> Copier.copy_text { :refused }
 }
