@@ -29,6 +29,13 @@ pub view Help(on.close) {
       "the ground has enough grip. One that's about to topple or creep away is still rolling. No "
       "pebble can hold it on more than about 23°."
     </p>
+    <p>
+      <strong>"Keep it, watch it, send it. "</strong>
+      "Your climb is kept from kick to kick, so you can close the page and come back, in any tab. "
+      "Its tracing lists each kick's Direction, Off center and Strength. From there you can watch "
+      "it again, or copy a link that plays it for a friend. Your best win on each hill is kept to "
+      "watch too. Watching never costs a kick or earns a score."
+    </p>
     <shortcuts.Sheet commands={keys.commands}/>
     <footer><button class="primary" on.click={on.close()}>"Got it"</button></footer>
   </dialog.Dialog>
