@@ -200,7 +200,7 @@ dialog.ending {
 .tracing {
   display: block;
   width: 100%;
-  max-height: 56dvh;
+  max-height: clamp(8rem, 100dvh - 22rem, 56dvh);
   margin: 0;
   object-fit: contain;
 }
@@ -225,9 +225,9 @@ dialog.ending {
 /* A window that's too short for the tracing scrolls it behind its buttons. */
 .ending > footer { position: sticky; bottom: 0; background: #f7eed9; box-shadow: 0 2rem #f7eed9 }
 
-/* A notice keeps clear of the controls, and of the tracing's picture and buttons. */
-.toasts { --toasts-inset: 6rem 0.75rem auto auto }
-.game:has(.ending) .toasts { --toasts-inset: 0.75rem 0.75rem auto auto }
+/* A notice goes over the map or the tracing's heading, where it hides no button. */
+.toasts { --toasts-inset: 6rem auto auto 0.25rem; width: fit-content; max-width: 60vw }
+.game:has(.ending) .toasts { --toasts-inset: 0.25rem auto auto 0.25rem }
 
 /* The help */
 

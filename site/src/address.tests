@@ -1,8 +1,8 @@
 import test_tabs { BrowserTab, becomes_true, css, wait }
 import ./helpers { route }
 import ./playing {
-  Refusing, approach, comes_to_say, hill_shown, kick, kicks_left, legend, legend_of_four, let_it_settle,
-  open_small, play, settings, status,
+  Refusing, approach, comes_to_say, hill_shown, kick, kicks_left, legend, legend_of_four,
+  let_it_settle, open_small, play, settings, status,
 }
 
 with test_tabs
@@ -151,4 +151,15 @@ test "choosing a hill or starting over stops the watching, and then acts on the 
   tab.click("Start over")
   tab.click("Give up")
   expect hill_shown(tab)[0] == "Red Dunes" and kicks_left(tab) == "10 kicks left"
+}
+
+test "on a phone, a notice hides none of the buttons or sliders" {
+  tab = open_small()
+  (width, height) = each((390, 800), (844, 390))
+  tab.resize(width, height)
+  tab.visit("/#climb=")
+  tab.visit("/{in_four}")
+  notice = tab.bounding_box(css(".toast"))
+  expect not tab.bounding_boxes(css("header button, .sky button, input"))
+    .any(part => part.overlaps(notice))
 }
