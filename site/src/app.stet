@@ -20,26 +20,35 @@ import ./words
 
 with Copier = BrowserCopier {}
 
-// These cover every handler and task. A climb is lost only if the player agrees to it, since the
-// only other new rounds are the first, another tab's and those of `start`, which leaves a climb alone.
+// These cover every handler and task. A climb is lost only if the player agrees to it, since their
+// only other new rounds are the first, another tab's and those of `start`, which leaves a climb
+// alone. The last two here make rounds to be watched or brought back.
 claim before referee.give_up_for(_) { dialog.confirm returned true }
-claim never uses Round.new except [referee.first_round, referee.catch_up, referee.start, referee.give_up_for, Replay.new, Climb.at_last_kick]
 
-// The player's round goes on only when they aren't watching another.
-claim never uses referee.kick except [game.kick]
-claim never uses referee.pack except [game.pack]
-
-// No kick is made by a tab that's behind the others.
-claim before referee.kick(_) { last referee.catch_up returned false }
+claim never uses Round.new except [
+  referee.first_round,
+  referee.catch_up,
+  referee.start,
+  referee.give_up_for,
+  Replay.new,
+  Climb.at_last_kick,
+]
 
 // Nothing is saved but the climb, a win and the sound setting.
 claim never uses Storage.set except [keeper.keep, referee.record_win, sound.toggle]
 
-// The player's ball moves only where the end of a kick is looked for, so that no win goes unnoticed.
-claim never uses referee.advance except [game.tick]
+// These are the only ways to play the player's round, and each claims not to during a replay.
+claim never uses referee.kick except [game.kick]
+claim never uses referee.pack except [game.pack]
+claim never uses referee.advance except [game.move_ball]
+
+// The ball moves only where the end of a kick is looked for, so that no win goes unnoticed. A kick
+// that came from storage is looked at as the page opens, or else left to roll.
+claim never uses Round.advance except [game.tick, Round.finish_kick]
 
 view Page() {
-  live commentary = if game.replay is some(replay) { words.watching(replay) } else { words.status(game.round) }
+  live commentary = game.replay.map(it => words.watching(it)) else words.status(game.round)
+  live is_first_kick = game.round.hill == :first_rise and game.round.kicks_left == kicks_allowed
 
   <main class="game dark" on.keydown={keys.press(event)}>
     <Header/>
@@ -48,7 +57,7 @@ view Page() {
       <div class="commentary"><p role="status">{@commentary}</p></div>
       <div class="sky">
         <WatchButtons/>
-        if game.is_aiming and game.round.hill == :first_rise and game.round.kicks_left == kicks_allowed {
+        if game.is_aiming and @is_first_kick {
           <p class="hint">
             "Drag the pebble in the close-up. Then pull back on the hill, and let go."
           </p>

@@ -43,7 +43,7 @@ pub live tracing = if @is_watching { @replay_tracing } else { @own_tracing }
 tested claim @tracing == :unseen or @round.is_over()
 tested claim @own_tracing == :unseen or referee.round.is_over()
 
-// A kick that the player has seen is never taken back, except by starting a hill.
+// A kick that the player has seen is never taken back, except by setting the stage anew.
 tested claim @stage.kicks_seen <= @round.kicks.size
 
 pub live is_aiming = not @is_watching and referee.round.phase is :aiming
@@ -78,7 +78,9 @@ task guard_the_climb {
   await router.ask_before_leaving("Give up this climb?")
 }
 
-fn last_strength() -> Strength { climb_of(referee.round).shots.last()?.strength else first_strength }
+fn last_strength() -> Strength {
+  climb_of(referee.round).shots.last()?.strength else first_strength
+}
 
 fn set_the_stage() {
   if not @is_watching { @stage = Stage(referee.round) }
@@ -89,6 +91,9 @@ fn set_the_stage() {
 
 // Begins to play a round that's over.
 pub fn watch(whole: Round) {
+  claim identical(referee.round, old referee.round)
+  claim never uses Storage.set
+
   @replay = Replay(whole)
   @replay_tracing = :unseen
   if @own_tracing == :shown { @own_tracing = :put_away }
@@ -97,6 +102,9 @@ pub fn watch(whole: Round) {
 }
 
 pub fn skip_to_end() {
+  claim identical(referee.round, old referee.round)
+  claim never uses Storage.set
+
   if edit @replay is some(replay) {
     replay.skip_to_end()
     @stage = Stage(@round)
@@ -105,6 +113,8 @@ pub fn skip_to_end() {
 }
 
 pub fn stop_watching() {
+  claim never uses Storage.set
+
   address.take_out_link()
   if not @is_watching { return }
   @replay = none
@@ -113,6 +123,12 @@ pub fn stop_watching() {
 
 task follow_the_address {
   restart on router.fragment()
+
+  // No address spends a kick, starts a round or saves anything.
+  claim never uses referee.kick
+  claim never uses referee.start
+  claim never uses referee.give_up_for
+  claim never uses Storage.set
 
   fragment = router.fragment()
   if link.open(fragment) is some(whole) { return watch(whole) }
@@ -137,6 +153,8 @@ task bring_out_tracing {
 }
 
 pub fn pack(offset: Percent, bearing: Degrees) {
+  claim if old @replay is not none { referee.pack never called }
+
   if not @is_watching { referee.pack(referee.round.held.pebble_at(offset, bearing)) }
 }
 
@@ -145,6 +163,9 @@ pub fn set_strength(strength: Strength) {
 }
 
 pub fn kick() {
+  claim if old @replay is not none { referee.kick never called }
+  claim before referee.kick(_) { last referee.catch_up returned false }
+
   if @is_watching { return }
 
   // A tab that was frozen may not have heard of a kick, and has aimed from the wrong place.
@@ -186,9 +207,15 @@ task cancel_pull_on_leaving {
   }
 }
 
+fn move_ball() {
+  claim if old @replay is not none { referee.advance never called }
+
+  if edit @replay is some(replay) { replay.advance() } else { referee.advance() }
+}
+
 fn tick() {
   before = @round.ball()
-  if edit @replay is some(replay) { replay.advance() } else { referee.advance() }
+  move_ball()
   :rolling(roll) = @round.phase else return end_kick()
   if dust.landing(before, roll.ball) is some(jolt) {
     @stage.dust.raise(roll.ball, 7)

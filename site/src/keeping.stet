@@ -1,7 +1,7 @@
 // What's kept of a climb, and what a tab makes of it.
 import json { Json }
-import ./climb { Climb, climb_of }
-import ./round { Round }
+import ./climb { Climb, climb_of, is_record_of }
+import ./round { Round, is_later }
 
 // A climb that has ended stays, so that a tab in which its last kick is still rolling can tell it
 // from one that was given up.
@@ -10,6 +10,19 @@ pub Kept is Json { is_saved = true }
 
 // The round that a page opens with. It's over if its last kick ended it, and nobody saw that.
 pub fn brought_back(kept: Kept?) -> Round? {
+  claim if result is some(round) {
+    kept is some(it) and not it.has_ended and is_record_of(it.climb, round)
+  }
+
+  claim every real: Round {
+    if real.kicks_left < 10
+        and kept is some(it)
+        and not it.has_ended
+        and is_record_of(it.climb, real) {
+      result is not none
+    }
+  }
+
   some(Kept { climb, has_ended: false }) = kept else return none
   climb.played()
 }
@@ -18,6 +31,19 @@ pub fn brought_back(kept: Kept?) -> Round? {
 pub type News = nothing | kicked(Round) | given_up
 
 pub fn news_for(round: Round, kept: Kept?) -> News {
+  claim if result is :kicked(latest) { kept is some(it) and is_record_of(it.climb, latest) }
+  claim if result is :given_up { round.is_under_way() }
+
+  // A tab is never left with other kicks than those of the climb that's under way.
+  claim every real: Round {
+    if real.kicks_left < 10
+        and kept is some(it)
+        and not it.has_ended
+        and is_record_of(it.climb, real) {
+      result is :kicked(_) or (result is :nothing and is_record_of(it.climb, round))
+    }
+  }
+
   own = climb_of(round)
   if kept is some(Kept { climb, has_ended }) {
     if climb == own { return :nothing }
@@ -31,6 +57,8 @@ pub fn news_for(round: Round, kept: Kept?) -> News {
 // Nobody is made to sit through a kick that came while their tab was hidden. One that ends the
 // climb still rolls, since it can be given up until then, and mustn't be scored sooner.
 pub fn skipped(take round: Round) -> Round {
+  claim identical(result, round) or (is_later(result, round) and not result.is_over())
+
   var later = round
   later.finish_kick()
   if later.is_over() { round } else { later }

@@ -1,7 +1,7 @@
 import test_tabs { wait }
 import ./playing {
-  approach, comes_to_say, hill_shown, kick, kicks_left, legend, legend_of_four, let_it_settle, open_small, play,
-  status,
+  approach, comes_to_say, hill_shown, kick, kicks_left, legend, legend_of_four, let_it_settle,
+  open_small, play, status,
 }
 
 with test_tabs

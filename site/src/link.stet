@@ -1,6 +1,6 @@
 // A whole climb as the part of an address after its #, such as climb=dunes/315.100.48/15.100.88/….
 import ./ball { Strength }
-import ./climb { Climb, Shot }
+import ./climb { Climb, Shot, is_record_of }
 import ./hills { Hill }
 import ./pebble { Degrees, Percent }
 import ./round { Round }
@@ -16,6 +16,10 @@ pub fn write(climb: Climb) -> Text {
 
 // The round that a link ends with, or none unless its last kick ends the climb.
 pub fn open(fragment: Str) -> Round? {
+  claim if result is some(round) {
+    round.is_over() and parse(fragment) is some(climb) and is_record_of(climb, round)
+  }
+
   round = try (try parse(fragment)).played()
   if round.is_over() { round } else { none }
 }

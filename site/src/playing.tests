@@ -18,6 +18,7 @@ pub fn open_small(address: Str = "/", browser: Str = "tab") -> BrowserTab {
 
 // Three kicks up First Rise, after which 0, 100, 52 wins with this legend.
 pub const approach: List<(Int, Int)> = [(210, 72), (0, 72), (300, 52)]
+
 pub const legend_of_four: List<Text> = [
   "210°, 100%, strength 72: parked at 32%",
   "0°, 100%, strength 72: parked at 61%",
@@ -31,7 +32,9 @@ pub fn hill_shown(tab: BrowserTab) -> List<Text> { tab.texts(css(".hill > *")) }
 
 pub fn status(tab: BrowserTab) -> Text { tab.texts(css(".commentary p")).join("") }
 
-pub fn comes_to_say(tab: BrowserTab, said: Str) -> Bool { becomes_true(21s, () => status(tab) == said) }
+pub fn comes_to_say(tab: BrowserTab, said: Str) -> Bool {
+  becomes_true(21s, () => status(tab) == said)
+}
 
 // Direction, Off center and Strength.
 pub fn settings(tab: BrowserTab) -> Text {
@@ -63,6 +66,7 @@ pub fn play(tab: BrowserTab, kicks: [(Int, Int)]) {
 
 // A browser that won't copy a link.
 pub data Refusing {}
+
 pub Refusing is Copier {
   fn copy_text(self, _text: Str) -> Copier.copy_text { :refused }
 }

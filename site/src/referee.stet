@@ -44,13 +44,16 @@ pub fn start(hill: Hill) -> Bool {
 pub fn give_up_for(hill: Hill) {
   claim identical(@round, Round(hill, first_pebble))
 
-  @round = Round(hill, first_pebble)
   keeper.keep(none)
+  @round = Round(hill, first_pebble)
 }
 
 // Takes up what other tabs have done, and returns whether that changed the round. A climb that
 // couldn't be kept isn't shared, so nothing that they do is about it.
 pub fn catch_up() -> Bool {
+  claim result or identical(@round, old @round)
+  claim never uses Storage.set
+
   if @is_unkept or not keeper.look_again() { return false }
   @round = match news_for(@round, keeper.kept()) {
     :nothing => return false
@@ -86,6 +89,11 @@ pub fn kick(strength: Strength) -> Bool {
     @round.phase is :rolling(roll)
       and roll.strength == strength
       and identical(roll.start, old @round.held)
+  }
+
+  // The browser is given it at once.
+  claim if result {
+    any keeper.keep(kept) returned _ { kept == some(Kept { climb: climb_of(@round) }) }
   }
 
   if not @round.kick(strength) { return false }

@@ -36,6 +36,11 @@ pub type Round {
   // A hill is won exactly when the last kick parked the ball in the hollow.
   claim (@phase is :home) == (@kicks.last() is some(kick) and is_home(@hill, kick.ending))
 
+  // No kick follows one that won.
+  claim every i, kick in @kicks {
+    if is_home(@hill, kick.ending) { i == @kicks.size - 1 }
+  }
+
   // The first kick is made from the foot, and each later one from where the last left the ball.
   claim is_placed_after(@held, @kicks.last(), @hill)
   claim every i, kick in @kicks { is_placed_after(kick.roll.start, @kicks.get(i - 1), @hill) }
@@ -69,7 +74,7 @@ pub type Round {
   }
 
 // Whether a ball is where this kick should leave it, or with none, where a round begins.
-spec fn is_placed_after(ball: Ball, last: Kick?, hill: Hill) -> Bool {
+pub spec fn is_placed_after(ball: Ball, last: Kick?, hill: Hill) -> Bool {
   at_foot = Ball.resting_on(hill.course().foot(), ball.pebble)
   kick = last else return identical(ball, at_foot)
   place = match kick.ending {
@@ -176,7 +181,24 @@ pub fn Round.advance(edit self) {
 
 // Plays a rolling ball to its end at once.
 pub fn Round.finish_kick(edit self) {
-  while @phase is :rolling(_) { @advance() }
+  claim @phase is not :rolling(_) and is_later(self, old self)
+
+  while @phase is :rolling(_) {
+    invariant is_later(self, old self)
+
+    @advance()
+  }
+}
+
+// The same kicks have been made, though the last has rolled on, and may have ended.
+pub spec fn is_later(round: Round, earlier: Round) -> Bool {
+  :rolling(before) = earlier.phase else return identical(round, earlier)
+  count = earlier.kicks.size
+  if round.hill != earlier.hill or round.kicks_left != earlier.kicks_left { return false }
+  roll = if round.phase is :rolling(now) { now } else { round.kicks[count].roll }
+  identical(roll.start, before.start)
+    and roll.strength == before.strength
+    and every i in 0..count { identical(round.kicks[i], earlier.kicks[i]) }
 }
 
 // Where the next kick starts. A ball that's carried back goes to the foot if it went that way, and

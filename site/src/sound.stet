@@ -9,7 +9,9 @@ pub live is_muted = storage.slot("muted", false)
 var audio: AudioContext? = none
 
 pub fn wake() {
-  if @audio is none and not @is_muted.value and window.supports("AudioContext") { @audio = AudioContext() }
+  if @audio is none and not @is_muted.value and window.supports("AudioContext") {
+    @audio = AudioContext()
+  }
 }
 
 pub fn toggle() {
