@@ -10,6 +10,9 @@ slope. There are six hills, from dawn to starlight, and each ends with a tracing
    past an arrow.
 3. **Let go.** Pull back anywhere on the hill and release, or press Kick. The help lists the keys.
 
+The browser keeps your climb as you go, and your best win on each hill. From a tracing you can watch a
+climb again, or copy a link that plays it for a friend.
+
 It's written in Stet, whose pages are experimental. It has been tried only in Chromium.
 
     stet run --watch    # serves it at http://127.0.0.1:8080
@@ -71,10 +74,11 @@ decided since. A kick is given as Direction, Off center, Strength.
   brings it back as its last kick left it, so any aiming since then is forgotten.
 - A kick that was still rolling counts, and has ended as it would have by the time that the page opens.
   If that ends the climb, it's scored and its tracing is shown. Otherwise a climb that has ended, or
-  been given up, doesn't come back.
+  been given up, doesn't come back. That's the same when the page is opened by a link.
 - Open tabs share that one climb. A kick that's made in one is spent in all, and rolls in those that are
   in view. Giving up in one leaves the others at the foot of the same hill. Choosing a hill isn't shared
   until the first kick on it. A tab that has missed a change catches up in place of making its kick.
+  Browsers have no lock on this storage, so of two kicks within a few milliseconds, only one stands.
 - A question about giving up goes if another tab gives that climb up, and never gives up a different one.
 - Reloading or closing asks first only if the browser won't keep the climb. Its earlier kicks are then
   taken out of storage too, since bringing those back would give back the later ones. The climb is that
@@ -105,7 +109,8 @@ decided since. A kick is given as Direction, Off center, Strength.
   `#climb=first-rise/210.100.72/0.100.72/300.100.52/0.100.52`. The hills are first-rise, terraces,
   waterhole, dunes, kopje and star-ridge.
 - Opening a link, or pasting it over an open game's address, starts watching it. Stopping takes it out of
-  the address, and going Back from it stops the watching.
+  the address, and going Back from it stops the watching. On a page that a link has just opened, it
+  plays in silence, since browsers allow no sound until something is pressed.
 - A link is refused whole if its hill is unknown, a setting isn't a whole number that the controls allow,
   it stops before the climb ends, or it goes on afterward. A number is digits alone. The page says so,
   takes the link out of the address, and goes on with the player's own game. An address whose `#` isn't
@@ -153,6 +158,22 @@ range that isn't proved is checked at run time.
 - **The tracing** (roll.stet, round.stet, tracing.stet). A kick's path has the pebble's place at the
   start, sixty times a second and at the end, and nothing else. Each line to be inked is the start of
   its own kick's path, and a finished tracing has every path in full. Painting them is only tested.
+- **Playing a climb again** (climb.stet, replay.stet). What's written down of a round is its hill and the
+  settings of every kick, including one that's rolling. Played again, that gives the same kicks, with
+  the same paths and endings, and no climb that was really played is refused. A climb that's watched
+  has the same kicks too, ends when the climb did, and is the whole climb once it's skipped. The second
+  for which the settings are shown is only tested.
+- **Keeping** (keeping.stet, referee.stet, game.stet). Each kick is handed over to be kept, with all
+  those before it, as it's made. Given a real climb that's kept as under way, a page opens with just its
+  kicks, and a tab that looks is told of them unless it has just those already. One that's marked as
+  ended doesn't come back. A tab looks before each kick, and doesn't kick if that changed its round.
+  Writing and reading the storage, noticing that it has changed, and what's done when it's full are only
+  tested.
+- **Best climbs** (best_climbs.stet). Only a win on that hill, in as many kicks as its best, is offered.
+  Given the best from before, a win is recorded exactly when it beats that, or ties one that has no
+  climb, and no other hill's is changed. Passing it that best, and saving it, are only tested.
+- **Links** (link.stet). A link that's accepted gives a round that's over, with just the kicks that were
+  read from it. Reading and writing its text are only tested.
 - **What the page may do** (app.stet, referee.stet, game.stet). These cover every handler and task,
   and rest on Stet's experimental model of a page.
   - Only referee.stet can change the round. Packing, kicking and moving the ball there keep the hill
@@ -160,10 +181,13 @@ range that isn't proved is checked at run time.
     kick has the strength that the referee was given, and the pebble as it was packed.
   - Starting a hill leaves a climb that's under way alone. Giving one up comes only after a yes in a
     dialog. What that dialog asks isn't proved, and that it's open only during a climb is a
-    `tested claim` in header.stet.
-  - The frame loop never kicks, packs or starts a hill.
-  - Only `record_win` and the sound's `toggle` write to the browser's storage. That the first is called
-    on a win, and that each saves just what it should, is only tested.
+    `tested claim` in header.stet. Catching up with storage can also replace the round.
+  - The frame loop never kicks or packs the player's ball, or starts a hill.
+  - While a climb is being watched, the player's ball isn't kicked, packed or moved on. Beginning or
+    skipping a replay leaves their round as it was. Neither of those saves anything, and nor does
+    stopping one, or following the address, which also never kicks or starts a hill.
+  - Only the keeper's `keep`, `record_win` and the sound's `toggle` write to the browser's storage. That
+    `record_win` is called on a win, and that each saves just what it should, is only tested.
   - A function that's added to referee.stet could still reset the round or put back an earlier one, so
     give it claims like its neighbors'. A `tested claim` in game.stet notices if a test runs it.
 
@@ -179,6 +203,12 @@ range that isn't proved is checked at run time.
 - **Time.** Kicks are played at five frame rates from 2 to 144 a second, and with the tab hidden for up
   to a day. A short kick takes its own time, and a long one is hurried.
 - **Saved scores.** A win is saved and shown, beside bad values in storage and another tab's win.
+- **Keeping.** Tests reload and close the page between kicks and during them, spoil what's stored and
+  fill the storage. Two tabs kick, win and give up, while shown, while hidden and after missing a write.
+- **Watching and links.** Generated climbs are watched at any pace, and sent through a link. In the
+  page, tests read back the controls and the legend, and compare the storage before and after.
+- **Phones.** At 390 by 800 and 844 by 390, a tracing of ten kicks has its picture, its legend and all
+  its buttons in view, with none over another.
 - **The camera.** The ball is on the screen all through generated climbs, at any pace and size.
 - **The tracing's picture.** Generated climbs and their numbers fit on the sheet. One random climb on
   each hill is played in the page, and its legend and samples of its ink are read back. That only a
@@ -197,13 +227,14 @@ It's all in site/src.
 | Part | Files |
 |-|-|
 | The rules, with no page in them | ground, hills, pebble, ball, parking, roll, round, scores |
+| Climbs that are written down, also with no page | climb, keeping, best_climbs, link, replay |
 | What follows the game, also with no page | camera, stage, dust, pull, tracing, words |
-| The state and its input | referee, game, keys, sound |
-| The views | app, header, scene, controls, packer, ending, help |
+| The state and its input | referee, keeper, game, address, keys, sound |
+| The views | app, header, scene, controls, packer, watching, ending, help |
 | The drawing | paint/ |
 
-The page uses Stet's look, icons, dialog, tooltips, shortcuts and zoomable. It leaves out three parts
-that might have fitted. extra/gestures reports pans and pinches, where a pull needs its whole stretch
+The page uses Stet's look, icons, dialog, toasts, tooltips, shortcuts and zoomable. It leaves out three
+parts that might have fitted. extra/gestures reports pans and pinches, where a pull needs its whole stretch
 and its release. widgets/tabs selects as the arrow keys move, but those aim here, and leaving a climb
 asks first. extra/data_table is for rows to sort and filter, and the list of kicks is only the
 tracing's legend.
