@@ -74,7 +74,7 @@ pub type Round {
   }
 
 // Whether a ball is where this kick should leave it, or with none, where a round begins.
-pub spec fn is_placed_after(ball: Ball, last: Kick?, hill: Hill) -> Bool {
+spec fn is_placed_after(ball: Ball, last: Kick?, hill: Hill) -> Bool {
   at_foot = Ball.resting_on(hill.course().foot(), ball.pebble)
   kick = last else return identical(ball, at_foot)
   place = match kick.ending {
