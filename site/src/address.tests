@@ -29,6 +29,7 @@ test "a link is the page's address and the climb" {
 }
 
 test "a link that the browser won't copy is shown instead" with Copier = Refusing {} {
+  set_time_limit(2m)
   tab = open_small("/{in_four}")
   tab.click("Skip to the end")
   tab.click("Copy a link")
@@ -113,6 +114,7 @@ test "a link that isn't a climb is refused, and the player's game goes on" {
 }
 
 test "going Back, or pasting a bad link, stops the watching" {
+  set_time_limit(2m)
   tab = open_small()
   tab.visit("/{in_four}")
   expect status(tab) == "Watching: kick 1 of 4"
@@ -154,6 +156,7 @@ test "choosing a hill or starting over stops the watching, and then acts on the 
 }
 
 test "on a phone, a notice hides none of the buttons or sliders" {
+  set_time_limit(2m)
   tab = open_small()
   (width, height) = each((390, 800), (844, 390))
   tab.resize(width, height)

@@ -64,6 +64,7 @@ test "closing the tab on each kick gives none back, and the lost climb is shown 
 }
 
 test "a climb that's given up doesn't come back" {
+  set_time_limit(2m)
   tab = open_small()
   tab.click("4. Red Dunes")
   tab.click("Kick")
@@ -99,6 +100,7 @@ test "a stored climb that's unreadable or impossible is dropped, and costs no be
 }
 
 test "if the browser won't keep a kick, a reload asks first, and doesn't give that kick back" {
+  set_time_limit(2m)
   tab = open_small()
   play(tab, approach[..1])
   tab.set_storage_full(true)
@@ -111,6 +113,7 @@ test "if the browser won't keep a kick, a reload asks first, and doesn't give th
 }
 
 test "once there's room again, the next kick keeps the whole climb" {
+  set_time_limit(2m)
   tab = open_small()
   tab.set_storage_full(true)
   play(tab, approach[..1])

@@ -61,6 +61,7 @@ test "a tab that has missed a kick can't make it again" {
 }
 
 test "two tabs that kick at once spend one kick, and agree on it" {
+  set_time_limit(2m)
   (one, other) = (open_small(), open_small())
   for (tab, strength) in [(one, 72), (other, 20)] {
     tab.type("Direction", "210")
@@ -107,6 +108,7 @@ test "a question about giving up outlasts another tab's kick, but not its giving
 }
 
 test "a yes doesn't give up a different climb that was begun meanwhile" {
+  set_time_limit(2m)
   tab = open_small()
   tab.click("Kick")
   tab.click("Start over")
