@@ -11,7 +11,8 @@ slope. There are six hills, from dawn to starlight, and each ends with a tracing
 3. **Let go.** Pull back anywhere on the hill and release, or press Kick. The help lists the keys.
 
 The browser keeps your climb as you go, and your best win on each hill. From a tracing you can watch a
-climb again, or copy a link that plays it for a friend.
+climb again, or copy a link that plays it for a friend. Between kicks, "Tracing so far" shows the kicks
+that you've made, with their settings.
 
 It's written in Stet, whose pages are experimental. It has been tried only in Chromium.
 
@@ -66,6 +67,20 @@ decided since. A kick is given as Direction, Off center, Strength.
 - A best score is the fewest kicks in which that hill was won. Anything stored that isn't a whole number
   from 1 to 10 counts as no score, for that hill alone, and the next win replaces it.
 
+### The tracing so far
+
+- Looking at it never spends a kick, moves the ball or changes the aim.
+- It shows every kick that has been made on this climb, each with its whole path, and no others.
+- "Tracing so far" is offered between the kicks of the player's own climb, once the first has ended. It
+  isn't offered while a ball is rolling, while a climb is being watched, or once the hill is over.
+- Its heading gives the kicks so far and the kicks left, and its paths are inked at once. Otherwise it's
+  a tracing like any other, with "Keep going" in place of "Try again". So it can be saved, watched again
+  and sent as a link.
+- "Keep going", Escape or a click outside it goes back to the hill, where Space kicks. While it's open,
+  nothing aims or kicks, and opening it gives up a pull.
+- It closes if another tab kicks or gives up, or if a climb is watched. After a reload it's closed. A tab
+  that has missed a kick or a giving up catches up in place of opening it.
+
 ### Keeping a climb
 
 - A climb that's brought back, watched or sent goes just as it was played: the same paths, endings and
@@ -96,7 +111,8 @@ decided since. A kick is given as Direction, Off center, Strength.
 - The climb plays itself from the foot, at the usual pace. The controls are locked, and show each kick's
   settings for a second before it's made. That second begins once a lost ball has been carried back.
 - It ends with that climb's tracing, which has "Stop watching" in place of "Try again" and the next
-  hill. "Skip to the end" goes straight there.
+  hill. "Skip to the end" goes straight there. A climb that isn't over stops after its latest kick, and
+  ends with its tracing so far.
 - "Stop watching", or closing that tracing, goes back to the player's own game without a question, and
   with the aim as it was. A ball of theirs that was rolling has waited. A tracing of theirs that was open
   has been put away.
@@ -108,13 +124,17 @@ decided since. A kick is given as Direction, Off center, Strength.
 - A link is the page's address, then `#climb=`, the hill, and each kick after a slash, as in
   `#climb=first-rise/210.100.72/0.100.72/300.100.52/0.100.52`. The hills are first-rise, terraces,
   waterhole, dunes, kopje and star-ridge.
+- A link to a climb that isn't over ends with `/so-far`, as in `#climb=first-rise/210.100.72/so-far`.
+  That tells it from a link that was cut short. It plays the kicks that had been made when it was
+  copied, and whoever opens it can't play on from there.
 - Opening a link, or pasting it over an open game's address, starts watching it. Stopping takes it out of
   the address, and going Back from it stops the watching. On a page that a link has just opened, it
   plays in silence, since browsers allow no sound until something is pressed.
 - A link is refused whole if its hill is unknown, a setting isn't a whole number that the controls allow,
-  it stops before the climb ends, or it goes on afterward. A number is digits alone. The page says so,
-  takes the link out of the address, and goes on with the player's own game. An address whose `#` isn't
-  followed by `climb=` isn't a link, and is left alone.
+  it stops before the climb ends with no `/so-far`, or it goes on afterward, even with `/so-far`. It
+  needs at least one kick, and a number is digits alone. The page says so, takes the link out of the
+  address, and goes on with the player's own game. An address whose `#` isn't followed by `climb=` isn't
+  a link, and is left alone.
 
 ## What's proved
 
