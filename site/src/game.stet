@@ -39,8 +39,11 @@ pub live is_watching = @replay is not none
 pub live round = @replay?.round else referee.round
 pub live tracing = if @is_watching { @replay_tracing } else { @own_tracing }
 
-// A round has a tracing only once it's over, so it can't inherit the last one's.
-tested claim @tracing == :unseen or @round.is_over()
+// A watched climb finishes with its last kick, even if that didn't end the hill.
+live is_finished = @replay?.is_finished() else referee.round.is_over()
+
+// A round has a tracing only once it has finished, so it can't inherit the last one's.
+tested claim @tracing == :unseen or @is_finished
 tested claim @own_tracing == :unseen or referee.round.is_over()
 
 // A kick that the player has seen is never taken back, except by setting the stage anew.
@@ -89,7 +92,7 @@ fn set_the_stage() {
   @own_tracing = :unseen
 }
 
-// Begins to play a round that's over.
+// Begins to play a round that's over or between kicks.
 pub fn watch(whole: Round) {
   claim identical(referee.round, old referee.round)
   claim never uses Storage.set
@@ -146,7 +149,7 @@ pub fn put_away_tracing() {
 
 // The pause lets the player see where the last kick ended.
 task bring_out_tracing {
-  run while @round.is_over() and @tracing == :unseen
+  run while @is_finished and @tracing == :unseen
 
   await sleep(1400ms)
   show_tracing()

@@ -29,6 +29,9 @@ pub fn played(hill: Hill, kicks: [(Int, Int)]) -> Round {
 pub data Plan { hill: Hill, sure_kicks: Int, shots: List<Shot> }
   where 0 <= sure_kicks <= 7 and 1 <= shots.size <= 10
 
+// How many kicks a climb can have had, and not be over.
+pub type KicksSoFar = Int where 1 <= it <= 9
+
 pub fn Plan.shot(self, index: Int) -> Shot {
   if index < @sure_kicks and route(@hill).get(index) is some((bearing, strength)) {
     return Shot { bearing, offset: 100, strength }
@@ -37,9 +40,9 @@ pub fn Plan.shot(self, index: Int) -> Shot {
   @shots[index % @shots.size]
 }
 
-pub fn Plan.played(self) -> Round {
+pub fn Plan.played(self, most_kicks: Int = 10) -> Round {
   var round = Round(@hill, Pebble {})
-  while not round.is_over() {
+  while not round.is_over() and round.kicks.size < most_kicks {
     shot = @shot(round.kicks.size)
     play_kick(edit round, shot.bearing, shot.strength, offset: shot.offset)
   }

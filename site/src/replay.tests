@@ -1,5 +1,5 @@
 import ./climb { Shot }
-import ./helpers { Plan, played, route }
+import ./helpers { KicksSoFar, Plan, played, route }
 
 fn settings(replay: Replay) -> Shot {
   held = replay.round.held
@@ -39,4 +39,19 @@ test "skipping from any moment ends as the climb did" (frames: u8) {
 
   replay.skip_to_end()
   expect replay.round == whole and replay.strength() == 52 and not replay.wait(5.0)
+}
+
+test "a climb that isn't over is watched as far as it went, and no further" (
+  plan: Plan,
+  count: KicksSoFar,
+) {
+  whole = plan.played(most_kicks: count)
+  var replay = Replay(whole)
+  while not replay.is_finished() {
+    _ = replay.wait(0.5)
+    for _ in 0..60 { replay.advance() }
+  }
+
+  for _ in 0..3 { expect not replay.wait(5.0) }
+  expect replay.round == whole and replay.index == whole.kicks.size - 1
 }

@@ -113,6 +113,9 @@ pub fn Round.is_over(self) -> Bool { @phase is :home | :out_of_kicks }
 
 pub fn Round.is_under_way(self) -> Bool { @kicks_left < kicks_allowed and not @is_over() }
 
+// Whether a kick has ended, and the next is being aimed.
+pub fn Round.is_between_kicks(self) -> Bool { @phase is :aiming and not @kicks.is_empty() }
+
 // Moves the pebble, unless the ball is rolling or the round is over.
 pub fn Round.pack(edit self, pebble: Pebble) {
   claim if old @phase is :aiming {

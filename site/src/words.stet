@@ -62,7 +62,7 @@ pub fn status(round: Round) -> Text {
 }
 
 pub fn watching(replay: Replay) -> Text {
-  if replay.round.is_over() { return status(replay.round) }
+  if replay.is_finished() { return status(replay.round) }
   "Watching: kick {replay.index + 1} of {replay.whole.kicks.size}"
 }
 
