@@ -1,15 +1,12 @@
 // The page's address, as far as links to climbs go.
 import browser
 import router
-import ./climb { climb_of }
 import ./link
 import ./round { Round }
 
 fn without_fragment() -> Text { router.url.cut('#').0 }
 
-pub fn link_to(round: Round) -> Text {
-  "{window.origin}{without_fragment()}#{link.write(climb_of(round))}"
-}
+pub fn link_to(round: Round) -> Text { "{window.origin}{without_fragment()}#{link.to(round)}" }
 
 pub fn take_out_link() {
   if link.is_link(router.fragment()) {

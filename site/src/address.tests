@@ -88,6 +88,27 @@ test "a link can have every kind of ending, and earns no best" {
   expect all_stored(tab).is_empty()
 }
 
+test "a link to a climb that isn't over stops at its tracing so far, and can't be played on" {
+  set_time_limit(2m)
+  link = "/#climb=first-rise/210.100.72/0.60.71/so-far"
+  tab = open_small(link)
+  expect status(tab) == "Watching: kick 1 of 2"
+  if each(true, false) {
+    tab.click("Skip to the end")
+  } else {
+    expect comes_to_say(tab, "It rolled off the bottom. She has carried it back to the foot.")
+    tab.press("space")
+    expect becomes_true(2s, () => tab.is_visible(css(".tracing")))
+  }
+
+  expect tab.texts(css(".ending hgroup > *")) == ["2 kicks so far", "8 kicks left."]
+  expect legend(tab) == [legend_of_four[0], "0°, 60%, strength 71: rolled away"]
+  tab.click("Copy a link")
+  expect becomes_true(1s, () => tab.copied() is some(copied) and copied.ends_with(link))
+  tab.click("Stop watching")
+  expect kicks_left(tab) == "10 kicks left" and tab.address() == "/" and all_stored(tab).is_empty()
+}
+
 test "a link that isn't a climb is refused, and the player's game goes on" {
   set_time_limit(2m)
   tab = open_small()

@@ -28,7 +28,7 @@ pub view Ending() {
   <dialog.Dialog class="ending" aria-label="The tracing" on.close={game.put_away_tracing()}>
     // The focus starts here, so that one more press of Space doesn't skip the tracing.
     <hgroup tabindex="-1" autofocus>
-      <h2>{words.status(game.round)}</h2>
+      <h2>{words.heading(game.round)}</h2>
       <p>{words.verdict(game.round)}</p>
     </hgroup>
     <Zoomable label="The tracing" most={5.0}>

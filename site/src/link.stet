@@ -1,27 +1,41 @@
-// A whole climb as the part of an address after its #, such as climb=dunes/315.100.48/15.100.88/….
+// A climb as the part of an address after its #, such as climb=dunes/315.100.48/15.100.88/….
 import ./ball { Strength }
-import ./climb { Climb, Shot, is_record_of }
+import ./climb { Climb, Shot, climb_of, is_record_of }
 import ./hills { Hill }
 import ./pebble { Degrees, Percent }
 import ./round { Round }
 
 const prefix = "climb="
 
+// This tells a climb that isn't over from a link that was cut short. It comes last, so any cut
+// takes it off.
+const so_far = "/so-far"
+
 pub fn is_link(fragment: Str) -> Bool { fragment.starts_with(prefix) }
 
-pub fn write(climb: Climb) -> Text {
+pub fn to(round: Round) -> Text {
+  kicks = write(climb_of(round))
+  if round.is_over() { kicks } else { kicks + so_far }
+}
+
+fn write(climb: Climb) -> Text {
   kicks = climb.shots.map(shot => "/{shot.bearing}.{shot.offset}.{shot.strength}")
   "{prefix}{climb.hill.slug()}{kicks.join("")}"
 }
 
-// The round that a link ends with, or none unless its last kick ends the climb.
+// The round that a link ends with, or none unless it's over exactly when the link says that it is.
 pub fn open(fragment: Str) -> Round? {
   claim if result is some(round) {
-    round.is_over() and parse(fragment) is some(climb) and is_record_of(climb, round)
+    if fragment.strip_suffix(so_far) is some(kicks) {
+      round.is_between_kicks() and parse(kicks) is some(climb) and is_record_of(climb, round)
+    } else {
+      round.is_over() and parse(fragment) is some(climb) and is_record_of(climb, round)
+    }
   }
 
-  round = try (try parse(fragment)).played()
-  if round.is_over() { round } else { none }
+  unfinished = fragment.strip_suffix(so_far)
+  round = try (try parse(unfinished else fragment)).played()
+  if round.is_over() == (unfinished is none) { round } else { none }
 }
 
 fn parse(fragment: Str) -> Climb? {

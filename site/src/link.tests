@@ -1,9 +1,9 @@
-import ./climb { climb_of }
-import ./helpers { Plan, played, route }
+import ./helpers { KicksSoFar, Plan, played, route }
 
 const in_four = "climb=first-rise/210.100.72/0.100.72/300.100.52/0.100.52"
 
-expect write(climb_of(played(:first_rise, route(:first_rise)))) == in_four
+expect to(played(:first_rise, route(:first_rise))) == in_four
+expect to(played(:first_rise, route(:first_rise)[..1])) == "climb=first-rise/210.100.72/so-far"
 
 expect Hill.all.map(hill => hill.slug()).join(" ")
   == "first-rise terraces waterhole dunes kopje star-ridge"
@@ -14,9 +14,20 @@ test "any settings are read back as they were written" (climb: Climb) {
 
 test "a link ends as its climb did, and is refused with a kick more or fewer" (plan: Plan) {
   round = plan.played()
-  link = write(climb_of(round))
+  link = to(round)
   expect open(link) == some(round)
   expect open(link.cut_last('/').0) is none and open("{link}/0.100.52") is none
+}
+
+test "a link to the kicks so far gives just those kicks" (plan: Plan, count: KicksSoFar) {
+  round = plan.played(most_kicks: count)
+  expect open(to(round)) == some(round)
+}
+
+test "a link to the kicks so far is refused wherever it's cut short" {
+  link = to(played(:first_rise, route(:first_rise)[..3]))
+  expect open(link) is not none
+  for size in 0..link.size { expect open(link.first_bytes(size)) is none }
 }
 
 // A ball that rolls away leaves nine kicks of any sort to follow, so only the spelling is at fault.
@@ -38,6 +49,11 @@ test "a link with anything else wrong is refused whole" {
     "climb=/",
     "{in_four}/",
     "{in_four}&x",
+    "{in_four}/so-far",
+    "{beginning_with("0.60.71")}/so-far",
+    "climb=first-rise/so-far",
+    "climb=first-rise/210.100.72/so-far/so-far",
+    "climb=first-rise/210.100.72/so-far/0.100.72",
     in_four.replace("-", "_"),
     in_four.replace("first", "First"),
     in_four.replace("/0.100.72", "//0.100.72"),

@@ -98,8 +98,14 @@ pub fn legend(hill: Hill, kick: Kick) -> Text {
   "{shot.bearing}°, {shot.offset}%, strength {shot.strength}: {outcome(hill, kick.ending)}"
 }
 
-// How a round that's over went.
+// What a tracing is headed with.
+pub fn heading(round: Round) -> Text {
+  if round.is_over() { status(round) } else { "{kicks(round.kicks.size)} so far" }
+}
+
+// How a round went, or how much of it is left.
 pub fn verdict(round: Round) -> Text {
+  if not round.is_over() { return "{kicks(round.kicks_left)} left." }
   if round.phase is not :home { return "The hollow will have to wait for another try." }
   (used, par) = (round.kicks.size, round.hill.par)
   if used < par {
