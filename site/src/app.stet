@@ -15,7 +15,7 @@ import ./replay { Replay }
 import ./round { Round, kicks_allowed }
 import ./scene { Scene }
 import ./sound
-import ./watching { WatchButtons }
+import ./watching { SkyButtons }
 import ./words
 
 with Copier = BrowserCopier {}
@@ -56,7 +56,7 @@ view Page() {
       <Scene/>
       <div class="commentary"><p role="status">{@commentary}</p></div>
       <div class="sky">
-        <WatchButtons/>
+        <SkyButtons/>
         if game.is_aiming and @is_first_kick {
           <p class="hint">
             "Drag the pebble in the close-up. Then pull back on the hill, and let go."
@@ -65,7 +65,7 @@ view Page() {
       </div>
     </div>
     <Controls/>
-    if game.tracing == :shown { <Ending/> }
+    if game.tracing == :shown or game.is_looking_back { <Ending/> }
     <dialog.ConfirmDialog/>
     <toasts.ToastList/>
     <tooltips.Tooltips/>

@@ -1,4 +1,4 @@
-// The end of a hill: the tracing, what each kick did, and where to go next.
+// The tracing at the end of a hill or between kicks, what each kick did, and where to go next.
 import browser
 import icons { Icon }
 import extra/zoomable { Zoomable }
@@ -7,6 +7,7 @@ import widgets/toasts
 import ./address { Copier }
 import ./game
 import ./paint/plate { inks, paint_plate }
+import ./scene
 import ./sound
 import ./tracing { Sheet }
 import ./words
@@ -25,7 +26,11 @@ pub view Ending() {
     if is_copied { toasts.show("Link copied", kind: :success) }
   }
 
-  <dialog.Dialog class="ending" aria-label="The tracing" on.close={game.put_away_tracing()}>
+  <dialog.Dialog
+    class="ending"
+    aria-label="The tracing"
+    on.close={if game.is_looking_back { keep_going() } else { game.put_away_tracing() }}
+  >
     // The focus starts here, so that one more press of Space doesn't skip the tracing.
     <hgroup tabindex="-1" autofocus>
       <h2>{words.heading(game.round)}</h2>
@@ -69,6 +74,8 @@ pub view Ending() {
       </button>
       if game.is_watching {
         <button class="primary" on.click={game.stop_watching()}>"Stop watching"</button>
+      } else if game.is_looking_back {
+        <button class="primary" on.click={keep_going()}>"Keep going"</button>
       } else {
         <button class.primary={@next_hill is none} on.click={game.start(game.round.hill)}>
           "Try again"
@@ -81,8 +88,14 @@ pub view Ending() {
   </dialog.Dialog>
 }
 
+fn keep_going() {
+  game.stop_looking_back()
+  scene.focus_on_hill()
+}
+
 fn ink(canvas: HTMLCanvasElement, sheet: Sheet) {
   pen = canvas.get_context("2d") else return
+  if not game.round.is_over() { return paint_plate(pen, sheet, game.round, 1.0) }
   is_instant = Window.matches_media("(prefers-reduced-motion: reduce)")
   began = await Window.next_frame()
   var progress = 0.0

@@ -1,13 +1,16 @@
 import codec
 import json
 import random
-import test_tabs { BrowserTab, TestColor, css, open_blank_tab, wait }
+import test_tabs { BrowserTab, TestColor, becomes_true, css, open_blank_tab, wait }
 import ./address { Copier }
 import ./climb { Shot, climb_of }
-import ./helpers { Plan, played, route }
+import ./helpers { Plan, play_kick, played, route }
 import ./hills { Hill }
 import ./keeping { Kept }
-import ./playing { Refusing, kicks_left, open_game, play, status }
+import ./playing {
+  Refusing, aim, approach, kick, kicks_left, legend, legend_of_four, let_it_settle, open_game,
+  open_small, play, settings, status,
+}
 import ./round { Kick, Round }
 import ./vector { Vector }
 
@@ -135,7 +138,7 @@ fn is_ink(color: TestColor, ink: Str) -> Bool {
 }
 
 // Samples each kick's path on the canvas, wherever nothing is drawn over it.
-fn expect_inked(tab: BrowserTab, round: Round) {
+fn expect_inked(tab: BrowserTab, round: Round, least_samples: Int = 10) {
   sheet = Sheet(round)
   labels = sheet.labels(round)
   shrink = tab.bounding_box(css(".tracing")).width / 1800.0
@@ -157,7 +160,7 @@ fn expect_inked(tab: BrowserTab, round: Round) {
     }
   }
 
-  expect sampled >= 10
+  expect sampled >= least_samples
 }
 
 // A climb takes seconds to play in a browser, so there's one for each hill, and not hundreds.
@@ -257,4 +260,127 @@ test "on a phone, either way up, the tracing is clear and all its buttons are in
   tab.click("Copy a link")
   expect tab.is_visible(css(".link-to-copy"))
   expect_clear_and_in_view(tab)
+}
+
+// The tracing so far
+
+const so_far = "Tracing so far"
+const rolled_away = "0°, 60%, strength 71: rolled away"
+
+fn heading(tab: BrowserTab) -> List<Text> { tab.texts(css(".ending hgroup > *")) }
+
+fn is_open(tab: BrowserTab) -> Bool { tab.is_visible(css(".tracing")) }
+
+test "the tracing so far is offered once a kick has ended, and is inked at once" {
+  set_time_limit(2m)
+  tab = open_small()
+  expect not tab.is_visible(so_far)
+  kick(tab, 210, 100, 72)
+  expect status(tab) == "Rolling…"
+  expect becomes_true(21s, () => {
+    expect tab.is_visible(so_far) == (status(tab) != "Rolling…")
+    tab.is_visible(so_far)
+  })
+
+  tab.resize(1280, 800)
+  tab.click(so_far)
+  expect_inked(tab, played(:first_rise, [(210, 72)]), least_samples: 5)
+  expect heading(tab) == ["1 kick so far", "9 kicks left."] and legend(tab) == legend_of_four[..1]
+  expect tab.texts(css(".ending > footer button"))
+    == ["Save the tracing", "Watch again", "Copy a link", "Keep going"]
+}
+
+test "the tracing so far has every kick, and gains those that are made after a look" {
+  set_time_limit(2m)
+  tab = open_small()
+  play(tab, approach[..2])
+  kick(tab, 0, 60, 71)
+  expect not tab.is_visible(so_far)
+  let_it_settle(tab)
+  tab.click(so_far)
+  expect heading(tab) == ["3 kicks so far", "7 kicks left."]
+  expect legend(tab) == legend_of_four[..2].list() + [rolled_away]
+
+  tab.click("Keep going")
+  tab.type("Off center", "100")
+  play(tab, approach[..2])
+  tab.click(so_far)
+  expect heading(tab) == ["5 kicks so far", "5 kicks left."]
+  expect legend(tab) == legend_of_four[..2].list() + [rolled_away] + legend_of_four[..2].list()
+  var round = played(:first_rise, approach[..2])
+  play_kick(edit round, 0, 71, offset: 60)
+  for (bearing, strength) in approach[..2] { play_kick(edit round, bearing, strength) }
+  expect_inked(tab, round)
+}
+
+// A page that has made one kick on Red Dunes, and aimed the next.
+fn aiming_on_dunes() -> BrowserTab {
+  tab = open_small()
+  tab.click("4. Red Dunes")
+  play(tab, [(10, 32)])
+  tab.type("Off center", "80")
+  aim(tab, 200, 45)
+  tab
+}
+
+fn expect_still_aiming_on_dunes(tab: BrowserTab) {
+  expect not is_open(tab) and status(tab) == "Parked on 12° sand, 15% of the way up."
+  expect kicks_left(tab) == "9 kicks left" and settings(tab) == "200, 80, 45"
+}
+
+test "no key aims or kicks behind the tracing so far, and Space kicks once it's closed" {
+  set_time_limit(2m)
+  tab = aiming_on_dunes()
+  if each(true, false) { tab.click(so_far) } else { tab.press_in(so_far, "space") }
+  for key in ["space", "left", "up", "right", "down", "i", "o"] {
+    tab.press(key)
+    expect is_open(tab) and settings(tab) == "200, 80, 45"
+  }
+
+  if each(true, false) { tab.press("escape") } else { tab.click("Keep going") }
+  expect_still_aiming_on_dunes(tab)
+  tab.press("space")
+  expect status(tab) == "Rolling…" and kicks_left(tab) == "8 kicks left"
+}
+
+test "a drag that's under way as the tracing so far opens neither aims nor kicks" {
+  set_time_limit(2m)
+  tab = aiming_on_dunes()
+  canvas = css(each(".scene", ".packer"))
+  side = tab.bounding_box(css(".packer")).width
+
+  // In the close-up, this is where the pebble already is.
+  tab.point_at(canvas, side * 0.4146, side * 0.6845)
+  tab.pointer_down()
+  if canvas == css(".scene") { tab.point_at(canvas, 10.0, 10.0) }
+  tab.press_in(so_far, "enter")
+  tab.point_at(css(".ending"), 20.0, 20.0)
+  tab.pointer_up()
+  expect is_open(tab)
+  tab.press("escape")
+  tab.point_at(canvas, 30.0, 30.0)
+  expect_still_aiming_on_dunes(tab)
+}
+
+test "the tracing so far is closed by a reload, and goes with a climb that's given up" {
+  set_time_limit(2m)
+  tab = open_small()
+  tab.click("3. Waterhole Bank")
+  kick(tab, 0, 30, 87)
+  let_it_settle(tab)
+  kick(tab, 315, 100, 34)
+  let_it_settle(tab)
+  tab.click(so_far)
+  tab.reload()
+  wait(2s)
+  expect not is_open(tab) and kicks_left(tab) == "8 kicks left"
+  tab.click(so_far)
+  expect heading(tab)[0] == "2 kicks so far"
+  expect legend(tab)
+    == ["0°, 30%, strength 87: never settled", "315°, 100%, strength 34: parked at 13%"]
+
+  tab.press("escape")
+  tab.click("Start over")
+  tab.click("Give up")
+  expect not tab.is_visible(so_far)
 }

@@ -30,6 +30,9 @@ pub var pull: Pull? = none
 pub var stage = Stage(referee.round)
 var own_tracing = Tracing.unseen
 
+// Whether the tracing so far is open. That has no bearing on the one that ends the hill.
+pub var is_looking_back = false
+
 // The climb that's being watched. The player's own round waits meanwhile.
 pub var replay: Replay? = none
 var replay_tracing = Tracing.unseen
@@ -49,7 +52,11 @@ tested claim @own_tracing == :unseen or referee.round.is_over()
 // A kick that the player has seen is never taken back, except by setting the stage anew.
 tested claim @stage.kicks_seen <= @round.kicks.size
 
-pub live is_aiming = not @is_watching and referee.round.phase is :aiming
+pub live is_aiming = not @is_watching and not @is_looking_back and referee.round.phase is :aiming
+pub live can_look_back = not @is_watching and referee.round.is_between_kicks()
+
+// The tracing so far is never left open over a rolling ball, a new round or a watched climb.
+tested claim not @is_looking_back or @can_look_back
 
 // A pull sets the strength while it lasts, and leaves it as it was if it's given up.
 pub live strength: Strength = @replay?.strength() else @pull?.strength() else @chosen_strength
@@ -90,6 +97,7 @@ fn set_the_stage() {
   @chosen_strength = last_strength()
   @pull = none
   @own_tracing = :unseen
+  @is_looking_back = false
 }
 
 // Begins to play a round that's over or between kicks.
@@ -100,6 +108,7 @@ pub fn watch(whole: Round) {
   @replay = Replay(whole)
   @replay_tracing = :unseen
   if @own_tracing == :shown { @own_tracing = :put_away }
+  @is_looking_back = false
   @stage = Stage(@round)
   @pull = none
 }
@@ -147,6 +156,15 @@ pub fn put_away_tracing() {
   if @is_watching { stop_watching() } else { @own_tracing = :put_away }
 }
 
+// A tab that was frozen may not have heard of a kick, and would leave it out.
+pub fn look_back() {
+  if catch_up() or not @can_look_back { return }
+  @is_looking_back = true
+  @pull = none
+}
+
+pub fn stop_looking_back() { @is_looking_back = false }
+
 // The pause lets the player see where the last kick ended.
 task bring_out_tracing {
   run while @is_finished and @tracing == :unseen
@@ -158,7 +176,8 @@ task bring_out_tracing {
 pub fn pack(offset: Percent, bearing: Degrees) {
   claim if old @replay is not none { referee.pack never called }
 
-  if not @is_watching { referee.pack(referee.round.held.pebble_at(offset, bearing)) }
+  if @is_watching or @is_looking_back { return }
+  referee.pack(referee.round.held.pebble_at(offset, bearing))
 }
 
 pub fn set_strength(strength: Strength) {
@@ -169,7 +188,7 @@ pub fn kick() {
   claim if old @replay is not none { referee.kick never called }
   claim before referee.kick(_) { last referee.catch_up returned false }
 
-  if @is_watching { return }
+  if @is_watching or @is_looking_back { return }
 
   // A tab that was frozen may not have heard of a kick, and has aimed from the wrong place.
   if catch_up() or not referee.kick(@strength) { return }

@@ -6,6 +6,7 @@ import ./game
 import ./help { Help }
 import ./hills { Hill }
 import ./referee
+import ./scene
 import ./sound
 import ./words
 
@@ -46,7 +47,7 @@ action start_afresh(hill: Hill) {
     game.start(hill)
   }
 
-  focus_on_hill()
+  scene.focus_on_hill()
 }
 
 // The question is only ever about a climb that can still be given up.
@@ -59,21 +60,13 @@ task withdraw_question {
   start_afresh.stop()
 }
 
-// With the focus on the hill, Space kicks and doesn't press the last button again.
-action focus_on_hill() {
-  restart if running
-
-  await next_draw()
-  Window.focus("scene")
-}
-
 pub view Header() {
   var is_help_shown = false
   live hill = game.round.hill
 
   fn close_help() {
     @is_help_shown = false
-    focus_on_hill()
+    scene.focus_on_hill()
   }
 
   // Space presses a button that has the focus. A click doesn't give it that, so Space still kicks.

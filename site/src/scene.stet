@@ -40,6 +40,14 @@ pub view Scene() {
   ></canvas>
 }
 
+// With the focus on the hill, Space kicks and doesn't press the last button again.
+pub action focus_on_hill() {
+  restart if running
+
+  await next_draw()
+  Window.focus("scene")
+}
+
 fn animate(canvas: HTMLCanvasElement) {
   loop {
     if fitted_pen(canvas) is some(pen) {

@@ -1,4 +1,4 @@
-// How the pebble's path is laid out on paper at the end of a hill.
+// How the pebble's path is laid out on paper.
 import ./round { Round }
 import ./vector { Vector, xy }
 

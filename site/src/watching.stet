@@ -1,9 +1,9 @@
-// The buttons in the sky, for watching a climb.
+// The buttons in the sky, for watching a climb or looking back over this one.
 import ./game
 import ./referee
 import ./sound
 
-pub view WatchButtons() {
+pub view SkyButtons() {
   if game.is_watching {
     if game.tracing == :shown { return }
     <SkyButton label="Skip to the end" on.press={game.skip_to_end()}/>
@@ -17,6 +17,7 @@ pub view WatchButtons() {
       }
     />
   }
+  if game.can_look_back { <SkyButton label="Tracing so far" on.press={game.look_back()}/> }
 }
 
 // As in the header, Space presses it only if the keyboard has given it the focus.
