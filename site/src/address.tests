@@ -109,6 +109,34 @@ test "a link to a climb that isn't over stops at its tracing so far, and can't b
   expect kicks_left(tab) == "10 kicks left" and tab.address() == "/" and all_stored(tab).is_empty()
 }
 
+test "a friend who opens a link from the tracing so far sees the same kicks" {
+  set_time_limit(2m)
+  tab = open_small()
+  play(tab, approach[..2])
+  tab.click("Tracing so far")
+  tab.click("Copy a link")
+  expect becomes_true(1s, () => tab.is_visible("Link copied"))
+  (_, some(fragment)) = (tab.copied() else "").cut('#') else panic("a link should be copied")
+  friend = open_small("/#{fragment}", browser: "friend")
+  friend.click("Skip to the end")
+  expect friend.is_visible("2 kicks so far") and legend(friend) == legend_of_four[..2]
+}
+
+test "the tracing so far isn't offered while a link is watched, and is the player's own after" {
+  set_time_limit(2m)
+  tab = open_small()
+  tab.click("4. Red Dunes")
+  play(tab, [(10, 32)])
+  if each(true, false) { tab.click("Tracing so far") }
+  tab.visit("/{in_four}")
+  expect comes_to_say(tab, "Watching: kick 2 of 4")
+  expect not tab.is_visible("Tracing so far") and not tab.is_visible(css(".tracing"))
+  tab.click("Stop watching")
+  tab.click("Tracing so far")
+  expect hill_shown(tab)[0] == "Red Dunes"
+  expect legend(tab) == ["10°, 100%, strength 32: parked at 15%"]
+}
+
 test "a link that isn't a climb is refused, and the player's game goes on" {
   set_time_limit(2m)
   tab = open_small()

@@ -1,4 +1,4 @@
-import test_tabs { wait }
+import test_tabs { css, wait }
 import ./playing {
   approach, comes_to_say, hill_shown, kick, kicks_left, legend, legend_of_four, let_it_settle,
   open_small, play, status,
@@ -129,4 +129,40 @@ test "a climb that couldn't be kept and another tab's don't cost each other a ki
   expect kicks_left(one) == "7 kicks left" and kicks_left(other) == "9 kicks left"
   one.reload()
   expect one.browser_messages() == ["Leave site?"] and status(one) == at_32
+}
+
+test "the tracing so far closes when another tab kicks or gives up" {
+  set_time_limit(2m)
+  (one, other) = (open_small(), open_small())
+  play(one, approach[..1])
+  expect comes_to_say(other, at_32)
+  one.click("Tracing so far")
+  if each(true, false) { one.hide() }
+  kick(other, 0, 100, 72)
+  wait(500ms)
+  one.show()
+  expect not one.is_visible(css(".tracing"))
+  expect comes_to_say(one, at_61) and not one.is_visible(css(".tracing"))
+  one.click("Tracing so far")
+  expect one.is_visible("2 kicks so far") and legend(one) == legend_of_four[..2]
+
+  other.click("Start over")
+  other.click("Give up")
+  wait(500ms)
+  expect not one.is_visible(css(".tracing")) and not one.is_visible("Tracing so far")
+  one.press("space")
+  expect kicks_left(one) == "9 kicks left"
+}
+
+test "a tab that has missed a kick doesn't show a tracing without it" {
+  set_time_limit(2m)
+  ahead = open_small(browser: "ahead")
+  stale = open_small()
+  for tab in [ahead, stale] { play(tab, approach[..1]) }
+  play(ahead, approach[1..2])
+  stale.store(:local, "climb", ahead.stored(:local, "climb"), is_heard: false)
+  stale.click("Tracing so far")
+  expect not stale.is_visible(css(".tracing")) and comes_to_say(stale, at_61)
+  stale.click("Tracing so far")
+  expect legend(stale) == legend_of_four[..2]
 }

@@ -17,7 +17,9 @@ pub view SkyButtons() {
       }
     />
   }
-  if game.can_look_back { <SkyButton label="Tracing so far" on.press={game.look_back()}/> }
+  if game.can_look_back {
+    <SkyButton label="Tracing so far" on.press={game.look_back()}/>
+  }
 }
 
 // As in the header, Space presses it only if the keyboard has given it the focus.

@@ -140,3 +140,25 @@ test "a best can be watched between kicks, and leaves the climb and the aim as t
   tab.press("space")
   expect kicks_left(tab) == "8 kicks left"
 }
+
+test "the kicks so far can be watched again, and the climb goes on to its own tracing" {
+  set_time_limit(2m)
+  tab = open_small()
+  play(tab, approach)
+  aim(tab, 0, 52)
+  tab.click("Tracing so far")
+  tab.click("Watch again")
+  expect status(tab) == "Watching: kick 1 of 3" and settings(tab) == "210, 100, 72"
+  expect not tab.is_visible(css(".tracing")) and not tab.is_visible("Tracing so far")
+  if each(true, false) { tab.click("Skip to the end") }
+  expect becomes_true(60s, () => tab.is_visible("3 kicks so far"))
+  expect legend(tab) == legend_of_four[..3] and not tab.is_visible("Keep going")
+  tab.click("Stop watching")
+  expect not tab.is_visible(css(".tracing"))
+  expect settings(tab) == "0, 100, 52" and kicks_left(tab) == "7 kicks left"
+
+  tab.press("space")
+  expect comes_to_say(tab, "Home in 4 kicks!") and not tab.is_visible("Tracing so far")
+  wait(2s)
+  expect legend(tab) == legend_of_four and tab.is_visible("Try again")
+}
