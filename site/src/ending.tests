@@ -1,7 +1,7 @@
 import codec
 import json
 import random
-import test_tabs { BrowserTab, TestColor, becomes_true, css, open_blank_tab, wait }
+import test_tabs { BoundingBox, BrowserTab, TestColor, becomes_true, css, open_blank_tab, wait }
 import ./address { Copier }
 import ./climb { Shot, climb_of }
 import ./helpers { Plan, play_kick, played, route }
@@ -383,4 +383,40 @@ test "the tracing so far is closed by a reload, and goes with a climb that's giv
   tab.click("Start over")
   tab.click("Give up")
   expect not tab.is_visible(so_far)
+}
+
+// The map is painted 12 pixels in from the scene's corner, with 10 of padding. This box is its
+// whole column, however tall the hill is.
+fn map_column(tab: BrowserTab) -> BoundingBox {
+  hill = tab.bounding_box(css(".scene"))
+  BoundingBox { ..hill, x: hill.x + 12.0, width: min(hill.width * 0.42, 240.0) + 20.0 }
+}
+
+test "on a phone, the tracing so far is all in view, and its button covers nothing" {
+  set_time_limit(2m)
+  (width, height) = each((390, 800), (844, 390))
+  tab = open_blank_tab()
+  tab.add_touch_screen()
+  tab.visit("/")
+  tab.set_frame_rate(4)
+  tab.resize(width, height)
+  play(tab, route(:first_rise))
+  tab.click("Start over")
+  tab.type("Off center", "60")
+  play(tab, List.filled(9, (0, 71)))
+  expect tab.texts(css(".sky button")) == ["Watch your best", so_far]
+  parts = [map_column(tab)] + tab.bounding_boxes(css("header button, .sky button, .kick"))
+  for i, part in parts {
+    expect part.x >= 0.0 and part.x + part.width <= F64(width)
+    expect part.y >= 0.0 and part.y + part.height <= F64(height)
+    expect not parts[..i].any(other => other.overlaps(part))
+  }
+
+  tab.tap(so_far)
+  wait(1s)
+  expect heading(tab) == ["9 kicks so far", "1 kick left."]
+  expect legend(tab) == List<Text>.filled(9, rolled_away)
+  sheet = tab.bounding_box(css(".ending"))
+  expect sheet.y >= 0.0 and sheet.y + sheet.height <= F64(height)
+  expect_clear_and_in_view(tab)
 }

@@ -1,5 +1,5 @@
 import ./climb { Shot }
-import ./helpers { Plan, played, route }
+import ./helpers { KicksSoFar, Plan, played, route }
 import ./hills { Hill }
 
 test "the whole path is on the sheet, and fills most of its width" {
@@ -50,6 +50,10 @@ fn expect_numbers_fit(sheet: Sheet, round: Round) {
 
 test "any climb's paths and numbers are all on its sheet" (plan: Plan) {
   expect_all_on_the_sheet(plan.played())
+}
+
+test "the paths and numbers so far are all on the sheet" (plan: Plan, count: KicksSoFar) {
+  expect_all_on_the_sheet(plan.played(most_kicks: count))
 }
 
 // Few climbs crowd the edge by chance, so this slides the climb toward it.
