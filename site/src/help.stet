@@ -30,6 +30,12 @@ pub view Help(on.close) {
       "pebble can hold it on more than about 23°."
     </p>
     <p>
+      <strong>"Look back. "</strong>
+      "Between kicks, “Tracing so far” shows the kicks that you've made, with their settings. It "
+      "costs no kick, and leaves your aim as it was. Copy its link to show a friend where you're "
+      "stuck."
+    </p>
+    <p>
       <strong>"Keep it, watch it, send it. "</strong>
       "Your climb is kept from kick to kick, so you can close the page and come back, in any tab. "
       "Its tracing lists each kick's Direction, Off center and Strength. From there you can watch "
