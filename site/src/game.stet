@@ -74,6 +74,15 @@ live other_tabs = storage.watch(keeper.key, on.outside_change: _ = catch_up())
 
 // Returns whether another tab had changed the round.
 pub fn catch_up() -> Bool {
+  claim result
+    or (identical(referee.round, old referee.round)
+      and identical(@replay, old @replay)
+      and @chosen_strength == old @chosen_strength
+      and @is_looking_back == old @is_looking_back)
+
+  // Another tab's kick, or its giving up, closes the tracing so far.
+  claim if result { not @is_looking_back }
+
   has_changed = referee.catch_up()
   if has_changed { set_the_stage() }
   has_changed
@@ -158,12 +167,29 @@ pub fn put_away_tracing() {
 
 // A tab that was frozen may not have heard of a kick, and would leave it out.
 pub fn look_back() {
+  claim never uses referee.kick
+  claim never uses referee.pack
+  claim never uses Storage.set
+
+  // Unless there's another tab's news, it opens when it should, and leaves the ball and the aim.
+  claim if last catch_up returned false {
+    identical(referee.round, old referee.round)
+      and @chosen_strength == old @chosen_strength
+      and @is_looking_back
+        == (old @is_looking_back
+          or (@replay is none and referee.round.phase is :aiming and referee.round.kicks_left < 10))
+  }
+
   if catch_up() or not @can_look_back { return }
   @is_looking_back = true
   @pull = none
 }
 
-pub fn stop_looking_back() { @is_looking_back = false }
+pub fn stop_looking_back() {
+  claim identical(referee.round, old referee.round) and @chosen_strength == old @chosen_strength
+
+  @is_looking_back = false
+}
 
 // The pause lets the player see where the last kick ended.
 task bring_out_tracing {
@@ -174,18 +200,20 @@ task bring_out_tracing {
 }
 
 pub fn pack(offset: Percent, bearing: Degrees) {
-  claim if old @replay is not none { referee.pack never called }
+  claim if old @replay is not none or old @is_looking_back { referee.pack never called }
 
   if @is_watching or @is_looking_back { return }
   referee.pack(referee.round.held.pebble_at(offset, bearing))
 }
 
 pub fn set_strength(strength: Strength) {
+  claim if old @is_looking_back { @chosen_strength == old @chosen_strength }
+
   if @is_aiming and @pull?.strength() is none { @chosen_strength = strength }
 }
 
 pub fn kick() {
-  claim if old @replay is not none { referee.kick never called }
+  claim if old @replay is not none or old @is_looking_back { referee.kick never called }
   claim before referee.kick(_) { last referee.catch_up returned false }
 
   if @is_watching or @is_looking_back { return }

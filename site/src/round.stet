@@ -114,7 +114,12 @@ pub fn Round.is_over(self) -> Bool { @phase is :home | :out_of_kicks }
 pub fn Round.is_under_way(self) -> Bool { @kicks_left < kicks_allowed and not @is_over() }
 
 // Whether a kick has ended, and the next is being aimed.
-pub fn Round.is_between_kicks(self) -> Bool { @phase is :aiming and not @kicks.is_empty() }
+pub fn Round.is_between_kicks(self) -> Bool {
+  // The list then has every kick that has been spent, so a tracing of it leaves none out.
+  claim if result { 1 <= @kicks.size <= 9 and @kicks.size == 10 - @kicks_left }
+
+  @phase is :aiming and not @kicks.is_empty()
+}
 
 // Moves the pebble, unless the ball is rolling or the round is over.
 pub fn Round.pack(edit self, pebble: Pebble) {
