@@ -178,11 +178,17 @@ range that isn't proved is checked at run time.
 - **The tracing** (roll.stet, round.stet, tracing.stet). A kick's path has the pebble's place at the
   start, sixty times a second and at the end, and nothing else. Each line to be inked is the start of
   its own kick's path, and a finished tracing has every path in full. Painting them is only tested.
+- **The tracing so far** (game.stet, round.stet). Unless another tab has changed the climb, asking for it
+  opens it exactly when the player is aiming after a kick and isn't watching. Opening it then, or closing
+  it, leaves the round, with its ball and pebble, and the chosen strength as they were. While it's open,
+  a kick, a move of the pebble and a change of strength are all refused. Taking up another tab's kick
+  or giving up closes it. Between kicks, the round's list has one kick for each attempt that was used.
+  That the page draws that list, inks it at once and shows the button at the right times is only tested.
 - **Playing a climb again** (climb.stet, replay.stet). What's written down of a round is its hill and the
   settings of every kick, including one that's rolling. Played again, that gives the same kicks, with
   the same paths and endings, and no climb that was really played is refused. A climb that's watched
-  has the same kicks too, ends when the climb did, and is the whole climb once it's skipped. The second
-  for which the settings are shown is only tested.
+  has the same kicks too and no more, whether or not it's over. It ends as the climb stood, and is the
+  whole climb once it's skipped. The second for which the settings are shown is only tested.
 - **Keeping** (keeping.stet, referee.stet, game.stet). Each kick is handed over to be kept, with all
   those before it, as it's made. Given a real climb that's kept as under way, a page opens with just its
   kicks, and a tab that looks is told of them unless it has just those already. One that's marked as
@@ -192,8 +198,9 @@ range that isn't proved is checked at run time.
 - **Best climbs** (best_climbs.stet). Only a win on that hill, in as many kicks as its best, is offered.
   Given the best from before, a win is recorded exactly when it beats that, or ties one that has no
   climb, and no other hill's is changed. Passing it that best, and saving it, are only tested.
-- **Links** (link.stet). A link that's accepted gives a round that's over, with just the kicks that were
-  read from it. Reading and writing its text are only tested.
+- **Links** (link.stet). A link that's accepted gives a round with just the kicks that were read from
+  it. That round is between kicks if the link ends with `/so-far`, and otherwise it's over. Reading and
+  writing its text, and that a real climb's link is accepted, are only tested.
 - **What the page may do** (app.stet, referee.stet, game.stet). These cover every handler and task,
   and rest on Stet's experimental model of a page.
   - Only referee.stet can change the round. Packing, kicking and moving the ball there keep the hill
@@ -225,14 +232,20 @@ range that isn't proved is checked at run time.
 - **Saved scores.** A win is saved and shown, beside bad values in storage and another tab's win.
 - **Keeping.** Tests reload and close the page between kicks and during them, spoil what's stored and
   fill the storage. Two tabs kick, win and give up, while shown, while hidden and after missing a write.
-- **Watching and links.** Generated climbs are watched at any pace, and sent through a link. In the
-  page, tests read back the controls and the legend, and compare the storage before and after.
+- **Watching and links.** Generated climbs are watched at any pace, and sent through a link, and so are
+  ones that aren't over. In the page, tests read back the controls and the legend, and compare the
+  storage before and after.
+- **The tracing so far.** Tests read back its heading, legend and ink, press keys and finish drags behind
+  it, reload, and have another tab kick and give up. That it's open only between the player's own kicks
+  is a `tested claim` in game.stet.
 - **Phones.** At 390 by 800 and 844 by 390, a tracing of ten kicks has its picture, its legend and all
-  its buttons in view, with none over another.
+  its buttons in view, with none over another. So does a tracing so far of nine, and the button that
+  opens it covers neither the map nor another button.
 - **The camera.** The ball is on the screen all through generated climbs, at any pace and size.
 - **The tracing's picture.** Generated climbs and their numbers fit on the sheet. One random climb on
-  each hill is played in the page, and its legend and samples of its ink are read back. That only a
-  round that's over has a tracing is a `tested claim` in game.stet.
+  each hill is played in the page, and its legend and samples of its ink are read back. That a climb's
+  closing tracing comes only once it's over, or has been watched to its last kick, is a `tested claim`
+  in game.stet.
 - **The hills.** Each can be won within par, and a plain ball that's kicked from the foot rolls back.
 - **The page.** Tests drag, pull, press keys, interrupt gestures, reload and play whole hills. They
   read back the figures, and sample pixels of the close-up, the arrows, the dots, the map and the
