@@ -139,7 +139,9 @@ decided since. A kick is given as Direction, Off center, Strength.
 ## What's proved
 
 These hold for every input, of calls that return. That nothing panics is only tested: an index or a
-range that isn't proved is checked at run time.
+range that isn't proved is checked at run time. The proofs are about the game's rules and state. That a
+key, a tap or a drag asks for just what the player meant, and that the screen shows the answer, is only
+tested. REVIEWS.md has what a review found there.
 
 - **Parking** (parking.stet, roll.stet). A ball that's called parked is the one that was rolling, and
   it's touching the ground, balanced and within the ground's grip. No ball parks on more than about
@@ -151,13 +153,13 @@ range that isn't proved is checked at run time.
   check refuses no ball that's balanced, gripping and still, and would stay, and no such ball is
   called unsettled. A ball that's creeping toward the clay is parked only if it would also stay for the
   rest of the kick's 20 seconds. Telling that it's creeping there is only tested.
-- **No waiting** (roll.stet). Call a ball ready when it's balanced, gripping and still. Say that for a
-  quarter of a second it has been ready, or within 0.03 radii of the clay's edge, and that whenever it
-  was ready it would have stayed for ten seconds and for the rest of the kick's 20. Then its kick is
-  over by the next moment at which it's ready. That such a moment comes within two seconds is only
-  tested.
+- **No waiting** (roll.stet). Once a ball has rested for a quarter of a second, its kick is over by the
+  next moment at which it's balanced, gripping and still. It rests while it's all three of those and
+  would stay, both for ten seconds and for the rest of the kick. It also rests while it slips or turns
+  within 0.03 radii of the clay's edge. That such a moment comes within two seconds is only tested.
 - **Kicks** (round.stet). A kick is accepted exactly when the player is aiming, and takes one attempt.
-  Nothing else takes or gives one, and there's never an eleventh. A kick is over by its 4,800th tick.
+  Nothing else takes or gives one, and there's never an eleventh. A kick is over within 20 seconds of its
+  own time.
 - **The pebble** (round.stet). Packing works while the player is aiming, and otherwise changes nothing.
   The pebble stays in its place in the ball all through a kick.
 - **Winning** (round.stet, words.stet). A hill is won exactly when the last kick parked in the hollow.
@@ -169,35 +171,39 @@ range that isn't proved is checked at run time.
   otherwise from where it was kicked.
 - **Past the hollow** (round.stet). No kick is ever made from there. A ball that parks there is put back
   as it was kicked, with the same pebble. Showing it carried, and what's said of it, are only tested.
-- **Frame rates** (roll.stet, round.stet). A kick's path and ending depend only on its hill, the ball
-  that was kicked and the strength, whenever its ticks come and whatever is done between them. That
-  the page supplies those ticks, and how fast, is only tested.
+- **Frame rates** (roll.stet, round.stet). The frame rate can't change a kick's path or ending. Those
+  depend only on the hill, the strength and the exact ball that was kicked, including how far it has
+  turned. So the same settings from the same place aren't proved to go the same way, and after a ball
+  has rolled away they sometimes don't (REVIEWS.md). How fast a kick is played is only tested.
 - **Scores** (scores.stet). A best is from 1 to 10, whatever is stored. Recording a round that was won
   keeps the lower of the attempts that it used and its hill's best, and leaves the other hills' alone.
   Recording any other round changes nothing. Reading the scores from storage is only tested.
 - **The tracing** (roll.stet, round.stet, tracing.stet). A kick's path has the pebble's place at the
   start, sixty times a second and at the end, and nothing else. Each line to be inked is the start of
   its own kick's path, and a finished tracing has every path in full. Painting them is only tested.
-- **The tracing so far** (game.stet, round.stet). Unless another tab has changed the climb, asking for it
-  opens it exactly when the player is aiming after a kick and isn't watching. Opening it then, or closing
-  it, leaves the round, with its ball and pebble, and the chosen strength as they were. While it's open,
-  a kick, a move of the pebble and a change of strength are all refused. Taking up another tab's kick
-  or giving up closes it. Between kicks, the round's list has one kick for each attempt that was used.
-  That the page draws that list, inks it at once and shows the button at the right times is only tested.
-- **Playing a climb again** (climb.stet, replay.stet). What's written down of a round is its hill and the
-  settings of every kick, including one that's rolling. Played again, that gives the same kicks, with
-  the same paths and endings, and no climb that was really played is refused. A climb that's watched
-  has the same kicks too and no more, whether or not it's over. It ends as the climb stood, and is the
-  whole climb once it's skipped. The second for which the settings are shown is only tested.
-- **Keeping** (keeping.stet, referee.stet, game.stet). Each kick is handed over to be kept, with all
-  those before it, as it's made. Given a real climb that's kept as under way, a page opens with just its
-  kicks, and a tab that looks is told of them unless it has just those already. One that's marked as
-  ended doesn't come back. A tab looks before each kick, and doesn't kick if that changed its round.
-  Writing and reading the storage, noticing that it has changed, and what's done when it's full are only
-  tested.
+- **The tracing so far** (game.stet, round.stet). Asking for it opens it exactly when the player is
+  between their own kicks and isn't watching, unless this tab has to catch up with another first.
+  Opening and closing it don't themselves change the ball, the pebble, the kicks or the strength. While
+  it's open, a kick, a move of the pebble and a change of strength are all refused. It closes when this
+  tab learns that another has kicked or given up. Between kicks, the list of kicks has one for each
+  attempt that was used. That the tracing draws that list, inks it at once and is offered at the right
+  times is only tested.
+- **Playing a climb again** (climb.stet, replay.stet). A climb is written down as its hill and the
+  settings of every kick, including one that's rolling. Played again from the start, that gives the same
+  kicks, with the same paths and endings, and no climb that was really played is refused. A climb that's
+  watched has those kicks and no others, whether or not it's over, and skipping gives them all. That it
+  plays on to its end by itself, with a second before each kick, is only tested.
+- **Keeping** (keeping.stet, referee.stet, game.stet). Each kick is handed over to be kept as it's made,
+  with all those before it. A kept climb that's under way is rebuilt with just its own kicks, whether for
+  a page that opens or a tab that's behind. One that's marked as ended isn't rebuilt for a page that
+  opens. A tab checks for another tab's changes before each kick, and doesn't kick if it had to catch
+  up. That a reload or another tab never gives a kick back is only tested. It also depends on writing
+  and reading the storage, noticing a change, putting the rebuilt climb in play, marking a climb as
+  ended, erasing one that's given up and coping with full storage, and none of those is proved.
 - **Best climbs** (best_climbs.stet). Only a win on that hill, in as many kicks as its best, is offered.
-  Given the best from before, a win is recorded exactly when it beats that, or ties one that has no
-  climb, and no other hill's is changed. Passing it that best, and saving it, are only tested.
+  A win is recorded exactly when it's the hill's first, beats its best, or ties a best that has no climb.
+  No other hill's is changed. Looking up the earlier best, saving the win, and that a saved win is then
+  offered, are only tested.
 - **Links** (link.stet). A link that's accepted gives a round with just the kicks that were read from
   it. That round is between kicks if the link ends with `/so-far`, and otherwise it's over. Reading and
   writing its text, and that a real climb's link is accepted, are only tested.
