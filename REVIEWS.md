@@ -48,3 +48,60 @@ A kick is given as Direction, Off center, Strength. Each case starts with nothin
   half a second after the first spends a kick.
 - **A kick that's made again hides the earlier one's ink,** as the last session noted. In bug 1's
   tracing, kick 4 covers all of kick 1's line. The rule is that every kick is shown with its whole path.
+
+## 2027-01-09, a second look, of commit 9846a58
+
+The code hasn't changed since the review above, and I didn't try its findings again. I played the built
+page in Chromium by the keyboard alone, with two fingers, with storage blocked, with hidden and frozen
+tabs, in high contrast, with large text, and in over twenty sizes of window. I saved a tracing, and
+opened links that were escaped, huge or in an address with a query. In 1,325 random steps over two tabs,
+nothing panicked, and the kicks left agreed with storage. In 80,000 kicks through a native build of the
+rules, no ball gained more than a trace of energy, and the arrows were about as good as README.md says.
+I had no other browser, no real phone and no window with a real context menu.
+
+A kick is given as Direction, Off center, Strength. Each case starts with nothing stored. "At 80%" means
+after 210, 100, 72; 0, 100, 72; and 300, 100, 52 on First Rise.
+
+### Bugs
+
+1. **Space on a notice's × spends a kick, and the notice stays.**
+   - Input: at 80%, open `#climb=first-rise/210.100`. The page says "That link isn't a climb.". Press Tab
+     until the notice's × ("Dismiss") has the focus, and press Space.
+   - Right answer: the notice goes, and 7 kicks are left. Space presses a button that the keyboard has
+     focused, as it does on "Try again" and in the question about giving up. Enter does dismiss a notice.
+   - What it did: it kicked with 142, 100, 52, and the ball rolled off the bottom. That leaves 6 kicks
+     from the foot, and a reload doesn't undo it. The notice was still there.
+   - "Link copied" does it too, after "Tracing so far", "Copy a link" and "Keep going".
+
+2. **In dark high contrast, the Sound button can't be seen.** This one is small.
+   - Input: open the page with `forced-colors: active` and `prefers-color-scheme: dark`, which I emulated.
+   - Right answer: the header shows Start over, Sound and Help.
+   - What it did: while the sound is on, there's only a black gap between Start over and Help, so
+     nothing shows how to turn it off.
+
+### For the owner to decide
+
+- **A ball that lies in the hollow for 18 seconds can be refused its win.** At 80%, kick 60, 3, 57. It
+  creeps along the hollow's floor, just off balance, and then "It wouldn't settle", and it's carried
+  back. 60, 0, 57 wins. From there, of the kicks that I tried that ended in the hollow, that befell 10%
+  to 19% with Off center at 3 to 7, 4% at 10, and under 1% from 15 up. It follows README.md's rules.
+- **Pinching the hill spends a kick.** At 390 by 800 and at 80%, put two fingers on the hill, spread each
+  by 60 pixels as if to zoom, and lift them. It kicks with strength 26, and the ball rolls off the bottom.
+- **On a short phone, so does swiping the hill to scroll.** At 375 by 553, Strength, "Kick" and the kicks
+  left are below the screen's edge. Swiping the hill up by 140 pixels scrolls nothing, and kicks with
+  strength 74. Swiping the text under the close-up does scroll. At that width the page needs about 660
+  pixels of height.
+- **A pull whose release is lost turns the next plain click into a kick.** Begin a pull, press the right
+  button, and have the page hear of neither release, as a context menu may cause. A click elsewhere on
+  the hill then kicked with strength 100. I withheld the releases myself, so try it with a real menu.
+- **The sliders can't be dragged to every setting in a legend.** At 1280 by 800, moving the mouse a pixel
+  at a time reaches 225 of Direction's 360 values. The arrow keys reach the rest, but a phone has none.
+- **A reload in the 1.4 seconds after a hill ends loses its tracing.** Kick 0, 60, 71 ten times on First
+  Rise, and reload as it says "Out of kicks". The page opens on a new climb. README.md allows that, though
+  SPEC.md ends each hill with a tracing, and a reload a moment sooner does show it.
+- **On the two hills with clay, the marks often mislead,** as README.md says. Of the kicks that gained
+  ground with the pebble at least 60% out, 42% on Waterhole Bank and 31% on Star Ridge parked over half a
+  radius from any mark. On Waterhole Bank, 71, 50, 87 parks right over a red cross.
+- **In small windows and with large text, things overlap.** At 568 by 320, "Watch your best" covers the
+  map's flag. At 390 by 800 with the browser's text at 24 pixels, the hill's name and the sliders run off
+  the right edge.
