@@ -109,6 +109,32 @@ test "a link to a climb that isn't over stops at its tracing so far, and can't b
   expect kicks_left(tab) == "10 kicks left" and tab.address() == "/" and all_stored(tab).is_empty()
 }
 
+test "kicks that are made again after a roll-away go the same way when played, kept or sent" {
+  set_time_limit(2m)
+  tab = open_small()
+  tab.click("4. Red Dunes")
+  for (bearing, offset, strength) in [(280, 100, 60), (250, 100, 99), (10, 30, 27)] {
+    kick(tab, bearing, offset, strength)
+    let_it_settle(tab)
+  }
+
+  expect status(tab) == "It rolled off the bottom. She has carried it back to the foot."
+  expect settings(tab) == "10, 30, 27"
+  tab.type("Off center", "100")
+  play(tab, [(280, 60), (250, 99)])
+  tab.click("Tracing so far")
+  lines = legend(tab)
+  expect lines.map(line => line.cut_text(": ").1 else "").join(", ")
+    == "parked at 17%, parked at 34%, rolled away, parked at 17%, parked at 34%"
+
+  tab.reload()
+  tab.click("Tracing so far")
+  expect legend(tab) == lines
+  tab.visit("/#climb=dunes/280.100.60/250.100.99/10.30.27/280.100.60/250.100.99/so-far")
+  tab.click("Skip to the end")
+  expect legend(tab) == lines
+}
+
 test "a friend who opens a link from the tracing so far sees the same kicks" {
   set_time_limit(2m)
   tab = open_small()

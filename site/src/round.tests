@@ -41,6 +41,22 @@ test "a ball that rolls off the bottom is brought back to the foot" {
   expect round.kicks_left == 7
 }
 
+test "after a ball rolls away, the same settings make the same kicks again" {
+  (hill, shots, first, second) = each(
+    (Hill.dunes, [(280, 100, 60), (250, 100, 99), (10, 30, 27)], "parked at 17%", "parked at 34%"),
+    (Hill.kopje, [(20, 100, 34), (205, 100, 100), (250, 30, 72)], "parked at 12%", "parked at 23%"),
+  )
+
+  var round = Round(hill, Pebble {})
+  for i in [0, 1, 2, 0, 1] {
+    (bearing, offset, strength) = shots[i]
+    play_kick(edit round, bearing, strength, offset: offset)
+  }
+
+  expect round.kicks.map(kick => outcome(hill, kick.ending))
+    == [first, second, "rolled away", first, second]
+}
+
 test "a ball that won't settle is brought back to where it was kicked, and not to the foot" {
   var round = played(:dunes, route(:dunes)[..2])
   before = round.held
