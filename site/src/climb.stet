@@ -101,6 +101,29 @@ pub proof fn go_alike(climb: Climb, one: Round, other: Round, count: Int) {
   }
 }
 
+// The ball was at the foot for this kick, since it's the first or the one before it rolled away.
+pub spec fn is_from_the_foot(round: Round, index: Int) -> Bool {
+  index == 0 or round.kicks[index - 1].ending is :rolled_away
+}
+
+// From the foot, the same settings in the same order give the same paths and endings, whatever came
+// before. The two runs of kicks begin at `i` and `j`, and may be in one round.
+pub proof fn go_alike_from_the_foot(one: Round, i: Int, other: Round, j: Int, count: Int) {
+  require one.hill == other.hill and count >= 0
+  require 0 <= i <= one.kicks.size - count and is_from_the_foot(one, i)
+  require 0 <= j <= other.kicks.size - count and is_from_the_foot(other, j)
+  require every n in 0..count {
+    shot_of(one.kicks[i + n].roll) == shot_of(other.kicks[j + n].roll)
+  }
+
+  claim every n in 0..count { identical(one.kicks[i + n], other.kicks[j + n]) }
+
+  if count > 0 {
+    go_alike_from_the_foot(one, i, other, j, count - 1)
+    the_same_kick_ends_the_same_way(one, i + count - 1, other, j + count - 1)
+  }
+}
+
 // A round that's written down and played again is as its last kick left it.
 pub proof fn plays_again_as_it_went(round: Round, climb: Climb, again: Round) {
   require round.phase is not :rolling(_) and climb == climb_of(round)
