@@ -52,6 +52,12 @@ decided since. A kick is given as Direction, Off center, Strength.
 - A ball that rolls off the bottom is carried back to the foot. One that goes over the top, parks past
   the hollow, or hasn't parked in 20 seconds of its own time, is carried back to where it was kicked,
   with its pebble as it was at that kick. The kick still counts, and the tracing has its whole path.
+- From the foot, the same settings in the same order always give the same paths and endings, whatever
+  came before in the climb. A ball that's carried back there is as on a fresh climb, with the controls
+  at the lost kick's settings.
+- A climb that was kept or linked before that rule (January 2027) is played by it too, so the kicks after
+  its first roll-away may differ. If it then ends at a different kick, it may be dropped, or its link
+  refused, as below. Best scores stand, though a best whose climb no longer wins can't be watched.
 - No kick is ever made from past the hollow.
 - The arrows assume that the ball rolls cleanly once the dots end, since arrows that were found from the
   whole kick would give its end away. A late skid is the risk of clay. Of the kicks that gain ground
@@ -161,7 +167,8 @@ tested. REVIEWS.md has what a review found there.
   Nothing else takes or gives one, and there's never an eleventh. A kick is over within 20 seconds of its
   own time.
 - **The pebble** (round.stet). Packing works while the player is aiming, and otherwise changes nothing.
-  The pebble stays in its place in the ball all through a kick.
+  The pebble stays in its place in the ball all through a kick. A ball that rolled away comes back with
+  the Direction and Off center that it was kicked with.
 - **Winning** (round.stet, words.stet). A hill is won exactly when the last kick parked in the hollow.
   No place outside the hollow counts as 100% of the way up.
 - **Endings** (roll.stet, round.stet). A kick ends as soon as the ball is past either end of the hill.
@@ -173,8 +180,9 @@ tested. REVIEWS.md has what a review found there.
   as it was kicked, with the same pebble. Showing it carried, and what's said of it, are only tested.
 - **Frame rates** (roll.stet, round.stet). The frame rate can't change a kick's path or ending. Those
   depend only on the hill, the strength and the exact ball that was kicked, including how far it has
-  turned. So the same settings from the same place aren't proved to go the same way, and after a ball
-  has rolled away they sometimes don't (REVIEWS.md). How fast a kick is played is only tested.
+  turned. How fast a kick is played is only tested.
+- **From the foot** (climb.stet). Two runs of kicks on one hill with the same settings have the same
+  paths and endings, if each begins a climb or follows a roll-away. They may be in one climb or in two.
 - **Scores** (scores.stet). A best is from 1 to 10, whatever is stored. Recording a round that was won
   keeps the lower of the attempts that it used and its hill's best, and leaves the other hills' alone.
   Recording any other round changes nothing. Reading the scores from storage is only tested.

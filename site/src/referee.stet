@@ -8,7 +8,7 @@ import ./hills { Hill }
 import ./keeper
 import ./keeping { Kept, brought_back, news_for, skipped }
 import ./pebble { Pebble }
-import ./round { Round }
+import ./round { Round, keeps_pebble }
 import ./scores { Scores, read_scores }
 
 const first_pebble = Pebble { offset: 100, angle: 300 }
@@ -104,7 +104,7 @@ pub fn kick(strength: Strength) -> Bool {
 // Moves a rolling ball on by one tick.
 pub fn advance() {
   claim @round.kicks_left == old @round.kicks_left and continues(old @round, @round)
-  claim @round.ball().pebble == (old @round).ball().pebble
+  claim keeps_pebble(old @round, @round)
   claim if old @round.phase is :rolling(before) and @round.phase is :rolling(roll) {
     roll.ticks == before.ticks + 1
   }

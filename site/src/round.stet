@@ -80,7 +80,7 @@ spec fn is_placed_after(ball: Ball, last: Kick?, hill: Hill) -> Bool {
   place = match kick.ending {
     :parked(_) if kick.roll.ball.under.distance > hill.course().hollow_to => kick.roll.start
     :parked(_) => kick.roll.ball
-    :rolled_away => Ball { ..at_foot, turn: kick.roll.start.turn }
+    :rolled_away => at_foot
     :overshot | :restless => kick.roll.start
   }
 
@@ -152,7 +152,7 @@ pub fn Round.kick(edit self, strength: Strength) -> Bool {
 // Moves a rolling ball on by one tick.
 pub fn Round.advance(edit self) {
   claim @kicks_left == old @kicks_left and @hill == old @hill
-  claim @ball().pebble == (old @ball()).pebble
+  claim keeps_pebble(old self, self)
   claim if old @phase is not :rolling(_) { identical(self, old self) }
 
   // Every kick ends, since its ticks count up to a limit.
@@ -184,6 +184,18 @@ pub fn Round.advance(edit self) {
     }
 
     @kicks.push(kick)
+  }
+}
+
+// The pebble hasn't moved in the ball. Once a ball has rolled away, the controls show its pebble as
+// they did at that kick.
+pub spec fn keeps_pebble(before: Round, after: Round) -> Bool {
+  has_ended = before.phase is :rolling(_) and after.phase is not :rolling(_)
+  if has_ended and after.kicks.last()?.ending is some(:rolled_away) {
+    after.held.pebble.offset == before.held.pebble.offset
+      and after.held.pebble_bearing() == before.held.pebble_bearing()
+  } else {
+    after.ball().pebble == before.ball().pebble
   }
 }
 
@@ -221,7 +233,13 @@ fn left_by(kick: Kick, hill: Hill) -> Ball {
   start = kick.roll.start
   match kick.ending {
     :parked(parked) => if is_carried_back(hill, kick.ending) { start } else { parked.ball }
-    :rolled_away => Ball { ..Ball.resting_on(hill.course().foot(), start.pebble), turn: start.turn }
+
+    // It's a ball that hasn't turned, as on a fresh climb. The controls set whole degrees, so any
+    // fraction of one that was left over would change every later kick.
+    :rolled_away => {
+      fresh = Ball.resting_on(hill.course().foot(), start.pebble)
+      Ball { ..fresh, pebble: fresh.pebble_at(start.pebble.offset, start.pebble_bearing()) }
+    }
     :overshot | :restless => start
   }
 }

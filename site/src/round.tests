@@ -164,7 +164,7 @@ test "whatever the player does, each kick costs one attempt and keeps its pebble
   moves: List<Move>,
 ) {
   var round = Round(hill, Pebble {})
-  var packed = Pebble {}, kicked = List<(Pebble, Strength)>()
+  var packed = Pebble {}, shown = 0, kicked = List<(Pebble, Strength)>()
   for move in moves {
     is_between_kicks = kicked.size == round.kicks.size and not round.is_over()
     match move {
@@ -173,10 +173,17 @@ test "whatever the player does, each kick costs one attempt and keeps its pebble
         if is_between_kicks { packed = pebble }
       }
       :kick(strength) => {
+        if is_between_kicks { shown = round.held.pebble_bearing() }
         expect round.kick(strength) == is_between_kicks
         if is_between_kicks { kicked.push((packed, strength)) }
       }
-      :wait(time) => for _ in 0..10 * Int(time) { round.advance() }
+      :wait(time) => {
+        ended = round.kicks.size
+        for _ in 0..10 * Int(time) { round.advance() }
+
+        // Back at the foot the ball hasn't turned, so its pebble's angle is what the controls show.
+        if round.kicks.get(ended)?.ending is some(:rolled_away) { packed.angle = shown }
+      }
     }
 
     expect round.kicks_left == 10 - kicked.size and round.ball().pebble == packed

@@ -4,6 +4,7 @@ import ./ball { Ball }
 import ./camera { keeping_in_view }
 import ./dust { Dust }
 import ./ground { Ground, Spot }
+import ./pebble { Pebble }
 import ./round { Phase, Round, is_carried_back }
 import ./vector { Vector, xy }
 
@@ -64,7 +65,9 @@ pub fn Stage.follow(edit self, round: Round, wind_up: F64, seconds: F64) {
 fn Stage.follow_ball(edit self, round: Round, seconds: F64) {
   if round.kicks.size > @kicks_seen and round.kicks.last() is some(kick) {
     @kicks_seen = round.kicks.size
-    if is_carried_back(round.hill, kick.ending) { @carry = Carry { from: kick.roll.ball } }
+    if is_carried_back(round.hill, kick.ending) {
+      @carry = Carry { from: turned_for(kick.roll.ball, round.held.pebble) }
+    }
   }
 
   @ball = round.ball()
@@ -74,6 +77,11 @@ fn Stage.follow_ball(edit self, round: Round, seconds: F64) {
     @ball = carried(carry.from, round.held, progress, round.hill.course().ground)
     @carry = Carry { ..carry, progress }
   }
+}
+
+// A ball that rolled away is repacked. This turns it so that the new pebble is where the old was.
+fn turned_for(ball: Ball, pebble: Pebble) -> Ball {
+  Ball { ..ball, pebble, turn: ball.turn + F64(ball.pebble.angle - pebble.angle).to_radians() }
 }
 
 // The ball partway through being flown from one place to another.

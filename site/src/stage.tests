@@ -18,6 +18,15 @@ test "a lost ball is flown back, and then the beetle lands behind it" {
   expect stage.beetle.flight < 0.01 and stage.beetle.point.x < round.held.center.x - 1.0
 }
 
+test "the pebble doesn't jump as a lost ball is picked up" {
+  var round = played(:first_rise, route(:first_rise)[..2])
+  var stage = Stage(round)
+  play_kick(edit round, 0, 71, offset: 60)
+  stage.follow(round, 0.5, 0.001)
+  expect round.kicks[2].ending is :rolled_away
+  expect (stage.ball.heavy_side() - round.kicks[2].roll.ball.heavy_side()).length() < 0.01
+}
+
 test "a ball that parks past the hollow is flown back, and one that parks short of it is left" {
   var round = played(:first_rise, route(:first_rise)[..3])
   var stage = Stage(round)
