@@ -1,5 +1,7 @@
 import test_tabs { BoundingBox, BrowserTab, TestColor, css, open_blank_tab, wait }
-import ./playing { aim, kicks_left, let_it_settle, open_game, play, status }
+import ./helpers { route }
+import ./hills { Hill }
+import ./playing { aim, kicks_left, let_it_settle, open_game, open_phone, play, status }
 
 with test_tabs
 
@@ -290,17 +292,21 @@ test "the hill and all the controls fit on a phone, either way up, and on a tabl
   }
 }
 
-// Whether any words are laid over the ball, as it waits to be kicked.
-fn is_ball_covered(tab: BrowserTab) -> Bool {
+// Where the ball is as it waits to be kicked.
+fn ball_box(tab: BrowserTab) -> BoundingBox {
   scene = tab.bounding_box(css(".scene"))
   radius = min(scene.width / 25.0, scene.height / 15.5)
-  ball = BoundingBox {
+  BoundingBox {
     x: scene.x + scene.width * 0.2 - radius,
     y: scene.y + scene.height * 0.7 - radius,
     width: 2.0 * radius,
     height: 2.0 * radius,
   }
+}
 
+// Whether any words are laid over the ball.
+fn is_ball_covered(tab: BrowserTab) -> Bool {
+  ball = ball_box(tab)
   tab.bounding_boxes(css(".stage > :not(canvas)")).any(words => words.overlaps(ball))
 }
 
@@ -326,6 +332,57 @@ test "on any hill and any size of screen, the ball and the header can be seen" {
         expect not parts[..i].any(other => other.overlaps(part))
       }
     }
+  }
+}
+
+// The map is painted 12 pixels in from the scene's corner, with 10 of padding and a flag of 6
+// radii.
+fn map_box(tab: BrowserTab, hill: Hill) -> BoundingBox {
+  (scene, course) = (tab.bounding_box(css(".scene")), hill.course())
+  width = min(scene.width * 0.42, 240.0)
+  height = (course.burrow().point.y + 6.0) * width / course.ground.at(course.ground.length).point.x
+  BoundingBox { x: scene.x + 12.0, y: scene.y + 12.0, width: width + 20.0, height: height + 20.0 }
+}
+
+// Every part of the game is inside the window, none is over another, and nothing scrolls.
+fn expect_all_in_view(tab: BrowserTab, hill: Hill, width: Int, height: Int) {
+  expect tab.bounding_boxes(css("input, .packer, .checks dd, .kicks-left, .kick")).size == 8
+  parts = [map_box(tab, hill), ball_box(tab)] + tab.bounding_boxes(
+    css(
+      "h1, .hill, button, .sky p, .commentary, .packer, .checks :is(dt, dd), .slider, .kicks-left"
+    )
+  )
+
+  for i, part in parts {
+    expect part.x >= 0.0 and part.x + part.width <= F64(width)
+    expect part.y >= 0.0 and part.y + part.height <= F64(height)
+    expect not parts[..i].any(other => other.overlaps(part))
+  }
+
+  controls = tab.bounding_box(css(".controls"))
+  expect controls.y + controls.height <= F64(height) and not tab.overflows_horizontally(css("html"))
+}
+
+test "on a short phone, the whole game is in view, with nothing over the map or the ball" {
+  set_time_limit(2m)
+  (width, height) = each((375, 553), (360, 560))
+  tab = open_phone(width, height)
+  expect_all_in_view(tab, :first_rise, width, height)
+  play(tab, route(:first_rise))
+  expect_all_in_view(tab, :first_rise, width, height)
+  wait(2s)
+  tab.tap("Try again")
+  wait(1s)
+  expect_all_in_view(tab, :first_rise, width, height)
+  play(tab, [(210, 72)])
+  expect tab.texts(css(".sky button")) == ["Watch your best", "Tracing so far"]
+  expect_all_in_view(tab, :first_rise, width, height)
+
+  for _ in 0..3 { tab.visit("/#climb=") }
+  parts = [map_box(tab, :first_rise), ball_box(tab)]
+    + tab.bounding_boxes(css("header button, .sky button, .controls"))
+  for notice in tab.bounding_boxes(css(".toast")) {
+    expect not parts.any(part => part.overlaps(notice))
   }
 }
 
