@@ -386,6 +386,23 @@ test "on a short phone, the whole game is in view, with nothing over the map or 
   }
 }
 
+// The heights go by eights, so they include each one at which the layout changes.
+test "on any hill, the whole game is in view on every upright phone from the shortest up" {
+  set_time_limit(3m)
+  width = each(360, 375, 430)
+  tab = open_phone(width, 553)
+  for hill in Hill.all {
+    tab.resize(width, 553)
+    tab.click("{Int(hill) + 1}. {hill.title}")
+    expect_all_in_view(tab, hill, width, 553)
+  }
+
+  for height in 560..=800 by 8 {
+    tab.resize(width, height)
+    expect_all_in_view(tab, :star_ridge, width, height)
+  }
+}
+
 test "pressing things at random breaks nothing" {
   set_time_limit(2m)
   open_game().run_random_steps(60)
