@@ -73,6 +73,12 @@ decided since. A kick is given as Direction, Off center, Strength.
 - A best score is the fewest kicks in which that hill was won. Anything stored that isn't a whole number
   from 1 to 10 counts as no score, for that hill alone, and the next win replaces it.
 
+### Phones and controls
+
+- At 375 by 553, at 360 by 560 and on any larger phone, the whole game is in view with no scrolling.
+  Smaller windows, and tracings, may scroll. On an upright phone under 672 pixels high, no button or
+  message covers the map, the ball or another button, and so a notice goes over the game's title.
+
 ### The tracing so far
 
 - Looking at it never spends a kick, moves the ball or changes the aim.
@@ -254,7 +260,8 @@ tested. REVIEWS.md has what a review found there.
   is a `tested claim` in game.stet.
 - **Phones.** At 390 by 800 and 844 by 390, a tracing of ten kicks has its picture, its legend and all
   its buttons in view, with none over another. So does a tracing so far of nine, and the button that
-  opens it covers neither the map nor another button.
+  opens it covers neither the map nor another button. From 360 to 430 wide and 553 to 800 high, every
+  part of the game is measured to be in the window, with none over another.
 - **The camera.** The ball is on the screen all through generated climbs, at any pace and size.
 - **The tracing's picture.** Generated climbs and their numbers fit on the sheet. One random climb on
   each hill is played in the page, and its legend and samples of its ink are read back. That a climb's

@@ -275,6 +275,38 @@ dialog.help { width: min(38rem, 100vw - 1.5rem); max-width: none }
   .kicking legend { display: none }
 }
 
+/* A short phone has all three sliders beside the close-up, which leaves the hill its height. */
+@media (width < 48rem) and (height < 42rem) and ((orientation: portrait) or (height >= 34rem)) {
+  .game > header { row-gap: 0; padding-block: 0.125rem 0.375rem }
+
+  .controls {
+    grid-template:
+      "packer pebble pebble"
+      "packer strength strength"
+      "checks checks kick"
+      "left left kick" / 8.5rem minmax(0, 20rem) auto;
+    gap: 0.125rem 0.75rem;
+    padding-block: 0.5rem;
+  }
+
+  .controls fieldset { gap: 0.125rem }
+  .controls legend { display: none }
+  .slider { font-size: 0.875rem; line-height: 1.3 }
+  .kicking { display: contents }
+  .kicking fieldset { grid-area: strength }
+  .kicks-left { grid-area: left; justify-content: start; gap: 0 0.6rem; font-size: 0.875rem }
+  .checks { grid-template-columns: auto; gap: 0; margin-top: 0.375rem }
+  .checks div { display: grid; grid-template-columns: 5.25rem auto; align-items: baseline }
+
+  /* The margin keeps a finger that just misses Strength off Kick. */
+  button.kick { width: 3.75rem; height: 3.75rem; margin-top: 0.75rem; padding: 0; font-size: 1.15rem }
+  button.kick.over { font-size: 0.75rem }
+
+  /* The only room for notices is over the title, so each goes on top of the last. */
+  .toasts { --toasts-inset: 0.25rem auto auto 0.25rem; display: grid }
+  .toast { grid-area: 1 / 1; margin: 0; padding-block: 0.3rem; font-size: 0.875rem }
+}
+
 /* A small tracing has no corner to spare, so its zoom buttons go under it. */
 @media (width < 62rem) or (height < 34rem) {
   dialog.ending { max-height: calc(100dvh - 1rem) }
