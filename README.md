@@ -78,6 +78,9 @@ decided since. A kick is given as Direction, Off center, Strength.
 - At 375 by 553, at 360 by 560 and on any larger phone, the whole game is in view with no scrolling.
   Smaller windows, and tracings, may scroll. On an upright phone under 672 pixels high, no button or
   message covers the map, the ball or another button, and so a notice goes over the game's title.
+- A pull is made with the mouse or one finger alone. A second finger gives it up, and leaves the strength
+  as it was before it. No new pull begins until both have been lifted. Since a pinch can straddle the
+  hill's edge, a finger counts wherever it lands, except on the close-up or a slider.
 
 ### The tracing so far
 

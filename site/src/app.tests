@@ -172,15 +172,12 @@ test "a tap, a pull that's eased off and a pull that's escaped cost nothing" {
   expect tab.value("Strength") == "55" and kicks_left(tab) == "10 kicks left"
 }
 
-test "a second finger doesn't let go for the first, and an interrupted touch doesn't kick" {
+test "an interrupted touch doesn't kick" {
   tab = open_blank_tab()
   tab.add_touch_screen()
   tab.visit("/")
   tab.finger_down(css(".scene"), 600.0, 100.0)
   tab.finger_move(css(".scene"), 434.0, 100.0)
-  tab.finger_down(css(".scene"), 200.0, 200.0, finger: 2)
-  tab.finger_move(css(".scene"), 100.0, 200.0, finger: 2)
-  tab.finger_up(finger: 2)
   expect tab.value("Strength") == "60"
   tab.cancel_touch()
   expect tab.value("Strength") == "55" and kicks_left(tab) == "10 kicks left"
@@ -238,12 +235,15 @@ fn dragged(canvas: Str, stray: Stray) -> List<Text> {
   chosen
 }
 
-test "a drag on either canvas goes the same way, whatever strays in" {
+test "a drag goes the same way whatever strays in, except that a second finger gives up a pull" {
   set_time_limit(2m)
   canvas = css(each(".packer", ".scene"))
   alone = dragged(canvas, :nothing)
   expect alone[0] != alone[1]
-  for stray in Stray.all[1..] { expect dragged(canvas, stray) == alone }
+  for stray in Stray.all[1..] {
+    is_given_up = canvas == css(".scene") and stray != :key
+    expect dragged(canvas, stray) == if is_given_up { List<Text>.filled(3, "55") } else { alone }
+  }
 }
 
 test "Space in the middle of a pull makes one kick, and not another on letting go" {

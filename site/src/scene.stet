@@ -40,6 +40,19 @@ pub view Scene() {
   ></canvas>
 }
 
+// A pull is made by one finger alone, though another may work the close-up or a slider. The browser
+// tells of a touch just after its pointerdown, so this also ends a pull that a later finger began.
+task cancel_pull_on_second_finger {
+  window.on_touchstart(
+    event => if event.touches.count(is_free) > 1 { game.cancel_pull() },
+    capture: true,
+  )
+}
+
+fn is_free(finger: Touch) -> Bool {
+  finger.target.as<Element>()?.matches(".packer, input") != some(true)
+}
+
 // With the focus on the hill, Space kicks and doesn't press the last button again.
 pub action focus_on_hill() {
   restart if running
