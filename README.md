@@ -81,6 +81,10 @@ decided since. A kick is given as Direction, Off center, Strength.
 - A pull is made with the mouse or one finger alone. A second finger gives it up, and leaves the strength
   as it was before it. No new pull begins until both have been lifted. Since a pinch can straddle the
   hill's edge, a finger counts wherever it lands, except on the close-up or a slider.
+- A double tap on a button that closes something does just what one tap does. When a tap or click closes
+  a tracing, the help, a question or a notice, a press that begins within 30 pixels of it in the next 0.8
+  seconds does nothing. That goes for a click outside a tracing or the help too. Keys, and presses
+  elsewhere, work at once.
 
 ### The tracing so far
 
