@@ -1,4 +1,4 @@
-import test_tabs { BrowserTab, css, wait }
+import test_tabs { BrowserTab, css }
 import ./playing { approach, kicks_left, open_small, play, settings, status }
 
 with test_tabs
@@ -30,4 +30,50 @@ test "Space on a notice's × dismisses it and does nothing else, and on the hill
   tab.click(css(".scene"))
   tab.press("space")
   expect status(tab) == "Rolling…" and kicks_left(tab) == "6 kicks left"
+}
+
+const one_kick = `{"climb":{"hill":"dunes","shots":[{"bearing":10,"offset":100,"strength":32}]}}`
+
+// A page that has made one kick, shows a notice, and has had these buttons pressed.
+fn set_up(tab: BrowserTab, buttons: [Text]) {
+  tab.store(:local, "climb", one_kick, is_heard: false)
+  for key in tab.stored_keys(:local) {
+    if key != "climb" { tab.store(:local, key, none, is_heard: false) }
+  }
+
+  tab.reload()
+  tab.visit("/#climb=")
+  for button in buttons { tab.press_in(button, "enter") }
+}
+
+test "on every button that Tab can reach, Space does just what Enter does" {
+  set_time_limit(4m)
+  buttons: List<Text> =
+    each([], ["Help"], ["Start over"], ["Tracing so far"], ["Tracing so far", "Watch again"])
+
+  tab = open_small()
+  set_up(tab, buttons)
+  var reached = Set<Text>()
+  for _ in 0..20 {
+    tab.press("tab")
+    if tab.count(css("button:focus")) == 1 { _ = reached.add(tab.name_of(css("button:focus"))) }
+  }
+
+  expect reached.has("Dismiss") and reached.size > 1
+  for button in reached {
+    var screens = List<Text>()
+    for key in ["enter", "space"] {
+      set_up(tab, buttons)
+      tab.press_in(button, key)
+      screens.push(tab.screen())
+    }
+
+    expect screens[0] == screens[1]
+  }
+}
+
+test "Space kicks from the hill or any slider" {
+  tab = open_small()
+  tab.press_in(each(css(".scene"), "Direction", "Off center", "Strength"), "space")
+  expect kicks_left(tab) == "9 kicks left"
 }
