@@ -85,6 +85,8 @@ decided since. A kick is given as Direction, Off center, Strength.
   a tracing, the help, a question or a notice, a press that begins within 30 pixels of it in the next 0.8
   seconds does nothing. That goes for a click outside a tracing or the help too. Keys, and presses
   elsewhere, work at once.
+- On any button that the keyboard has reached, including a notice's ×, Space presses that button alone.
+  With the focus on the hill or a slider, it kicks.
 
 ### The tracing so far
 

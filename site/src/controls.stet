@@ -53,15 +53,9 @@ view KickControls() {
     <KicksLeft/>
   </div>
   if game.round.is_over() {
-    <button
-      class="primary kick over"
-      on.click={game.show_tracing()}
-      on.keydown={event.stop_propagation()}
-    >
-      "See the tracing"
-    </button>
+    <button class="primary kick over" on.click={game.show_tracing()}>"See the tracing"</button>
   } else {
-    <button class="primary kick" disabled={not game.is_aiming} on.click={game.kick()}>
+    <button id="kick" class="primary kick" disabled={not game.is_aiming} on.click={game.kick()}>
       "Kick"
     </button>
   }

@@ -70,10 +70,7 @@ pub view Header() {
   }
 
   // Space presses a button that has the focus. A click doesn't give it that, so Space still kicks.
-  <header
-    on.keydown={if event.key == " " { event.stop_propagation() }}
-    on.mousedown={event.prevent_default()}
-  >
+  <header on.mousedown={event.prevent_default()}>
     <h1>"The Lopsided Dung Ball"</h1>
     <nav aria-label="Hills">
       for choice in Hill.all { <HillButton hill={choice}/> }

@@ -1,4 +1,5 @@
 // Playing by the keyboard.
+import browser
 import widgets/shortcuts { Command }
 import ./game
 import ./referee
@@ -18,7 +19,15 @@ pub const commands: List<Command<Move>> = [
 
 var listener = shortcuts.Listener()
 
+// Space is left to the button that has the focus. Kick isn't left it, or a key that was still held
+// down from the last kick could press that again.
+fn presses_a_button(event: KeyEvent) -> Bool {
+  focused = browser.event_of(event.handle)?.target_element else return false
+  event.key == " " and focused.matches("button:not(#kick)")
+}
+
 pub fn press(event: KeyEvent) {
+  if presses_a_button(event) { return }
   move = @listener.press(event, commands) else return
   (offset, bearing) = (referee.round.held.pebble.offset, referee.round.held.pebble_bearing())
   match move {

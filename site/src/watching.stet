@@ -24,11 +24,5 @@ pub view SkyButtons() {
 
 // As in the header, Space presses it only if the keyboard has given it the focus.
 view SkyButton(label: Str, on.press) {
-  <button
-    on.click={on.press()}
-    on.keydown={if event.key == " " { event.stop_propagation() }}
-    on.mousedown={event.prevent_default()}
-  >
-    {label}
-  </button>
+  <button on.click={on.press()} on.mousedown={event.prevent_default()}>{label}</button>
 }
