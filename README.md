@@ -75,12 +75,15 @@ decided since. A kick is given as Direction, Off center, Strength.
 
 ### Phones and controls
 
-- At 375 by 553, at 360 by 560 and on any larger phone, the whole game is in view with no scrolling.
-  Smaller windows, and tracings, may scroll. On an upright phone under 672 pixels high, no button or
-  message covers the map, the ball or another button, and so a notice goes over the game's title.
+- A kick is spent only when the player means it: by "Kick", by Space when it isn't pressing another
+  button, or by letting go of a pull. REVIEWS.md has one exception that's still open, which is a mouse's
+  pull whose release the page never hears of.
+- On an upright phone of 375 by 553, 360 by 560 or more, the whole game is in view with no scrolling.
+  Smaller windows, and tracings, may scroll. On one that's under 672 pixels high, no button or message
+  covers the map, the ball or another button, and so a notice goes over the game's title.
 - A pull is made with the mouse or one finger alone. A second finger gives it up, and leaves the strength
-  as it was before it. No new pull begins until both have been lifted. Since a pinch can straddle the
-  hill's edge, a finger counts wherever it lands, except on the close-up or a slider.
+  as it was before it. No new pull begins until every finger has been lifted. Since a pinch can straddle
+  the hill's edge, a finger counts wherever it lands, except on the close-up or a slider.
 - A double tap on a button that closes something does just what one tap does. When a tap or click closes
   a tracing, the help, a question or a notice, a press that begins within 30 pixels of it in the next 0.8
   seconds does nothing. That goes for a click outside a tracing or the help too. Keys, and presses
@@ -269,8 +272,12 @@ tested. REVIEWS.md has what a review found there.
   is a `tested claim` in game.stet.
 - **Phones.** At 390 by 800 and 844 by 390, a tracing of ten kicks has its picture, its legend and all
   its buttons in view, with none over another. So does a tracing so far of nine, and the button that
-  opens it covers neither the map nor another button. From 360 to 430 wide and 553 to 800 high, every
+  opens it covers neither the map nor another button. At sizes from 360 by 553 to 430 by 800, every
   part of the game is measured to be in the window, with none over another.
+- **Stray presses.** A second finger joins a pull at each moment, on the hill and beside it. Dialogs and
+  notices are closed by a finger and by the mouse, and pressed again in the same place, over each kind of
+  control. Space is compared with Enter on every button that Tab reaches, on five screens. The touches
+  are emulated, and no real phone has been tried.
 - **The camera.** The ball is on the screen all through generated climbs, at any pace and size.
 - **The tracing's picture.** Generated climbs and their numbers fit on the sheet. One random climb on
   each hill is played in the page, and its legend and samples of its ink are read back. That a climb's
@@ -292,7 +299,7 @@ It's all in site/src.
 | The rules, with no page in them | ground, hills, pebble, ball, parking, roll, round, scores |
 | Climbs that are written down, also with no page | climb, keeping, best_climbs, link, replay |
 | What follows the game, also with no page | camera, stage, dust, pull, tracing, words |
-| The state and its input | referee, keeper, game, address, keys, sound |
+| The state and its input | referee, keeper, game, address, keys, double_tap, sound |
 | The views | app, header, scene, controls, packer, watching, ending, help |
 | The drawing | paint/ |
 
