@@ -185,6 +185,10 @@ test "a link that isn't a climb is refused, and the player's game goes on" {
     expect status(tab) == at_32 and kicks_left(tab) == "9 kicks left"
     tab.click("Dismiss")
     expect becomes_true(2s, () => not tab.is_visible(refusal))
+
+    // The next notice's × is in the same place, so a click any sooner would be half of a double
+    // one.
+    wait(1s)
   }
 }
 
