@@ -5,7 +5,7 @@ import widgets/tooltips
 import ./address { BrowserCopier, Copier }
 import ./climb { Climb }
 import ./controls { Controls }
-import ./double_tap
+import ./double_tap  // Its task starts with the page.
 import ./ending { Ending }
 import ./game
 import ./header { Header }
