@@ -1,14 +1,12 @@
 import test_tabs { BrowserTab, becomes_true, css, wait }
-import ./helpers { route }
+import ./helpers { approach, at_15, at_32, in_four, legend_of_four, rolled_off, route }
 import ./playing {
-  Refusing, approach, comes_to_say, hill_shown, kick, kicks_left, legend, legend_of_four,
-  let_it_settle, open_small, play, settings, status,
+  Refusing, comes_to_say, hill_shown, kick, kicks_left, legend, let_it_settle, open_small, play,
+  settings, status,
 }
 
 with test_tabs
 
-const in_four = "#climb=first-rise/210.100.72/0.100.72/300.100.52/0.100.52"
-const at_32 = "Parked on 13° grass, 32% of the way up."
 const refusal = "That link isn't a climb."
 
 fn all_stored(tab: BrowserTab) -> List<(Text, Text?)> {
@@ -24,16 +22,16 @@ test "a link is the page's address and the climb" {
   tab.click("Copy a link")
   expect becomes_true(1s, () => tab.is_visible("Link copied"))
   link = tab.copied() else panic("a link should be copied")
-  expect link.starts_with("http") and link.ends_with("/?from=a{in_four}")
+  expect link.starts_with("http") and link.ends_with("/?from=a#{in_four}")
   expect not tab.is_visible(css(".link-to-copy"))
 }
 
 test "a link that the browser won't copy is shown instead" with Copier = Refusing {} {
   set_time_limit(2m)
-  tab = open_small("/{in_four}")
+  tab = open_small("/#{in_four}")
   tab.click("Skip to the end")
   tab.click("Copy a link")
-  expect becomes_true(1s, () => tab.has_text(css(".link-to-copy"), "/{in_four}"))
+  expect becomes_true(1s, () => tab.has_text(css(".link-to-copy"), "/#{in_four}"))
   expect not tab.is_visible("Link copied")
 }
 
@@ -44,7 +42,7 @@ test "a friend's link plays to its tracing, and changes nothing of the player's 
   kick(tab, 10, 100, 32)
   let_it_settle(tab)
   before = all_stored(tab)
-  tab.visit(each("/{in_four}", "/?anew{in_four}"))
+  tab.visit(each("/#{in_four}", "/?anew#{in_four}"))
   expect hill_shown(tab)[0] == "First Rise" and status(tab) == "Watching: kick 1 of 4"
   for key in ["space", "left", "up", "i"] { tab.press(key) }
   tab.point_at(css(".scene"), 150.0, 200.0)
@@ -54,11 +52,11 @@ test "a friend's link plays to its tracing, and changes nothing of the player's 
   expect settings(tab) == "210, 100, 72" and kicks_left(tab) == "10 kicks left"
 
   expect becomes_true(60s, () => tab.is_visible(css(".tracing")))
-  expect legend(tab) == legend_of_four and tab.address().ends_with(in_four)
+  expect legend(tab) == legend_of_four and tab.address().ends_with("#{in_four}")
   tab.press("escape")
   for _ in 0..2 {
     expect hill_shown(tab)[0] == "Red Dunes" and not tab.address().has('#')
-    expect status(tab) == "Parked on 12° sand, 15% of the way up."
+    expect status(tab) == at_15
     expect kicks_left(tab) == "9 kicks left" and settings(tab) == "147, 100, 32"
     expect tab.count(css("nav .won")) == 0 and all_stored(tab) == before
     tab.reload()
@@ -96,7 +94,7 @@ test "a link to a climb that isn't over stops at its tracing so far, and can't b
   if each(true, false) {
     tab.click("Skip to the end")
   } else {
-    expect comes_to_say(tab, "It rolled off the bottom. She has carried it back to the foot.")
+    expect comes_to_say(tab, rolled_off)
     tab.press("space")
     expect becomes_true(2s, () => tab.is_visible(css(".tracing")))
   }
@@ -118,7 +116,7 @@ test "kicks that are made again after a roll-away go the same way when played, k
     let_it_settle(tab)
   }
 
-  expect status(tab) == "It rolled off the bottom. She has carried it back to the foot."
+  expect status(tab) == rolled_off
   expect settings(tab) == "10, 30, 27"
   tab.type("Off center", "100")
   play(tab, [(280, 60), (250, 99)])
@@ -154,7 +152,7 @@ test "the tracing so far isn't offered while a link is watched, and is the playe
   tab.click("4. Red Dunes")
   play(tab, [(10, 32)])
   if each(true, false) { tab.click("Tracing so far") }
-  tab.visit("/{in_four}")
+  tab.visit("/#{in_four}")
   expect comes_to_say(tab, "Watching: kick 2 of 4")
   expect not tab.is_visible("Tracing so far") and not tab.is_visible(css(".tracing"))
   tab.click("Stop watching")
@@ -175,12 +173,12 @@ test "a link that isn't a climb is refused, and the player's game goes on" {
     in_four.replace("210.100.72", "210.100"),
     in_four.replace("/0.100.52", ""),
     "{in_four}/0.100.52",
-    "#climb=first-rise",
-    "#climb=first-rise{"/0.60.71".repeat(11)}",
+    "climb=first-rise",
+    "climb=first-rise{"/0.60.71".repeat(11)}",
   ] {
     // Every other one loads the page anew.
     page = "/?{i / 2}"
-    tab.visit("{page}{link}")
+    tab.visit("{page}#{link}")
     expect tab.is_visible(refusal) and tab.address() == page
     expect status(tab) == at_32 and kicks_left(tab) == "9 kicks left"
     tab.click("Dismiss")
@@ -195,7 +193,7 @@ test "a link that isn't a climb is refused, and the player's game goes on" {
 test "going Back, or pasting a bad link, stops the watching" {
   set_time_limit(2m)
   tab = open_small()
-  tab.visit("/{in_four}")
+  tab.visit("/#{in_four}")
   expect status(tab) == "Watching: kick 1 of 4"
   if each(true, false) { tab.back() } else { tab.visit("/#climb=%zz") }
   expect tab.is_enabled("Kick") and tab.address() == "/"
@@ -207,7 +205,7 @@ test "a ball that's rolling waits while a link is watched, and a question about 
   play(tab, approach)
   kick(tab, 0, 100, 52)
   tab.click("Start over")
-  tab.visit("/{in_four}")
+  tab.visit("/#{in_four}")
   expect comes_to_say(tab, "Watching: kick 3 of 4") and not tab.is_visible("Give up this climb?")
   expect hill_shown(tab)[1] == "Par 4"
   tab.click("Stop watching")
@@ -221,14 +219,14 @@ test "choosing a hill or starting over stops the watching, and then acts on the 
   tab.click("4. Red Dunes")
   kick(tab, 10, 100, 32)
   for (button, asks) in [("4. Red Dunes", false), ("1. First Rise", true), ("Start over", true)] {
-    tab.visit("/{in_four}")
+    tab.visit("/#{in_four}")
     tab.click(button)
     expect tab.is_visible("Give up this climb?") == asks and tab.address() == "/"
     if asks { tab.click("Keep going") }
     expect hill_shown(tab)[0] == "Red Dunes" and kicks_left(tab) == "9 kicks left"
   }
 
-  tab.visit("/{in_four}")
+  tab.visit("/#{in_four}")
   tab.click("Start over")
   tab.click("Give up")
   expect hill_shown(tab)[0] == "Red Dunes" and kicks_left(tab) == "10 kicks left"
@@ -240,7 +238,7 @@ test "on a phone, a notice hides none of the buttons or sliders" {
   (width, height) = each((390, 800), (844, 390))
   tab.resize(width, height)
   tab.visit("/#climb=")
-  tab.visit("/{in_four}")
+  tab.visit("/#{in_four}")
   notice = tab.bounding_box(css(".toast"))
   expect not tab.bounding_boxes(css("header button, .sky button, input"))
     .any(part => part.overlaps(notice))

@@ -1,7 +1,7 @@
 import test_tabs { BoundingBox, BrowserTab, TestColor, css, open_blank_tab, wait }
-import ./helpers { route }
+import ./helpers { at_32, rolled_off, route }
 import ./hills { Hill }
-import ./playing { aim, kicks_left, let_it_settle, open_game, open_phone, play, status }
+import ./playing { aim, hill_shown, kicks_left, let_it_settle, open_game, open_phone, play, status }
 
 with test_tabs
 
@@ -15,7 +15,7 @@ test "a kick uses one attempt, and locks the controls until the ball parks" {
   let_it_settle(tab)
 
   // It has gone 17.78 of the 53.91 from the foot to the hollow, which is rounded down.
-  expect status(tab) == "Parked on 13° grass, 32% of the way up."
+  expect status(tab) == at_32
   expect kicks_left(tab) == "9 kicks left" and tab.count(css(".pips .spent")) == 1
   expect tab.is_enabled("Direction") and tab.is_enabled("Kick")
 }
@@ -24,7 +24,7 @@ test "a plain ball rolls back" {
   tab = open_game()
   tab.type("Off center", "0")
   play(tab, [(0, 100)])
-  expect status(tab) == "It rolled off the bottom. She has carried it back to the foot."
+  expect status(tab) == rolled_off
 }
 
 test "a ball that hesitates is still rolling, and the controls stay locked while it topples" {
@@ -52,9 +52,9 @@ test "a ball that only hesitates at the lip of the hollow wins nothing" {
 
   tab.type("Off center", "60")
   play(tab, [(65, 49)])
-  expect status(tab) == "It rolled off the bottom. She has carried it back to the foot."
+  expect status(tab) == rolled_off
   expect kicks_left(tab) == "6 kicks left"
-  expect tab.texts(css(".hill > *")) == ["First Rise", "Par 4"]
+  expect hill_shown(tab) == ["First Rise", "Par 4"]
   expect tab.stored(:local, "scores") is none
 }
 
@@ -105,7 +105,7 @@ test "the pebble can't be dragged while the ball rolls, or by a press that began
   point_in_ball(tab, 0.0, 0.3)
   tab.pointer_up()
   expect tab.value("Off center") == "100"
-  expect status(tab) == "Parked on 13° grass, 32% of the way up."
+  expect status(tab) == at_32
 }
 
 test "a parked ball shows balance and grip, and moving the pebble tips it but costs no kick" {

@@ -1,6 +1,5 @@
 import ./climb { Shot }
-import ./helpers { played, route }
-import ./playing { approach }
+import ./helpers { approach, played, route }
 
 fn first_rise(last_kicks: [(Int, Int)]) -> Round {
   played(:first_rise, approach + last_kicks.list())

@@ -4,12 +4,12 @@ import random
 import test_tabs { BoundingBox, BrowserTab, TestColor, becomes_true, css, open_blank_tab, wait }
 import ./address { Copier }
 import ./climb { Shot, climb_of }
-import ./helpers { Plan, play_kick, played, route }
+import ./helpers { Plan, approach, at_15, legend_of_four, play_kick, played, route, stopped_past }
 import ./hills { Hill }
 import ./keeping { Kept }
 import ./playing {
-  Refusing, aim, approach, kick, kicks_left, legend, legend_of_four, let_it_settle, open_game,
-  open_small, play, settings, status,
+  Refusing, aim, hill_shown, kick, kicks_left, legend, let_it_settle, open_game, open_small, play,
+  settings, status,
 }
 import ./round { Kick, Round }
 import ./vector { Vector }
@@ -24,12 +24,7 @@ test "a hill that's won ends with its tracing, and leads on to the next" {
   wait(2s)
   tab.press("space")
   expect tab.is_visible("That's par. Her prize is safe in the hollow.")
-  expect tab.texts(css(".legend li")) == [
-    "210°, 100%, strength 72: parked at 32%",
-    "0°, 100%, strength 72: parked at 61%",
-    "300°, 100%, strength 52: parked at 80%",
-    "0°, 100%, strength 52: home",
-  ]
+  expect legend(tab) == legend_of_four
 
   tab.click("On to The Terraces")
   expect not tab.is_visible(css(".tracing")) and kicks_left(tab) == "10 kicks left"
@@ -74,13 +69,11 @@ test "ten kicks that fall short end with a tracing too, and there's no eleventh"
   expect kicks_left(tab) == "10 kicks left" and tab.value("Off center") == "100"
 }
 
-const stopped_past = "It stopped past the hollow. She has carried it back to where she kicked it."
-
 // Three kicks up First Rise, after which 315, 100, 100 parks past the hollow.
 fn approach_the_hollow() -> BrowserTab {
   tab = open_game()
   tab.resize(360, 680)
-  play(tab, [(210, 72), (0, 72), (300, 52)])
+  play(tab, approach)
   expect status(tab).ends_with(", 80% of the way up.")
   tab
 }
@@ -95,17 +88,13 @@ test "a ball that parks past the hollow costs one kick, and the hill can still b
 
   play(tab, [(0, 52)])
   expect status(tab) == "Home in 5 kicks!"
-  expect tab.texts(css(".hill > *")) == ["First Rise", "Par 4 · Best 5"]
+  expect hill_shown(tab) == ["First Rise", "Par 4 · Best 5"]
   wait(7s)
-  expect tab.texts(css(".legend li")) == [
-    "210°, 100%, strength 72: parked at 32%",
-    "0°, 100%, strength 72: parked at 61%",
-    "300°, 100%, strength 52: parked at 80%",
-    "315°, 100%, strength 100: parked past the hollow",
-    "0°, 100%, strength 52: home",
-  ]
+  expect legend(tab)
+    == legend_of_four[..3].list()
+      + ["315°, 100%, strength 100: parked past the hollow", legend_of_four[3]]
 
-  expect_inked(tab, played(:first_rise, [(210, 72), (0, 72), (300, 52), (315, 100), (0, 52)]))
+  expect_inked(tab, played(:first_rise, approach + [(315, 100), (0, 52)]))
 }
 
 test "a tenth kick that parks past the hollow ends the climb with no score" {
@@ -118,10 +107,9 @@ test "a tenth kick that parks past the hollow ends the climb with no score" {
   }
 
   wait(2s)
-  legend = tab.texts(css(".legend li"))
-  expect legend.size == 10
-  expect legend[3..].all(line => line == "315°, 100%, strength 100: parked past the hollow")
-  expect tab.texts(css(".hill > *")) == ["First Rise", "Par 4"]
+  expect legend(tab).size == 10
+  expect legend(tab)[3..].all(line => line == "315°, 100%, strength 100: parked past the hollow")
+  expect hill_shown(tab) == ["First Rise", "Par 4"]
   expect tab.stored(:local, "scores") is none
 }
 
@@ -241,7 +229,7 @@ test "on a phone, either way up, the tracing is clear and all its buttons are in
     with Copier = Refusing {} {
   set_time_limit(2m)
   round = each(
-    played(:first_rise, route(:first_rise)[..3].list() + List.filled(6, (315, 100)) + [(0, 52)]),
+    played(:first_rise, approach + List.filled(6, (315, 100)) + [(0, 52)]),
     played(:terraces, route(:terraces)[..2].list() + List.filled(8, (180, 1))),
   )
 
@@ -324,7 +312,7 @@ fn aiming_on_dunes() -> BrowserTab {
 }
 
 fn expect_still_aiming_on_dunes(tab: BrowserTab) {
-  expect not is_open(tab) and status(tab) == "Parked on 12° sand, 15% of the way up."
+  expect not is_open(tab) and status(tab) == at_15
   expect kicks_left(tab) == "9 kicks left" and settings(tab) == "200, 80, 45"
 }
 

@@ -1,4 +1,5 @@
 import test_tabs { BrowserTab, wait }
+import ./helpers { at_32 }
 import ./playing { aim, kicks_left, let_it_settle, open_game, play, status }
 
 with test_tabs
@@ -15,7 +16,7 @@ test "a kick that hops ends the same way at any frame rate" {
   set_time_limit(3m)
   tab = open_at(each(2, 7, 60))
   play(tab, [(210, 72)])
-  expect status(tab) == "Parked on 13° grass, 32% of the way up."
+  expect status(tab) == at_32
   expect tab.value("Direction") == "144" and kicks_left(tab) == "9 kicks left"
 }
 
@@ -60,6 +61,6 @@ test "a kick waits while its tab is hidden, and then ends as it would have" {
   }
 
   let_it_settle(tab)
-  expect status(tab) == "Parked on 13° grass, 32% of the way up."
+  expect status(tab) == at_32
   expect tab.value("Direction") == "144" and kicks_left(tab) == "9 kicks left"
 }

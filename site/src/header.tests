@@ -1,5 +1,5 @@
 import test_tabs { css, wait }
-import ./helpers { route }
+import ./helpers { approach, route }
 import ./playing { aim, hill_shown, kicks_left, let_it_settle, open_game, play, status }
 
 with test_tabs
@@ -170,7 +170,7 @@ test "two tabs that see one win at once both score it, and lose no other score" 
   set_time_limit(5m)
   (one, other) = (open_game(), open_game())
   for tab in [one, other] { tab.resize(360, 680) }
-  play(one, route(:first_rise)[..3])
+  play(one, approach)
   let_it_settle(other)
 
   // A third tab saves these meanwhile.

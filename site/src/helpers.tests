@@ -1,3 +1,4 @@
+// Climbs, and what the game says of them, that the tests share.
 import ./climb { Shot }
 import ./hills { Hill }
 import ./pebble { Pebble }
@@ -12,6 +13,33 @@ pub table route(hill: Hill) -> List<(Int, Int)> {
   :kopje      => [(285, 38), (210, 94), (195, 86), (330, 90), (240, 82), (0, 66)]
   :star_ridge => [(120, 60), (330, 56), (0, 90), (105, 92), (0, 92), (0, 62), (0, 58)]
 }
+
+// Three kicks up First Rise, after which 0, 100, 52 wins with this legend and this link.
+pub const approach: List<(Int, Int)> = route(:first_rise)[..3]
+
+pub const legend_of_four: List<Text> = [
+  "210°, 100%, strength 72: parked at 32%",
+  "0°, 100%, strength 72: parked at 61%",
+  "300°, 100%, strength 52: parked at 80%",
+  "0°, 100%, strength 52: home",
+]
+
+pub const in_four = "climb=first-rise/210.100.72/0.100.72/300.100.52/0.100.52"
+
+// What's said after the first two of those.
+pub const at_32 = "Parked on 13° grass, 32% of the way up."
+pub const at_61 = "Parked on 17° earth, 61% of the way up."
+
+// What's stored and said after one kick of 10, 100, 32 on Red Dunes.
+pub const kept_on_dunes =
+  `{"climb":{"hill":"dunes","shots":[{"bearing":10,"offset":100,"strength":32}]}}`
+
+pub const at_15 = "Parked on 12° sand, 15% of the way up."
+
+pub const rolled_off = "It rolled off the bottom. She has carried it back to the foot."
+
+pub const stopped_past =
+  "It stopped past the hollow. She has carried it back to where she kicked it."
 
 pub fn play_kick(edit round: Round, bearing: Int, strength: Int, offset: Int = 100) {
   round.pack(round.held.pebble_at(offset, bearing))

@@ -1,9 +1,7 @@
 import test_tabs { wait }
-import ./helpers { route }
+import ./helpers { approach, at_61, legend_of_four, rolled_off, route }
+import ./playing { aim, hill_shown, kick, kicks_left, legend, open_small, play, status }
 import ./words
-import ./playing {
-  aim, approach, hill_shown, kick, kicks_left, legend, legend_of_four, open_small, play, status,
-}
 
 with test_tabs
 
@@ -14,7 +12,7 @@ test "a reload brings the climb back as its last kick left it, and it can go on 
   aim(tab, 5, 9)
   tab.reload()
   expect tab.browser_messages() == [] and hill_shown(tab) == ["First Rise", "Par 4"]
-  expect status(tab) == "Parked on 17° earth, 61% of the way up."
+  expect status(tab) == at_61
   expect kicks_left(tab) == "8 kicks left"
   expect tab.value("Direction") == "133" and tab.value("Strength") == "72"
 
@@ -30,7 +28,7 @@ test "a kick that's rolling at a reload counts, and is scored if it wins" {
   kick(tab, 0, 60, 71)
   expect status(tab) == "Rolling…"
   tab.reload()
-  expect status(tab) == "It rolled off the bottom. She has carried it back to the foot."
+  expect status(tab) == rolled_off
   expect kicks_left(tab) == "9 kicks left"
 
   tab.type("Off center", "100")

@@ -1,13 +1,10 @@
 import test_tabs { css, wait }
+import ./helpers { approach, at_32, at_61, kept_on_dunes, legend_of_four }
 import ./playing {
-  approach, comes_to_say, hill_shown, kick, kicks_left, legend, legend_of_four, let_it_settle,
-  open_small, play, status,
+  comes_to_say, hill_shown, kick, kicks_left, legend, let_it_settle, open_small, play, status,
 }
 
 with test_tabs
-
-const at_32 = "Parked on 13° grass, 32% of the way up."
-const at_61 = "Parked on 17° earth, 61% of the way up."
 
 test "a kick made in one tab is spent in both, and giving up in one gives it up in both" {
   set_time_limit(2m)
@@ -72,14 +69,12 @@ test "two tabs that kick at once spend one kick, and agree on it" {
   expect [one, other].all(tab => comes_to_say(tab, at_32) and kicks_left(tab) == "9 kicks left")
 }
 
-const on_dunes = `{"climb":{"hill":"dunes","shots":[{"bearing":10,"offset":100,"strength":32}]}}`
-
 test "a last kick that ends in a tab which missed a new climb doesn't erase that one" {
   set_time_limit(2m)
   tab = open_small()
   play(tab, approach)
   kick(tab, 0, 100, 52)
-  tab.store(:local, "climb", on_dunes, is_heard: false)
+  tab.store(:local, "climb", kept_on_dunes, is_heard: false)
   let_it_settle(tab)
   tab.reload()
   expect hill_shown(tab)[0] == "Red Dunes" and kicks_left(tab) == "9 kicks left"
@@ -112,7 +107,7 @@ test "a yes doesn't give up a different climb that was begun meanwhile" {
   tab = open_small()
   tab.click("Kick")
   tab.click("Start over")
-  tab.store(:local, "climb", on_dunes, is_heard: each(true, false))
+  tab.store(:local, "climb", kept_on_dunes, is_heard: each(true, false))
   tab.click("Give up")
   expect hill_shown(tab)[0] == "Red Dunes" and kicks_left(tab) == "9 kicks left"
 }

@@ -1,5 +1,6 @@
 import test_tabs { BrowserTab, css }
-import ./playing { approach, kicks_left, open_small, play, settings, status }
+import ./helpers { approach, kept_on_dunes }
+import ./playing { kicks_left, open_small, play, settings, status }
 
 with test_tabs
 
@@ -32,11 +33,9 @@ test "Space on a notice's × dismisses it and does nothing else, and on the hill
   expect status(tab) == "Rolling…" and kicks_left(tab) == "6 kicks left"
 }
 
-const one_kick = `{"climb":{"hill":"dunes","shots":[{"bearing":10,"offset":100,"strength":32}]}}`
-
 // A page that has made one kick, shows a notice, and has had these buttons pressed.
 fn set_up(tab: BrowserTab, buttons: [Text]) {
-  tab.store(:local, "climb", one_kick, is_heard: false)
+  tab.store(:local, "climb", kept_on_dunes, is_heard: false)
   for key in tab.stored_keys(:local) {
     if key != "climb" { tab.store(:local, key, none, is_heard: false) }
   }

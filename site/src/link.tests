@@ -1,6 +1,4 @@
-import ./helpers { KicksSoFar, Plan, played, route }
-
-const in_four = "climb=first-rise/210.100.72/0.100.72/300.100.52/0.100.52"
+import ./helpers { KicksSoFar, Plan, approach, in_four, played, route }
 
 expect to(played(:first_rise, route(:first_rise))) == in_four
 expect to(played(:first_rise, route(:first_rise)[..1])) == "climb=first-rise/210.100.72/so-far"
@@ -25,7 +23,7 @@ test "a link to the kicks so far gives just those kicks" (plan: Plan, count: Kic
 }
 
 test "a link to the kicks so far is refused wherever it's cut short" {
-  link = to(played(:first_rise, route(:first_rise)[..3]))
+  link = to(played(:first_rise, approach))
   expect open(link) is not none
   for size in 0..link.size { expect open(link.first_bytes(size)) is none }
 }

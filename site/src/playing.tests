@@ -25,16 +25,6 @@ pub fn open_phone(width: Int, height: Int) -> BrowserTab {
   tab
 }
 
-// Three kicks up First Rise, after which 0, 100, 52 wins with this legend.
-pub const approach: List<(Int, Int)> = [(210, 72), (0, 72), (300, 52)]
-
-pub const legend_of_four: List<Text> = [
-  "210°, 100%, strength 72: parked at 32%",
-  "0°, 100%, strength 72: parked at 61%",
-  "300°, 100%, strength 52: parked at 80%",
-  "0°, 100%, strength 52: home",
-]
-
 pub fn legend(tab: BrowserTab) -> List<Text> { tab.texts(css(".legend li")) }
 
 pub fn hill_shown(tab: BrowserTab) -> List<Text> { tab.texts(css(".hill > *")) }

@@ -1,4 +1,4 @@
-import ./helpers { play_kick, played, route }
+import ./helpers { at_15, play_kick, played, rolled_off, route, stopped_past }
 import ./words { outcome, status }
 
 test "every hill can be won within par" {
@@ -76,7 +76,7 @@ fn first_kick(hill: Hill, bearing: Int, offset: Int, strength: Int) -> Round {
 test "a ball that hesitates with its pebble high topples, and parks further on" {
   (hill, bearing, strength, said, rests_at) = each(
     (Hill.first_rise, 0, 91, "Parked on 10° earth, 26% of the way up.", 153),
-    (Hill.dunes, 10, 32, "Parked on 12° sand, 15% of the way up.", 147),
+    (Hill.dunes, 10, 32, at_15, 147),
   )
   round = first_kick(hill, bearing, 100, strength)
   expect status(round) == said
@@ -90,7 +90,7 @@ test "a ball that hesitates with its pebble high topples, and parks further on" 
 
 test "a ball that hesitates can still roll off the bottom" {
   round = first_kick(:first_rise, 0, 60, 71)
-  expect status(round) == "It rolled off the bottom. She has carried it back to the foot."
+  expect status(round) == rolled_off
 }
 
 test "a ball that creeps away in balance isn't parked" {
@@ -130,8 +130,6 @@ test "a ball that's held on a steep perch, or plain on the level, parks without 
   expect status(plain) == "Parked on level grass, 3% of the way up."
   expect plain.kicks[0].roll.ticks == 694
 }
-
-const stopped_past = "It stopped past the hollow. She has carried it back to where she kicked it."
 
 test "a ball that parks beyond the hollow is said to be past it, and is brought back" {
   var round = Round(:waterhole, Pebble {})

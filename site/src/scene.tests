@@ -1,5 +1,6 @@
 import test_tabs { css }
-import ./playing { approach, kicks_left, let_it_settle, open_phone, play, settings }
+import ./helpers { approach }
+import ./playing { kicks_left, let_it_settle, open_phone, play, settings }
 
 with test_tabs
 

@@ -1,5 +1,5 @@
 import ./camera { Camera }
-import ./helpers { Plan, play_kick, played, route }
+import ./helpers { Plan, approach, play_kick, played, route }
 
 // The second kick here has ended with the ball lost off the bottom.
 fn after_a_loss() -> (Round, Stage) {
@@ -28,7 +28,7 @@ test "the pebble doesn't jump as a lost ball is picked up" {
 }
 
 test "a ball that parks past the hollow is flown back, and one that parks short of it is left" {
-  var round = played(:first_rise, route(:first_rise)[..3])
+  var round = played(:first_rise, approach)
   var stage = Stage(round)
   stage.follow(round, 0.5, 0.1)
   expect stage.carry is none and stage.ball == round.held

@@ -1,8 +1,8 @@
 import test_tabs { BrowserTab, becomes_true, css, wait }
-import ./helpers { route }
+import ./helpers { approach, at_15, at_32, legend_of_four, route }
 import ./playing {
-  aim, approach, comes_to_say, hill_shown, kick, kicks_left, legend, legend_of_four, let_it_settle,
-  open_small, play, settings, status,
+  aim, comes_to_say, hill_shown, kick, kicks_left, legend, let_it_settle, open_small, play,
+  settings, status,
 }
 
 with test_tabs
@@ -66,7 +66,7 @@ test "another tab's kick doesn't disturb the watching, and is there afterward" {
   expect comes_to_say(tab, "Watching: kick 2 of 4") and hill_shown(tab)[0] == "First Rise"
   tab.click("Stop watching")
   let_it_settle(tab)
-  expect status(tab) == "Parked on 12° sand, 15% of the way up." and tab.value("Strength") == "32"
+  expect status(tab) == at_15 and tab.value("Strength") == "32"
 }
 
 // Plays a whole climb, and goes back to the foot.
@@ -135,7 +135,7 @@ test "a best can be watched between kicks, and leaves the climb and the aim as t
   tab.click("Watch your best")
   expect comes_to_say(tab, "Watching: kick 3 of 4")
   tab.click("Stop watching")
-  expect status(tab) == "Parked on 13° grass, 32% of the way up."
+  expect status(tab) == at_32
   expect settings(tab) == "17, 100, 23" and kicks_left(tab) == "9 kicks left"
   tab.press("space")
   expect kicks_left(tab) == "8 kicks left"
