@@ -1,8 +1,7 @@
 import test_tabs { BrowserTab, becomes_true, css, wait }
-import ./helpers { approach, at_15, at_32, in_four, legend_of_four, rolled_off, route }
+import ./helpers { approach, at_15, at_32, in_four, legend_of_four, rolled_off, route, shot }
 import ./playing {
-  Refusing, comes_to_say, hill_shown, kick, kicks_left, legend, let_it_settle, open_small, play,
-  settings, status,
+  Refusing, comes_to_say, hill_shown, kick, kicks_left, legend, open_small, play, settings, status,
 }
 
 with test_tabs
@@ -39,8 +38,7 @@ test "a friend's link plays to its tracing, and changes nothing of the player's 
   set_time_limit(2m)
   tab = open_small()
   tab.click("4. Red Dunes")
-  kick(tab, 10, 100, 32)
-  let_it_settle(tab)
+  play(tab, [shot(10, 100, 32)])
   before = all_stored(tab)
   tab.visit(each("/#{in_four}", "/?anew#{in_four}"))
   expect hill_shown(tab)[0] == "First Rise" and status(tab) == "Watching: kick 1 of 4"
@@ -111,15 +109,10 @@ test "kicks that are made again after a roll-away go the same way when played, k
   set_time_limit(2m)
   tab = open_small()
   tab.click("4. Red Dunes")
-  for (bearing, offset, strength) in [(280, 100, 60), (250, 100, 99), (10, 30, 27)] {
-    kick(tab, bearing, offset, strength)
-    let_it_settle(tab)
-  }
-
+  play(tab, [shot(280, 100, 60), shot(250, 100, 99), shot(10, 30, 27)])
   expect status(tab) == rolled_off
   expect settings(tab) == "10, 30, 27"
-  tab.type("Off center", "100")
-  play(tab, [(280, 60), (250, 99)])
+  play(tab, [shot(280, 100, 60), shot(250, 100, 99)])
   tab.click("Tracing so far")
   lines = legend(tab)
   expect lines.map(line => line.cut_text(": ").1 else "").join(", ")
@@ -150,7 +143,7 @@ test "the tracing so far isn't offered while a link is watched, and is the playe
   set_time_limit(2m)
   tab = open_small()
   tab.click("4. Red Dunes")
-  play(tab, [(10, 32)])
+  play(tab, [shot(10, 100, 32)])
   if each(true, false) { tab.click("Tracing so far") }
   tab.visit("/#{in_four}")
   expect comes_to_say(tab, "Watching: kick 2 of 4")
@@ -203,7 +196,7 @@ test "a ball that's rolling waits while a link is watched, and a question about 
   set_time_limit(2m)
   tab = open_small()
   play(tab, approach)
-  kick(tab, 0, 100, 52)
+  kick(tab, shot(0, 100, 52))
   tab.click("Start over")
   tab.visit("/#{in_four}")
   expect comes_to_say(tab, "Watching: kick 3 of 4") and not tab.is_visible("Give up this climb?")
@@ -217,7 +210,7 @@ test "choosing a hill or starting over stops the watching, and then acts on the 
   set_time_limit(2m)
   tab = open_small()
   tab.click("4. Red Dunes")
-  kick(tab, 10, 100, 32)
+  kick(tab, shot(10, 100, 32))
   for (button, asks) in [("4. Red Dunes", false), ("1. First Rise", true), ("Start over", true)] {
     tab.visit("/#{in_four}")
     tab.click(button)

@@ -1,14 +1,16 @@
 import test_tabs { BoundingBox, BrowserTab, TestColor, css, open_blank_tab, wait }
-import ./helpers { at_32, rolled_off, route }
+import ./helpers { approach, at_32, rolled_off, route, shot }
 import ./hills { Hill }
-import ./playing { aim, hill_shown, kicks_left, let_it_settle, open_game, open_phone, play, status }
+import ./playing {
+  aim, hill_shown, kick, kicks_left, let_it_settle, open_game, open_phone, play, status,
+}
 
 with test_tabs
 
 test "a kick uses one attempt, and locks the controls until the ball parks" {
   tab = open_game()
   expect kicks_left(tab) == "10 kicks left"
-  aim(tab, 210, 72)
+  aim(tab, shot(210, 100, 72))
   tab.double_click("Kick")
   expect status(tab) == "Rolling…" and kicks_left(tab) == "9 kicks left"
   expect ["Direction", "Off center", "Strength", "Kick"].all(name => tab.is_disabled(name))
@@ -22,15 +24,13 @@ test "a kick uses one attempt, and locks the controls until the ball parks" {
 
 test "a plain ball rolls back" {
   tab = open_game()
-  tab.type("Off center", "0")
-  play(tab, [(0, 100)])
+  play(tab, [shot(0, 0, 100)])
   expect status(tab) == rolled_off
 }
 
 test "a ball that hesitates is still rolling, and the controls stay locked while it topples" {
   tab = open_game()
-  aim(tab, 0, 91)
-  tab.click("Kick")
+  kick(tab, shot(0, 100, 91))
 
   // By now it has hung for over a quarter of a second, with its pebble near the top.
   wait(5s)
@@ -45,13 +45,12 @@ test "a ball that hesitates is still rolling, and the controls stay locked while
 test "a ball that only hesitates at the lip of the hollow wins nothing" {
   set_time_limit(2m)
   tab = open_game()
-  for (bearing, strength, percent) in [(210, 72, 32), (0, 72, 61), (300, 52, 80)] {
-    play(tab, [(bearing, strength)])
+  for i, percent in [32, 61, 80] {
+    play(tab, [approach[i]])
     expect status(tab).ends_with(", {percent}% of the way up.")
   }
 
-  tab.type("Off center", "60")
-  play(tab, [(65, 49)])
+  play(tab, [shot(65, 60, 49)])
   expect status(tab) == rolled_off
   expect kicks_left(tab) == "6 kicks left"
   expect hill_shown(tab) == ["First Rise", "Par 4"]
@@ -62,9 +61,7 @@ test "a ball that only hesitates at the lip of the hollow wins nothing" {
 test "a ball that rests against the clay gives the controls back without a wait" {
   tab = open_game()
   tab.click("3. Waterhole Bank")
-  tab.type("Off center", "43")
-  aim(tab, 267, 33)
-  tab.click("Kick")
+  kick(tab, shot(267, 43, 33))
   wait(5s)
   expect status(tab) == "Parked on 9° grass, 13% of the way up." and tab.is_enabled("Kick")
   expect tab.texts(css(".checks .met dd")) == ["Over the contact", "Holds on 9° grass"]
@@ -96,8 +93,7 @@ test "the pebble follows a drag in the close-up, and is drawn where it's left" {
 
 test "the pebble can't be dragged while the ball rolls, or by a press that began then" {
   tab = open_game()
-  aim(tab, 210, 72)
-  tab.click("Kick")
+  kick(tab, shot(210, 100, 72))
   point_in_ball(tab, 0.2, 0.0)
   tab.pointer_down()
   point_in_ball(tab, 0.0, 0.2)
@@ -110,7 +106,7 @@ test "the pebble can't be dragged while the ball rolls, or by a press that began
 
 test "a parked ball shows balance and grip, and moving the pebble tips it but costs no kick" {
   tab = open_game()
-  play(tab, [(210, 72)])
+  play(tab, [shot(210, 100, 72)])
   expect tab.texts(css(".checks .met dd")) == ["Over the contact", "Holds on 13° grass"]
 
   // The weight is 0.39 from the center, and has to be sin 13° ahead of it: 35° from straight down.
@@ -133,7 +129,7 @@ fn color_near_start(tab: BrowserTab, x: F64, y: F64) -> TestColor {
 
 test "the perches are marked on the hill, and move with the pebble" {
   tab = open_game()
-  aim(tab, 90, 5)
+  aim(tab, shot(90, 100, 5))
   wait(1s)
 
   // On the 10° slope, the pebble balances 26.4° short of the bottom. From 90°, that's a turn of
@@ -374,7 +370,7 @@ test "on a short phone, the whole game is in view, with nothing over the map or 
   tab.tap("Try again")
   wait(1s)
   expect_all_in_view(tab, :first_rise, width, height)
-  play(tab, [(210, 72)])
+  play(tab, [shot(210, 100, 72)])
   expect tab.texts(css(".sky button")) == ["Watch your best", "Tracing so far"]
   expect_all_in_view(tab, :first_rise, width, height)
 
@@ -432,7 +428,7 @@ test "the map shows where the ball is" {
   // The map has 3.11 pixels to a radius. The foot is 8 along and 0.5 up, and the kick ends 25.5
   // along and 3.4 up.
   expect is_white(tab.color_at(css(".scene"), 47.0, 69.0))
-  play(tab, [(210, 72)])
+  play(tab, [shot(210, 100, 72)])
   wait(1s)
   expect not is_white(tab.color_at(css(".scene"), 47.0, 69.0))
   expect is_white(tab.color_at(css(".scene"), 101.0, 60.0))
@@ -441,7 +437,7 @@ test "the map shows where the ball is" {
 test "a perch on wet clay is marked with a red cross" {
   tab = open_game()
   tab.click("3. Waterhole Bank")
-  aim(tab, 90, 5)
+  aim(tab, shot(90, 100, 5))
   wait(1s)
 
   // On 13°, the pebble balances 35.2° short of the bottom, and that's 13.75 along the ground.
@@ -451,8 +447,7 @@ test "a perch on wet clay is marked with a red cross" {
 
 test "the camera keeps the rolling ball in view" {
   tab = open_game()
-  aim(tab, 210, 72)
-  tab.click("Kick")
+  kick(tab, shot(210, 100, 72))
   wait(4500ms)
   box = tab.bounding_box(css(".scene"))
   color = tab.color_at(css(".scene"), box.width * 0.42, box.height * 0.68)

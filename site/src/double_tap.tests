@@ -1,5 +1,5 @@
 import test_tabs { BrowserTab, css, wait }
-import ./helpers { route }
+import ./helpers { route, shot }
 import ./playing { aim, hill_shown, kicks_left, open_phone, play, settings }
 import ./vector { Vector, xy }
 
@@ -43,9 +43,8 @@ test "a double tap on Keep going neither aims nor kicks, and Kick works a second
   set_time_limit(2m)
   (width, height, gap) = each((390, 800, 200ms), (844, 390, 500ms))
   tab = open_phone(width, height)
-  play(tab, [(210, 72)])
-  tab.type("Off center", "80")
-  aim(tab, 200, 45)
+  play(tab, [shot(210, 100, 72)])
+  aim(tab, shot(200, 80, 45))
   tab.tap("Tracing so far")
   wait(1s)
   tap_twice(tab, "Keep going", gap)
@@ -57,13 +56,12 @@ test "a double tap on Keep going neither aims nor kicks, and Kick works a second
 
 test "a double tap on the way to the next climb leaves it all ten kicks" {
   set_time_limit(2m)
-  (kicks, offset, button, title) = each(
-    (route(:first_rise), 100, "On to The Terraces", "The Terraces"),
-    (List.filled(10, (0, 71)), 60, "Try again", "First Rise"),
+  (kicks, button, title) = each(
+    (route(:first_rise), "On to The Terraces", "The Terraces"),
+    (List.filled(10, shot(0, 60, 71)), "Try again", "First Rise"),
   )
 
   tab = open_phone(844, 390)
-  tab.type("Off center", "{offset}")
   play(tab, kicks)
   wait(2s)
   tap_twice(tab, button, 500ms)
@@ -93,7 +91,7 @@ test "whichever button closes something, a double tap or click does just what on
   set_time_limit(3m)
   tool = each(Tool.all)
   tab = open_phone(844, 390)
-  play(tab, [(210, 72)])
+  play(tab, [shot(210, 100, 72)])
   for (openers, closer) in [
     (["Help"].list(), "Got it"),
     (["Start over"].list(), "Keep going"),
@@ -119,7 +117,7 @@ test "whatever is under a press that closes something, it waits, and works a sec
   set_time_limit(3m)
   tool = each(Tool.all)
   tab = open_phone(390, 1200)
-  play(tab, [(210, 72)])
+  play(tab, [shot(210, 100, 72)])
   for control in ["Off center", "Strength", css(".packer"), "Sound", "Kick"] {
     place = middle(tab, control) + xy(-8.0, 0.0)
     tab.click("Tracing so far")
@@ -151,7 +149,7 @@ test "after a closing, keys and presses elsewhere work at once, and don't wake t
 test "a press that closes nothing can be repeated at once" {
   set_time_limit(2m)
   tab = open_phone(1280, 800)
-  play(tab, [(210, 72)])
+  play(tab, [shot(210, 100, 72)])
   tab.click("Tracing so far")
   wait(1s)
   tap_twice(tab, "Copy a link", 200ms)

@@ -4,7 +4,7 @@ import random
 import test_tabs { BoundingBox, BrowserTab, TestColor, becomes_true, css, open_blank_tab, wait }
 import ./address { Copier }
 import ./climb { Shot, climb_of }
-import ./helpers { Plan, approach, at_15, legend_of_four, play_kick, played, route, stopped_past }
+import ./helpers { Plan, approach, at_15, legend_of_four, played, route, shot, stopped_past }
 import ./hills { Hill }
 import ./keeping { Kept }
 import ./playing {
@@ -53,8 +53,7 @@ test "the tracing shows where the pebble went, with each kick in its own ink, an
 test "ten kicks that fall short end with a tracing too, and there's no eleventh" {
   set_time_limit(2m)
   tab = open_game()
-  tab.type("Off center", "0")
-  play(tab, List.filled(10, (0, 1)))
+  play(tab, List.filled(10, shot(0, 0, 1)))
   tab.press("space")
   expect status(tab) == "Out of kicks" and kicks_left(tab) == "0 kicks left"
   wait(2s)
@@ -81,12 +80,12 @@ fn approach_the_hollow() -> BrowserTab {
 test "a ball that parks past the hollow costs one kick, and the hill can still be won" {
   set_time_limit(2m)
   tab = approach_the_hollow()
-  play(tab, [(315, 100)])
+  play(tab, [shot(315, 100, 100)])
   expect status(tab) == stopped_past and kicks_left(tab) == "6 kicks left"
   expect tab.value("Direction") == "315" and tab.value("Off center") == "100"
   expect tab.texts(css(".checks dd"))[1] == "Holds on 14° earth"
 
-  play(tab, [(0, 52)])
+  play(tab, [shot(0, 100, 52)])
   expect status(tab) == "Home in 5 kicks!"
   expect hill_shown(tab) == ["First Rise", "Par 4 · Best 5"]
   wait(7s)
@@ -94,14 +93,14 @@ test "a ball that parks past the hollow costs one kick, and the hill can still b
     == legend_of_four[..3].list()
       + ["315°, 100%, strength 100: parked past the hollow", legend_of_four[3]]
 
-  expect_inked(tab, played(:first_rise, approach + [(315, 100), (0, 52)]))
+  expect_inked(tab, played(:first_rise, approach + [shot(315, 100, 100), shot(0, 100, 52)]))
 }
 
 test "a tenth kick that parks past the hollow ends the climb with no score" {
   set_time_limit(3m)
   tab = approach_the_hollow()
   for left in reverse 0..7 {
-    play(tab, [(315, 100)])
+    play(tab, [shot(315, 100, 100)])
     expect status(tab) == if left > 0 { stopped_past } else { "Out of kicks" }
     expect kicks_left(tab) == "{words.kicks(left)} left"
   }
@@ -166,7 +165,7 @@ test "each hill ends with a tracing of its own kicks, and none from a climb that
   plan = random_plan(each(Hill.all))
   tab = open_game()
   tab.resize(360, 680)
-  play(tab, [(210, 72)])
+  play(tab, [shot(210, 100, 72)])
   tab.click("Kick")
   tab.click(match plan.hill {
     :first_rise => "Start over"
@@ -178,8 +177,7 @@ test "each hill ends with a tracing of its own kicks, and none from a climb that
   var legend = List<Text>()
   for i, kick in round.kicks {
     shot = plan.shot(i)
-    tab.type("Off center", "{shot.offset}")
-    play(tab, [(shot.bearing, shot.strength)])
+    play(tab, [shot])
     settings = "{shot.bearing}°, {shot.offset}%, strength {shot.strength}"
     legend.push("{settings}: {words.outcome(plan.hill, kick.ending)}")
   }
@@ -229,8 +227,8 @@ test "on a phone, either way up, the tracing is clear and all its buttons are in
     with Copier = Refusing {} {
   set_time_limit(2m)
   round = each(
-    played(:first_rise, approach + List.filled(6, (315, 100)) + [(0, 52)]),
-    played(:terraces, route(:terraces)[..2].list() + List.filled(8, (180, 1))),
+    played(:first_rise, approach + List.filled(6, shot(315, 100, 100)) + [shot(0, 100, 52)]),
+    played(:terraces, route(:terraces)[..2].list() + List.filled(8, shot(180, 100, 1))),
   )
 
   (width, height) = each((390, 800), (844, 390))
@@ -263,7 +261,7 @@ test "the tracing so far is offered once a kick has ended, and is inked at once"
   set_time_limit(2m)
   tab = open_small()
   expect not tab.is_visible(so_far)
-  kick(tab, 210, 100, 72)
+  kick(tab, shot(210, 100, 72))
   expect status(tab) == "Rolling…"
   expect becomes_true(21s, () => {
     expect tab.is_visible(so_far) == (status(tab) != "Rolling…")
@@ -272,7 +270,7 @@ test "the tracing so far is offered once a kick has ended, and is inked at once"
 
   tab.resize(1280, 800)
   tab.click(so_far)
-  expect_inked(tab, played(:first_rise, [(210, 72)]), least_samples: 5)
+  expect_inked(tab, played(:first_rise, [shot(210, 100, 72)]), least_samples: 5)
   expect heading(tab) == ["1 kick so far", "9 kicks left."] and legend(tab) == legend_of_four[..1]
   expect tab.texts(css(".ending > footer button"))
     == ["Save the tracing", "Watch again", "Copy a link", "Keep going"]
@@ -282,7 +280,7 @@ test "the tracing so far has every kick, and gains those that are made after a l
   set_time_limit(2m)
   tab = open_small()
   play(tab, approach[..2])
-  kick(tab, 0, 60, 71)
+  kick(tab, shot(0, 60, 71))
   expect not tab.is_visible(so_far)
   let_it_settle(tab)
   tab.click(so_far)
@@ -290,24 +288,20 @@ test "the tracing so far has every kick, and gains those that are made after a l
   expect legend(tab) == legend_of_four[..2].list() + [rolled_away]
 
   tab.click("Keep going")
-  tab.type("Off center", "100")
   play(tab, approach[..2])
   tab.click(so_far)
   expect heading(tab) == ["5 kicks so far", "5 kicks left."]
   expect legend(tab) == legend_of_four[..2].list() + [rolled_away] + legend_of_four[..2].list()
-  var round = played(:first_rise, approach[..2])
-  play_kick(edit round, 0, 71, offset: 60)
-  for (bearing, strength) in approach[..2] { play_kick(edit round, bearing, strength) }
-  expect_inked(tab, round)
+  shots = approach[..2].list() + [shot(0, 60, 71)] + approach[..2].list()
+  expect_inked(tab, played(:first_rise, shots))
 }
 
 // A page that has made one kick on Red Dunes, and aimed the next.
 fn aiming_on_dunes() -> BrowserTab {
   tab = open_small()
   tab.click("4. Red Dunes")
-  play(tab, [(10, 32)])
-  tab.type("Off center", "80")
-  aim(tab, 200, 45)
+  play(tab, [shot(10, 100, 32)])
+  aim(tab, shot(200, 80, 45))
   tab
 }
 
@@ -354,10 +348,7 @@ test "the tracing so far is closed by a reload, and goes with a climb that's giv
   set_time_limit(2m)
   tab = open_small()
   tab.click("3. Waterhole Bank")
-  kick(tab, 0, 30, 87)
-  let_it_settle(tab)
-  kick(tab, 315, 100, 34)
-  let_it_settle(tab)
+  play(tab, [shot(0, 30, 87), shot(315, 100, 34)])
   tab.click(so_far)
   tab.reload()
   wait(2s)
@@ -390,8 +381,7 @@ test "on a phone, the tracing so far is all in view, and its button covers nothi
   tab.resize(width, height)
   play(tab, route(:first_rise))
   tab.click("Start over")
-  tab.type("Off center", "60")
-  play(tab, List.filled(9, (0, 71)))
+  play(tab, List.filled(9, shot(0, 60, 71)))
   expect tab.texts(css(".sky button")) == ["Watch your best", so_far]
   parts = [map_column(tab)] + tab.bounding_boxes(css("header button, .sky button, .kick"))
   for i, part in parts {

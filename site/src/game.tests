@@ -1,5 +1,5 @@
 import test_tabs { BrowserTab, wait }
-import ./helpers { at_32 }
+import ./helpers { at_32, shot }
 import ./playing { aim, kicks_left, let_it_settle, open_game, play, status }
 
 with test_tabs
@@ -15,7 +15,7 @@ fn open_at(frames_a_second: Int) -> BrowserTab {
 test "a kick that hops ends the same way at any frame rate" {
   set_time_limit(3m)
   tab = open_at(each(2, 7, 60))
-  play(tab, [(210, 72)])
+  play(tab, [shot(210, 100, 72)])
   expect status(tab) == at_32
   expect tab.value("Direction") == "144" and kicks_left(tab) == "9 kicks left"
 }
@@ -24,8 +24,7 @@ test "a kick that hops ends the same way at any frame rate" {
 test "a short kick takes its own time, on a slow screen or a fast one" {
   set_time_limit(3m)
   tab = open_at(each(23, 144))
-  tab.type("Off center", "0")
-  aim(tab, 0, 5)
+  aim(tab, shot(0, 0, 5))
   wait(300ms)
   tab.click("Kick")
   wait(2750ms)
@@ -38,9 +37,7 @@ test "a short kick takes its own time, on a slow screen or a fast one" {
 test "a kick that drags on is played faster, and still gets its twenty seconds" {
   tab = open_at(8)
   tab.click("3. Waterhole Bank")
-  tab.type("Off center", "30")
-  aim(tab, 0, 87)
-  tab.click("Kick")
+  playing.kick(tab, shot(0, 30, 87))
   wait(11s)
   expect status(tab) == "Rolling…"
   wait(750ms)
@@ -49,8 +46,7 @@ test "a kick that drags on is played faster, and still gets its twenty seconds" 
 
 test "a kick waits while its tab is hidden, and then ends as it would have" {
   tab = open_at(4)
-  aim(tab, 210, 72)
-  tab.click("Kick")
+  playing.kick(tab, shot(210, 100, 72))
   for absence in [2s, 30s, 24h] {
     wait(500ms)
     tab.hide()

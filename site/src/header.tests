@@ -1,6 +1,6 @@
 import test_tabs { css, wait }
-import ./helpers { approach, route }
-import ./playing { aim, hill_shown, kicks_left, let_it_settle, open_game, play, status }
+import ./helpers { approach, route, shot }
+import ./playing { hill_shown, kick, kicks_left, let_it_settle, open_game, play, status }
 
 with test_tabs
 
@@ -31,12 +31,12 @@ test "the question of giving up goes once the kick behind it ends the climb" {
   set_time_limit(3m)
   tab = open_game()
   tab.resize(360, 680)
-  (kicks, said) =
-    each((route(:first_rise), "Home in 4 kicks!"), (List.filled(10, (180, 1)), "Out of kicks"))
+  (kicks, said) = each(
+    (route(:first_rise), "Home in 4 kicks!"),
+    (List.filled(10, shot(180, 100, 1)), "Out of kicks"),
+  )
   play(tab, kicks[..kicks.size - 1])
-  (bearing, strength) = kicks[kicks.size - 1]
-  aim(tab, bearing, strength)
-  tab.click("Kick")
+  kick(tab, kicks[kicks.size - 1])
   tab.click("4. Red Dunes")
   expect tab.is_visible("Give up this climb?")
   let_it_settle(tab)
@@ -112,7 +112,7 @@ test "the keys do nothing behind the help, and work again once it's closed" {
 
 test "Space kicks after a click on Keep going, and doesn't ask again" {
   tab = open_game()
-  play(tab, [(210, 72)])
+  play(tab, [shot(210, 100, 72)])
   tab.click("Start over")
   tab.click("Keep going")
   wait(1s)
@@ -175,7 +175,7 @@ test "two tabs that see one win at once both score it, and lose no other score" 
 
   // A third tab saves these meanwhile.
   one.store(:local, "scores", `{"fewest": {"first_rise": 9, "kopje": 2}}`)
-  play(other, [(0, 52)])
+  play(other, [shot(0, 100, 52)])
   let_it_settle(one)
   expect [one, other].all(tab => hill_shown(tab) == ["First Rise", "Par 4 · Best 4"])
   expect one.stored(:local, "scores") == some(`{"fewest":{"first_rise":4,"kopje":2}}`)

@@ -4,18 +4,36 @@ import ./hills { Hill }
 import ./pebble { Pebble }
 import ./round { Round }
 
-// A way home within par, as each kick's bearing and strength, with the pebble right out.
-pub table route(hill: Hill) -> List<(Int, Int)> {
-  :first_rise => [(210, 72), (0, 72), (300, 52), (0, 52)]
-  :terraces   => [(330, 32), (345, 82), (120, 94), (15, 86), (0, 48)]
-  :waterhole  => [(315, 34), (135, 100), (330, 98), (210, 100), (0, 32)]
-  :dunes      => [(315, 48), (15, 88), (330, 98), (345, 100), (0, 58)]
-  :kopje      => [(285, 38), (210, 94), (195, 86), (330, 90), (240, 82), (0, 66)]
-  :star_ridge => [(120, 60), (330, 56), (0, 90), (105, 92), (0, 92), (0, 62), (0, 58)]
+// A kick's Direction, Off center and Strength, in the order that the page and its links give them.
+pub fn shot(bearing: Int, offset: Int, strength: Int) -> Shot { Shot { bearing, offset, strength } }
+
+// A way home within par.
+pub table route(hill: Hill) -> List<Shot> {
+  :first_rise => [shot(210, 100, 72), shot(0, 100, 72), shot(300, 100, 52), shot(0, 100, 52)]
+  :terraces   => [
+    shot(330, 100, 32), shot(345, 100, 82), shot(120, 100, 94), shot(15, 100, 86),
+    shot(0, 100, 48),
+  ]
+  :waterhole  => [
+    shot(315, 100, 34), shot(135, 100, 100), shot(330, 100, 98), shot(210, 100, 100),
+    shot(0, 100, 32),
+  ]
+  :dunes      => [
+    shot(315, 100, 48), shot(15, 100, 88), shot(330, 100, 98), shot(345, 100, 100),
+    shot(0, 100, 58),
+  ]
+  :kopje      => [
+    shot(285, 100, 38), shot(210, 100, 94), shot(195, 100, 86), shot(330, 100, 90),
+    shot(240, 100, 82), shot(0, 100, 66),
+  ]
+  :star_ridge => [
+    shot(120, 100, 60), shot(330, 100, 56), shot(0, 100, 90), shot(105, 100, 92),
+    shot(0, 100, 92), shot(0, 100, 62), shot(0, 100, 58),
+  ]
 }
 
 // Three kicks up First Rise, after which 0, 100, 52 wins with this legend and this link.
-pub const approach: List<(Int, Int)> = route(:first_rise)[..3]
+pub const approach: List<Shot> = route(:first_rise)[..3]
 
 pub const legend_of_four: List<Text> = [
   "210°, 100%, strength 72: parked at 32%",
@@ -41,15 +59,15 @@ pub const rolled_off = "It rolled off the bottom. She has carried it back to the
 pub const stopped_past =
   "It stopped past the hollow. She has carried it back to where she kicked it."
 
-pub fn play_kick(edit round: Round, bearing: Int, strength: Int, offset: Int = 100) {
-  round.pack(round.held.pebble_at(offset, bearing))
-  expect round.kick(strength)
+pub fn play_kick(edit round: Round, shot: Shot) {
+  round.pack(round.held.pebble_at(shot.offset, shot.bearing))
+  expect round.kick(shot.strength)
   while round.phase is :rolling(_) { round.advance() }
 }
 
-pub fn played(hill: Hill, kicks: [(Int, Int)]) -> Round {
+pub fn played(hill: Hill, shots: [Shot]) -> Round {
   var round = Round(hill, Pebble {})
-  for (bearing, strength) in kicks { play_kick(edit round, bearing, strength) }
+  for shot in shots { play_kick(edit round, shot) }
   round
 }
 
@@ -61,18 +79,14 @@ pub data Plan { hill: Hill, sure_kicks: Int, shots: List<Shot> }
 pub type KicksSoFar = Int where 1 <= it <= 9
 
 pub fn Plan.shot(self, index: Int) -> Shot {
-  if index < @sure_kicks and route(@hill).get(index) is some((bearing, strength)) {
-    return Shot { bearing, offset: 100, strength }
-  }
-
+  if index < @sure_kicks and route(@hill).get(index) is some(shot) { return shot }
   @shots[index % @shots.size]
 }
 
 pub fn Plan.played(self, most_kicks: Int = 10) -> Round {
   var round = Round(@hill, Pebble {})
   while not round.is_over() and round.kicks.size < most_kicks {
-    shot = @shot(round.kicks.size)
-    play_kick(edit round, shot.bearing, shot.strength, offset: shot.offset)
+    play_kick(edit round, @shot(round.kicks.size))
   }
 
   round

@@ -1,6 +1,6 @@
 import test_tabs { wait }
-import ./helpers { approach, at_61, legend_of_four, rolled_off, route }
-import ./playing { aim, hill_shown, kick, kicks_left, legend, open_small, play, status }
+import ./helpers { approach, at_61, legend_of_four, rolled_off, route, shot }
+import ./playing { aim, hill_shown, kick, kicks_left, legend, open_small, play, settings, status }
 import ./words
 
 with test_tabs
@@ -9,14 +9,14 @@ test "a reload brings the climb back as its last kick left it, and it can go on 
   set_time_limit(2m)
   tab = open_small()
   play(tab, approach[..2])
-  aim(tab, 5, 9)
+  aim(tab, shot(5, 100, 9))
   tab.reload()
   expect tab.browser_messages() == [] and hill_shown(tab) == ["First Rise", "Par 4"]
   expect status(tab) == at_61
   expect kicks_left(tab) == "8 kicks left"
-  expect tab.value("Direction") == "133" and tab.value("Strength") == "72"
+  expect settings(tab) == "133, 100, 72"
 
-  play(tab, [(300, 52), (0, 52)])
+  play(tab, [shot(300, 100, 52), shot(0, 100, 52)])
   expect status(tab) == "Home in 4 kicks!" and hill_shown(tab)[1] == "Par 4 · Best 4"
   wait(2s)
   expect legend(tab) == legend_of_four
@@ -25,15 +25,14 @@ test "a reload brings the climb back as its last kick left it, and it can go on 
 test "a kick that's rolling at a reload counts, and is scored if it wins" {
   set_time_limit(2m)
   tab = open_small()
-  kick(tab, 0, 60, 71)
+  kick(tab, shot(0, 60, 71))
   expect status(tab) == "Rolling…"
   tab.reload()
   expect status(tab) == rolled_off
   expect kicks_left(tab) == "9 kicks left"
 
-  tab.type("Off center", "100")
   play(tab, approach)
-  kick(tab, 0, 100, 52)
+  kick(tab, shot(0, 100, 52))
   expect status(tab) == "Rolling…"
   tab.reload()
   expect status(tab) == "Home in 5 kicks!" and hill_shown(tab)[1] == "Par 4 · Best 5"
@@ -50,7 +49,7 @@ test "closing the tab on each kick gives none back, and the lost climb is shown 
   for left in reverse 1..=10 {
     tab = open_small()
     expect kicks_left(tab) == "{words.kicks(left)} left"
-    kick(tab, 0, 60, 71)
+    kick(tab, shot(0, 60, 71))
     tab.close()
   }
 
@@ -78,15 +77,15 @@ test "a stored climb that's unreadable or impossible is dropped, and costs no be
   play(tab, route(:first_rise))
   wait(2s)
   tab.click("On to The Terraces")
-  kick(tab, 0, 60, 71)
+  kick(tab, shot(0, 60, 71))
   good = tab.stored(:local, "climb") else panic("the kick should be kept")
-  shot = `{"bearing":0,"offset":60,"strength":71}`
+  entry = `{"bearing":0,"offset":60,"strength":71}`
   for spoiled in [
     good.first_bytes(30),
     good.replace("terraces", "everest"),
     good.replace("71", "0"),
-    good.replace(shot, ""),
-    good.replace(shot, List.filled(11, shot).join(",")),
+    good.replace(entry, ""),
+    good.replace(entry, List.filled(11, entry).join(",")),
   ] {
     tab.store(:local, "climb", spoiled, is_heard: false)
     tab.reload()

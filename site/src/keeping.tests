@@ -1,7 +1,7 @@
 import test_tabs { css, wait }
-import ./helpers { approach, at_32, at_61, kept_on_dunes, legend_of_four }
+import ./helpers { approach, at_32, at_61, kept_on_dunes, legend_of_four, shot }
 import ./playing {
-  comes_to_say, hill_shown, kick, kicks_left, legend, let_it_settle, open_small, play, status,
+  aim, comes_to_say, hill_shown, kick, kicks_left, legend, let_it_settle, open_small, play, status,
 }
 
 with test_tabs
@@ -10,7 +10,7 @@ test "a kick made in one tab is spent in both, and giving up in one gives it up 
   set_time_limit(2m)
   (one, other) = (open_small(), open_small())
   other.click("4. Red Dunes")
-  kick(one, 210, 100, 72)
+  kick(one, shot(210, 100, 72))
   expect comes_to_say(other, "Rolling…") and other.is_disabled("Kick")
   expect comes_to_say(other, at_32) and kicks_left(other) == "9 kicks left"
   play(other, approach[1..2])
@@ -34,7 +34,7 @@ test "a hidden tab has caught up when it's shown, and scores no last kick before
   play(one, approach[..1])
   expect status(other) == at_32
   play(one, approach[1..])
-  kick(one, 0, 100, 52)
+  kick(one, shot(0, 100, 52))
   wait(500ms)
   expect status(one) == "Rolling…" and hill_shown(one)[1] == "Par 4"
 
@@ -52,7 +52,7 @@ test "a tab that has missed a kick can't make it again" {
   for tab in [ahead, stale] { play(tab, approach[..1]) }
   play(ahead, approach[1..2])
   stale.store(:local, "climb", ahead.stored(:local, "climb"), is_heard: false)
-  kick(stale, 90, 100, 5)
+  kick(stale, shot(90, 100, 5))
   expect comes_to_say(stale, at_61) and kicks_left(stale) == "8 kicks left"
   expect stale.stored(:local, "climb") == ahead.stored(:local, "climb")
 }
@@ -60,11 +60,8 @@ test "a tab that has missed a kick can't make it again" {
 test "two tabs that kick at once spend one kick, and agree on it" {
   set_time_limit(2m)
   (one, other) = (open_small(), open_small())
-  for (tab, strength) in [(one, 72), (other, 20)] {
-    tab.type("Direction", "210")
-    tab.type("Strength", "{strength}")
-  }
-
+  aim(one, shot(210, 100, 72))
+  aim(other, shot(210, 100, 20))
   for tab in [one, other] { tab.press("space") }
   expect [one, other].all(tab => comes_to_say(tab, at_32) and kicks_left(tab) == "9 kicks left")
 }
@@ -73,7 +70,7 @@ test "a last kick that ends in a tab which missed a new climb doesn't erase that
   set_time_limit(2m)
   tab = open_small()
   play(tab, approach)
-  kick(tab, 0, 100, 52)
+  kick(tab, shot(0, 100, 52))
   tab.store(:local, "climb", kept_on_dunes, is_heard: false)
   let_it_settle(tab)
   tab.reload()
@@ -133,7 +130,7 @@ test "the tracing so far closes when another tab kicks or gives up" {
   expect comes_to_say(other, at_32)
   one.click("Tracing so far")
   if each(true, false) { one.hide() }
-  kick(other, 0, 100, 72)
+  kick(other, shot(0, 100, 72))
   wait(500ms)
   one.show()
   expect not one.is_visible(css(".tracing"))

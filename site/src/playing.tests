@@ -1,6 +1,7 @@
 // Steps that the page tests share.
 import test_tabs { BrowserTab, becomes_true, css, open_blank_tab, open_tab }
 import ./address { Copier }
+import ./climb { Shot }
 
 pub fn open_game() -> BrowserTab {
   tab = open_tab("/")
@@ -42,23 +43,23 @@ pub fn settings(tab: BrowserTab) -> Text {
 
 pub fn kicks_left(tab: BrowserTab) -> Text { tab.texts(css(".kicks-left")).join("") }
 
-pub fn aim(tab: BrowserTab, bearing: Int, strength: Int) {
-  tab.type("Direction", "{bearing}")
-  tab.type("Strength", "{strength}")
+pub fn aim(tab: BrowserTab, shot: Shot) {
+  tab.type("Off center", "{shot.offset}")
+  tab.type("Direction", "{shot.bearing}")
+  tab.type("Strength", "{shot.strength}")
 }
 
-pub fn kick(tab: BrowserTab, bearing: Int, offset: Int, strength: Int) {
-  tab.type("Off center", "{offset}")
-  aim(tab, bearing, strength)
+// This leaves the ball rolling.
+pub fn kick(tab: BrowserTab, shot: Shot) {
+  aim(tab, shot)
   tab.click("Kick")
 }
 
 pub fn let_it_settle(tab: BrowserTab) { expect becomes_true(21s, () => status(tab) != "Rolling…") }
 
-pub fn play(tab: BrowserTab, kicks: [(Int, Int)]) {
-  for (bearing, strength) in kicks {
-    aim(tab, bearing, strength)
-    tab.click("Kick")
+pub fn play(tab: BrowserTab, shots: [Shot]) {
+  for shot in shots {
+    kick(tab, shot)
     let_it_settle(tab)
   }
 }

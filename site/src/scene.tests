@@ -1,5 +1,5 @@
 import test_tabs { css }
-import ./helpers { approach }
+import ./helpers { approach, shot }
 import ./playing { kicks_left, let_it_settle, open_phone, play, settings }
 
 with test_tabs
@@ -36,8 +36,7 @@ test "a pull kicks only if no other finger came down, except on the close-up" {
   set_time_limit(3m)
   place = each(".scene", ".sky button", "h1", ".checks", ".packer")
   tab = open_phone(390, 800)
-  tab.type("Off center", "0")
-  play(tab, [(0, 1)])
+  play(tab, [shot(0, 0, 1)])
   var left = 9
   for moment in Moment.all {
     for order in [[1, 2], [2, 1]] {

@@ -1,14 +1,14 @@
-import ./helpers { play_kick, played, route }
+import ./helpers { play_kick, played, route, shot }
 
 // A round that wastes some kicks off the bottom, and then takes the route home.
 fn won_in(hill: Hill, kicks: Int) -> Round {
   var round = played(hill, [])
   while round.kicks.size + route(hill).size < kicks {
-    play_kick(edit round, 0, 100, offset: 0)
+    play_kick(edit round, shot(0, 0, 100))
     expect round.held.under.distance == 8.0
   }
 
-  for (bearing, strength) in route(hill) { play_kick(edit round, bearing, strength) }
+  for shot in route(hill) { play_kick(edit round, shot) }
   expect round.phase is :home and round.kicks_left == 10 - kicks
   round
 }
@@ -26,7 +26,7 @@ test "only a better score replaces the best, and play resumes at the first hill 
 
 test "a round that's new, under way or lost gives no score" {
   var scores = Scores {}
-  scores.record(played(:first_rise, List.filled(each(0, 3, 10), (180, 1))))
+  scores.record(played(:first_rise, List.filled(each(0, 3, 10), shot(180, 100, 1))))
   expect scores.fewest.is_empty()
 }
 

@@ -1,11 +1,11 @@
 import ./camera { Camera }
-import ./helpers { Plan, approach, play_kick, played, route }
+import ./helpers { Plan, approach, play_kick, played, route, shot }
 
 // The second kick here has ended with the ball lost off the bottom.
 fn after_a_loss() -> (Round, Stage) {
   var round = played(:first_rise, route(:first_rise)[..1])
   var stage = Stage(round)
-  play_kick(edit round, 0, 100, offset: 0)
+  play_kick(edit round, shot(0, 0, 100))
   stage.follow(round, 0.5, 0.1)
   (round, stage)
 }
@@ -21,7 +21,7 @@ test "a lost ball is flown back, and then the beetle lands behind it" {
 test "the pebble doesn't jump as a lost ball is picked up" {
   var round = played(:first_rise, route(:first_rise)[..2])
   var stage = Stage(round)
-  play_kick(edit round, 0, 71, offset: 60)
+  play_kick(edit round, shot(0, 60, 71))
   stage.follow(round, 0.5, 0.001)
   expect round.kicks[2].ending is :rolled_away
   expect (stage.ball.heavy_side() - round.kicks[2].roll.ball.heavy_side()).length() < 0.01
@@ -33,7 +33,7 @@ test "a ball that parks past the hollow is flown back, and one that parks short 
   stage.follow(round, 0.5, 0.1)
   expect stage.carry is none and stage.ball == round.held
 
-  play_kick(edit round, 315, 100)
+  play_kick(edit round, shot(315, 100, 100))
   stage.follow(round, 0.5, 0.1)
   expect stage.ball.under.distance.is_near(round.kicks[3].roll.ball.under.distance, 0.5)
   for _ in 0..5 { stage.follow(round, 0.5, 0.1) }

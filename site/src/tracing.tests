@@ -1,5 +1,5 @@
 import ./climb { Shot }
-import ./helpers { KicksSoFar, Plan, played, route }
+import ./helpers { KicksSoFar, Plan, played, route, shot }
 import ./hills { Hill }
 
 test "the whole path is on the sheet, and fills most of its width" {
@@ -21,7 +21,7 @@ test "the kicks are inked in order, and in the end all of them" {
 }
 
 test "a climb that gets nowhere is drawn larger, and no kick's number hides another" {
-  round = played(:star_ridge, List.filled(10, (180, 1)))
+  round = played(:star_ridge, List.filled(10, shot(180, 100, 1)))
   sheet = Sheet(round)
   expect sheet.scale > 45.0
   labels = sheet.labels(round)
@@ -67,11 +67,11 @@ test "the numbers fit however near to the sheet's edge the kicks began" (plan: P
 
 test "the numbers of many kicks from near the top stay on the sheet" {
   hill = each(Hill.all)
-  shots: List<Shot> = [Shot { bearing: 0, offset: 100, strength: 100 }]
+  shots: List<Shot> = [shot(0, 100, 100)]
   expect_all_on_the_sheet(Plan { hill, sure_kicks: route(hill).size - 1, shots }.played())
 }
 
 test "the numbers of kicks that get no further stay on a sheet that's cropped to the climb" {
-  kicks: List<(Int, Int)> = [(48, 100), (351, 92), (0, 96), (157, 86)]
-  expect_all_on_the_sheet(played(:waterhole, kicks + List.filled(6, (150, 1))))
+  kicks: List<Shot> = [shot(48, 100, 100), shot(351, 100, 92), shot(0, 100, 96), shot(157, 100, 86)]
+  expect_all_on_the_sheet(played(:waterhole, kicks + List.filled(6, shot(150, 100, 1))))
 }

@@ -1,5 +1,6 @@
 import test_tabs { BrowserTab, becomes_true, css, wait }
-import ./helpers { approach, at_15, at_32, legend_of_four, route }
+import ./climb { Shot }
+import ./helpers { approach, at_15, at_32, legend_of_four, route, shot }
 import ./playing {
   aim, comes_to_say, hill_shown, kick, kicks_left, legend, let_it_settle, open_small, play,
   settings, status,
@@ -20,10 +21,10 @@ test "a climb plays itself again with the controls locked, and ends with its tra
   tab = won()
   tab.click("Watch again")
   expect not tab.is_visible(css(".tracing"))
-  for i, (bearing, strength) in route(:first_rise) {
+  for i, shot in route(:first_rise) {
     expect comes_to_say(tab, "Watching: kick {i + 1} of 4")
     wait(500ms)
-    expect settings(tab) == "{bearing}, 100, {strength}"
+    expect settings(tab) == "{shot.bearing}, {shot.offset}, {shot.strength}"
     expect kicks_left(tab) == "{10 - i} kicks left"
     expect ["Direction", "Off center", "Strength", "Kick"].all(name => tab.is_disabled(name))
     wait(1s)
@@ -62,7 +63,7 @@ test "another tab's kick doesn't disturb the watching, and is there afterward" {
   other = open_small()
   tab.click("Watch again")
   other.click("4. Red Dunes")
-  kick(other, 10, 100, 32)
+  kick(other, shot(10, 100, 32))
   expect comes_to_say(tab, "Watching: kick 2 of 4") and hill_shown(tab)[0] == "First Rise"
   tab.click("Stop watching")
   let_it_settle(tab)
@@ -70,7 +71,7 @@ test "another tab's kick doesn't disturb the watching, and is there afterward" {
 }
 
 // Plays a whole climb, and goes back to the foot.
-fn win(tab: BrowserTab, kicks: [(Int, Int)]) {
+fn win(tab: BrowserTab, kicks: [Shot]) {
   play(tab, kicks)
   expect status(tab) == "Home in {kicks.size} kicks!"
   tab.click("Start over")
@@ -91,13 +92,13 @@ test "an old best gets a climb once a win equals it, and keeps that until one be
   tab.reload()
   tab.click("1. First Rise")
   expect not tab.is_visible("Watch your best")
-  win(tab, approach + [(315, 100), (0, 52)])
+  win(tab, approach + [shot(315, 100, 100), shot(0, 100, 52)])
   expect not tab.is_visible("Watch your best") and hill_shown(tab)[1] == "Par 4 · Best 4"
-  win(tab, approach + [(0, 52)])
+  win(tab, approach + [shot(0, 100, 52)])
   expect tab.is_visible("Watch your best")
-  win(tab, approach + [(0, 100)])
+  win(tab, approach + [shot(0, 100, 100)])
   expect best_legend(tab) == legend_of_four
-  win(tab, [(180, 85), (330, 100), (345, 90)])
+  win(tab, [shot(180, 100, 85), shot(330, 100, 100), shot(345, 100, 90)])
   expect hill_shown(tab)[1] == "Par 4 · Best 3"
 
   tab.reload()
@@ -128,10 +129,10 @@ test "a best can be watched between kicks, and leaves the climb and the aim as t
   set_time_limit(2m)
   tab = won()
   tab.click("Try again")
-  kick(tab, 210, 100, 72)
+  kick(tab, shot(210, 100, 72))
   expect not tab.is_visible("Watch your best")
   let_it_settle(tab)
-  aim(tab, 17, 23)
+  aim(tab, shot(17, 100, 23))
   tab.click("Watch your best")
   expect comes_to_say(tab, "Watching: kick 3 of 4")
   tab.click("Stop watching")
@@ -145,7 +146,7 @@ test "the kicks so far can be watched again, and the climb goes on to its own tr
   set_time_limit(2m)
   tab = open_small()
   play(tab, approach)
-  aim(tab, 0, 52)
+  aim(tab, shot(0, 100, 52))
   tab.click("Tracing so far")
   tab.click("Watch again")
   expect status(tab) == "Watching: kick 1 of 3" and settings(tab) == "210, 100, 72"
