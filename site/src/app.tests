@@ -1,4 +1,4 @@
-import test_tabs { BoundingBox, BrowserTab, TestColor, css, open_blank_tab, wait }
+import test_tabs { BoundingBox, BrowserTab, TestColor, css, wait }
 import ./helpers { approach, at_32, rolled_off, route, shot }
 import ./hills { Hill }
 import ./playing {
@@ -169,9 +169,7 @@ test "a tap, a pull that's eased off and a pull that's escaped cost nothing" {
 }
 
 test "an interrupted touch doesn't kick" {
-  tab = open_blank_tab()
-  tab.add_touch_screen()
-  tab.visit("/")
+  tab = open_phone(1280, 800)
   tab.finger_down(css(".scene"), 600.0, 100.0)
   tab.finger_move(css(".scene"), 434.0, 100.0)
   expect tab.value("Strength") == "60"
@@ -180,9 +178,7 @@ test "an interrupted touch doesn't kick" {
 }
 
 test "a second finger on the close-up doesn't take the pebble from the first" {
-  tab = open_blank_tab()
-  tab.add_touch_screen()
-  tab.visit("/")
+  tab = open_phone(1280, 800)
   side = tab.bounding_box(css(".packer")).width
   tab.finger_down(css(".packer"), side * 0.656, side * 0.45)
   tab.finger_down(css(".packer"), side * 0.1, side * 0.9, finger: 2)
@@ -204,9 +200,7 @@ type Stray = nothing | tap | swipe | key
 
 // What a drag on one canvas has chosen after each of its steps, with a stray input between them.
 fn dragged(canvas: Str, stray: Stray) -> List<Text> {
-  tab = open_blank_tab()
-  tab.add_touch_screen()
-  tab.visit("/")
+  tab = open_phone(1280, 800)
   slider = if canvas == css(".packer") { "Direction" } else { "Strength" }
   var chosen = List<Text>()
   tab.finger_down(canvas, 150.0, 20.0)

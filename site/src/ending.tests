@@ -1,15 +1,15 @@
 import codec
 import json
 import random
-import test_tabs { BoundingBox, BrowserTab, TestColor, becomes_true, css, open_blank_tab, wait }
+import test_tabs { BoundingBox, BrowserTab, TestColor, becomes_true, css, wait }
 import ./address { Copier }
 import ./climb { Shot, climb_of }
 import ./helpers { Plan, approach, at_15, legend_of_four, played, route, shot, stopped_past }
 import ./hills { Hill }
 import ./keeping { Kept }
 import ./playing {
-  Refusing, aim, hill_shown, kick, kicks_left, legend, let_it_settle, open_game, open_small, play,
-  settings, status,
+  Refusing, aim, hill_shown, kick, kicks_left, legend, let_it_settle, open_game, open_phone,
+  open_small, play, settings, status,
 }
 import ./round { Kick, Round }
 import ./vector { Vector }
@@ -70,8 +70,7 @@ test "ten kicks that fall short end with a tracing too, and there's no eleventh"
 
 // Three kicks up First Rise, after which 315, 100, 100 parks past the hollow.
 fn approach_the_hollow() -> BrowserTab {
-  tab = open_game()
-  tab.resize(360, 680)
+  tab = open_small()
   play(tab, approach)
   expect status(tab).ends_with(", 80% of the way up.")
   tab
@@ -163,8 +162,7 @@ fn random_plan(hill: Hill) -> Plan {
 test "each hill ends with a tracing of its own kicks, and none from a climb that was given up" {
   set_time_limit(10m)
   plan = random_plan(each(Hill.all))
-  tab = open_game()
-  tab.resize(360, 680)
+  tab = open_small()
   play(tab, [shot(210, 100, 72)])
   tab.click("Kick")
   tab.click(match plan.hill {
@@ -189,8 +187,7 @@ test "each hill ends with a tracing of its own kicks, and none from a climb that
 
 test "a hill that's left before its tracing comes out doesn't pass that on to the next" {
   set_time_limit(2m)
-  tab = open_game()
-  tab.resize(360, 680)
+  tab = open_small()
   play(tab, route(:first_rise))
   tab.click("4. Red Dunes")
   wait(3s)
@@ -232,12 +229,9 @@ test "on a phone, either way up, the tracing is clear and all its buttons are in
   )
 
   (width, height) = each((390, 800), (844, 390))
-  tab = open_blank_tab()
-  tab.add_touch_screen()
-  tab.store(:local, "climb", json.encode(Kept { climb: climb_of(round) }))
-  tab.visit("/")
-  tab.set_frame_rate(4)
-  tab.resize(width, height)
+  tab = open_phone(width, height)
+  tab.store(:local, "climb", json.encode(Kept { climb: climb_of(round) }), is_heard: false)
+  tab.reload()
   wait(7s)
   sheet = tab.bounding_box(css(".ending"))
   expect sheet.y >= 0.0 and sheet.y + sheet.height <= F64(height)
@@ -374,11 +368,7 @@ fn map_column(tab: BrowserTab) -> BoundingBox {
 test "on a phone, the tracing so far is all in view, and its button covers nothing" {
   set_time_limit(2m)
   (width, height) = each((390, 800), (844, 390))
-  tab = open_blank_tab()
-  tab.add_touch_screen()
-  tab.visit("/")
-  tab.set_frame_rate(4)
-  tab.resize(width, height)
+  tab = open_phone(width, height)
   play(tab, route(:first_rise))
   tab.click("Start over")
   play(tab, List.filled(9, shot(0, 60, 71)))

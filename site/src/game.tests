@@ -1,20 +1,12 @@
-import test_tabs { BrowserTab, wait }
+import test_tabs { wait }
 import ./helpers { at_32, shot }
-import ./playing { aim, kicks_left, let_it_settle, open_game, play, status }
+import ./playing { aim, kicks_left, let_it_settle, open_small, play, status }
 
 with test_tabs
 
-// A small window keeps the many frames cheap.
-fn open_at(frames_a_second: Int) -> BrowserTab {
-  tab = open_game()
-  tab.resize(360, 560)
-  tab.set_frame_rate(frames_a_second)
-  tab
-}
-
 test "a kick that hops ends the same way at any frame rate" {
   set_time_limit(3m)
-  tab = open_at(each(2, 7, 60))
+  tab = open_small(frame_rate: each(2, 7, 60))
   play(tab, [shot(210, 100, 72)])
   expect status(tab) == at_32
   expect tab.value("Direction") == "144" and kicks_left(tab) == "9 kicks left"
@@ -23,7 +15,7 @@ test "a kick that hops ends the same way at any frame rate" {
 // It has 694 ticks, or 2.89 seconds. At neither rate is a frame a whole number of ticks.
 test "a short kick takes its own time, on a slow screen or a fast one" {
   set_time_limit(3m)
-  tab = open_at(each(23, 144))
+  tab = open_small(frame_rate: each(23, 144))
   aim(tab, shot(0, 0, 5))
   wait(300ms)
   tab.click("Kick")
@@ -35,7 +27,7 @@ test "a short kick takes its own time, on a slow screen or a fast one" {
 
 // Its first 4 seconds take 4, the next 4.5 take 2.75 as it speeds up, and the last 11.5 take 4.6.
 test "a kick that drags on is played faster, and still gets its twenty seconds" {
-  tab = open_at(8)
+  tab = open_small(frame_rate: 8)
   tab.click("3. Waterhole Bank")
   playing.kick(tab, shot(0, 30, 87))
   wait(11s)
@@ -45,7 +37,7 @@ test "a kick that drags on is played faster, and still gets its twenty seconds" 
 }
 
 test "a kick waits while its tab is hidden, and then ends as it would have" {
-  tab = open_at(4)
+  tab = open_small()
   playing.kick(tab, shot(210, 100, 72))
   for absence in [2s, 30s, 24h] {
     wait(500ms)

@@ -1,6 +1,8 @@
 import test_tabs { css, wait }
 import ./helpers { approach, route, shot }
-import ./playing { hill_shown, kick, kicks_left, let_it_settle, open_game, play, status }
+import ./playing {
+  hill_shown, kick, kicks_left, let_it_settle, open_game, open_small, play, status,
+}
 
 with test_tabs
 
@@ -29,8 +31,7 @@ test "a climb isn't given up without asking, and a new one doesn't inherit its r
 
 test "the question of giving up goes once the kick behind it ends the climb" {
   set_time_limit(3m)
-  tab = open_game()
-  tab.resize(360, 680)
+  tab = open_small()
   (kicks, said) = each(
     (route(:first_rise), "Home in 4 kicks!"),
     (List.filled(10, shot(180, 100, 1)), "Out of kicks"),
@@ -122,8 +123,7 @@ test "Space kicks after a click on Keep going, and doesn't ask again" {
 
 test "whichever button in the header was clicked, Space then kicks" {
   set_time_limit(3m)
-  tab = open_game()
-  tab.resize(360, 680)
+  tab = open_small()
   for button in tab.bounding_boxes(css("header button")) {
     tab.click("Start over")
     if tab.is_visible("Give up") { tab.click("Give up") }
@@ -168,8 +168,7 @@ test "a stored best that isn't a whole number costs no other hill its score" {
 
 test "two tabs that see one win at once both score it, and lose no other score" {
   set_time_limit(5m)
-  (one, other) = (open_game(), open_game())
-  for tab in [one, other] { tab.resize(360, 680) }
+  (one, other) = (open_small(), open_small())
   play(one, approach)
   let_it_settle(other)
 

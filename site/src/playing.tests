@@ -10,10 +10,10 @@ pub fn open_game() -> BrowserTab {
 }
 
 // A small window keeps the frames cheap.
-pub fn open_small(address: Str = "/", browser: Str = "tab") -> BrowserTab {
+pub fn open_small(address: Str = "/", browser: Str = "tab", frame_rate: Int = 4) -> BrowserTab {
   tab = open_tab(address, browser: browser)
   tab.resize(360, 680)
-  tab.set_frame_rate(4)
+  tab.set_frame_rate(frame_rate)
   tab
 }
 
