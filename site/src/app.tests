@@ -1,6 +1,7 @@
-import test_tabs { BoundingBox, BrowserTab, TestColor, css, wait }
+import test_tabs { BrowserTab, TestColor, css, wait }
 import ./helpers { approach, at_32, rolled_off, route, shot }
 import ./hills { Hill }
+import ./measuring { ball_box, expect_apart_inside, map_box, window_box }
 import ./playing {
   aim, hill_shown, kick, kicks_left, let_it_settle, open_game, open_phone, play, status,
 }
@@ -282,18 +283,6 @@ test "the hill and all the controls fit on a phone, either way up, and on a tabl
   }
 }
 
-// Where the ball is as it waits to be kicked.
-fn ball_box(tab: BrowserTab) -> BoundingBox {
-  scene = tab.bounding_box(css(".scene"))
-  radius = min(scene.width / 25.0, scene.height / 15.5)
-  BoundingBox {
-    x: scene.x + scene.width * 0.2 - radius,
-    y: scene.y + scene.height * 0.7 - radius,
-    width: 2.0 * radius,
-    height: 2.0 * radius,
-  }
-}
-
 // Whether any words are laid over the ball.
 fn is_ball_covered(tab: BrowserTab) -> Bool {
   ball = ball_box(tab)
@@ -316,22 +305,9 @@ test "on any hill and any size of screen, the ball and the header can be seen" {
     ] {
       tab.resize(width, height)
       expect not is_ball_covered(tab)
-      parts = tab.bounding_boxes(css("h1, header button"))
-      for i, part in parts {
-        expect part.x + part.width <= F64(width)
-        expect not parts[..i].any(other => other.overlaps(part))
-      }
+      expect_apart_inside(window_box(width, height), tab.bounding_boxes(css("h1, header button")))
     }
   }
-}
-
-// The map is painted 12 pixels in from the scene's corner, with 10 of padding and a flag of 6
-// radii.
-fn map_box(tab: BrowserTab, hill: Hill) -> BoundingBox {
-  (scene, course) = (tab.bounding_box(css(".scene")), hill.course())
-  width = min(scene.width * 0.42, 240.0)
-  height = (course.burrow().point.y + 6.0) * width / course.ground.at(course.ground.length).point.x
-  BoundingBox { x: scene.x + 12.0, y: scene.y + 12.0, width: width + 20.0, height: height + 20.0 }
 }
 
 // Every part of the game is inside the window, none is over another, and nothing scrolls.
@@ -343,12 +319,7 @@ fn expect_all_in_view(tab: BrowserTab, hill: Hill, width: Int, height: Int) {
     )
   )
 
-  for i, part in parts {
-    expect part.x >= 0.0 and part.x + part.width <= F64(width)
-    expect part.y >= 0.0 and part.y + part.height <= F64(height)
-    expect not parts[..i].any(other => other.overlaps(part))
-  }
-
+  expect_apart_inside(window_box(width, height), parts)
   controls = tab.bounding_box(css(".controls"))
   expect controls.y + controls.height <= F64(height) and not tab.overflows_horizontally(css("html"))
 }

@@ -7,6 +7,7 @@ import ./climb { Shot, climb_of }
 import ./helpers { Plan, approach, at_15, legend_of_four, played, route, shot, stopped_past }
 import ./hills { Hill }
 import ./keeping { Kept }
+import ./measuring { expect_apart_inside, map_box, window_box }
 import ./playing {
   Refusing, aim, hill_shown, kick, kicks_left, legend, let_it_settle, open_game, open_phone,
   open_small, play, settings, status,
@@ -209,14 +210,9 @@ test "a hill that's left before its tracing comes out doesn't pass that on to th
 expect Set.of(inks.map(ink => "{ink}")).size == 10
 
 fn expect_clear_and_in_view(tab: BrowserTab) {
-  sheet = tab.bounding_box(css(".ending"))
   expect tab.bounding_box(css(".tracing")).width > 300.0
   parts = tab.bounding_boxes(css(".tracing, .ending :is(h2, li, button), .link-to-copy"))
-  for i, part in parts {
-    expect part.x >= sheet.x and part.x + part.width <= sheet.x + sheet.width
-    expect part.y >= sheet.y and part.y + part.height <= sheet.y + sheet.height
-    expect not parts[..i].any(other => other.overlaps(part))
-  }
+  expect_apart_inside(tab.bounding_box(css(".ending")), parts)
 }
 
 // The first has the most buttons and the longest lines, and the second has a taller picture.
@@ -358,13 +354,6 @@ test "the tracing so far is closed by a reload, and goes with a climb that's giv
   expect not tab.is_visible(so_far)
 }
 
-// The map is painted 12 pixels in from the scene's corner, with 10 of padding. This box is its
-// whole column, however tall the hill is.
-fn map_column(tab: BrowserTab) -> BoundingBox {
-  hill = tab.bounding_box(css(".scene"))
-  BoundingBox { ..hill, x: hill.x + 12.0, width: min(hill.width * 0.42, 240.0) + 20.0 }
-}
-
 test "on a phone, the tracing so far is all in view, and its button covers nothing" {
   set_time_limit(2m)
   (width, height) = each((390, 800), (844, 390))
@@ -373,12 +362,12 @@ test "on a phone, the tracing so far is all in view, and its button covers nothi
   tab.click("Start over")
   play(tab, List.filled(9, shot(0, 60, 71)))
   expect tab.texts(css(".sky button")) == ["Watch your best", so_far]
-  parts = [map_column(tab)] + tab.bounding_boxes(css("header button, .sky button, .kick"))
-  for i, part in parts {
-    expect part.x >= 0.0 and part.x + part.width <= F64(width)
-    expect part.y >= 0.0 and part.y + part.height <= F64(height)
-    expect not parts[..i].any(other => other.overlaps(part))
-  }
+
+  // The buttons keep out of the map's whole column, however tall the hill is.
+  (scene, map) = (tab.bounding_box(css(".scene")), map_box(tab, :first_rise))
+  column = BoundingBox { ..scene, x: map.x, width: map.width }
+  parts = [column] + tab.bounding_boxes(css("header button, .sky button, .kick"))
+  expect_apart_inside(window_box(width, height), parts)
 
   tab.tap(so_far)
   wait(1s)
