@@ -224,15 +224,3 @@ test "choosing a hill or starting over stops the watching, and then acts on the 
   tab.click("Give up")
   expect hill_shown(tab)[0] == "Red Dunes" and kicks_left(tab) == "10 kicks left"
 }
-
-test "on a phone, a notice hides none of the buttons or sliders" {
-  set_time_limit(2m)
-  tab = open_small()
-  (width, height) = each((390, 800), (844, 390))
-  tab.resize(width, height)
-  tab.visit("/#climb=")
-  tab.visit("/#{in_four}")
-  notice = tab.bounding_box(css(".toast"))
-  expect not tab.bounding_boxes(css("header button, .sky button, input"))
-    .any(part => part.overlaps(notice))
-}

@@ -1,8 +1,32 @@
 import test_tabs { BrowserTab, css }
 import ./helpers { approach, kept_on_dunes }
-import ./playing { kicks_left, open_small, play, settings, status }
+import ./playing { kicks_left, let_it_settle, open_game, open_small, play, settings, status }
 
 with test_tabs
+
+test "the keys aim and kick, but not while the ball rolls or by being held down" {
+  tab = open_game()
+  for key in ["left", "left", "right", "i", "i", "o", "up", "up", "down"] { tab.press(key) }
+  expect settings(tab) == "295, 90, 57"
+  tab.key_down("space")
+  for key in ["i", "up"] { tab.press(key) }
+  let_it_settle(tab)
+  tab.key_repeat("space")
+  tab.key_up("space")
+  expect tab.value("Off center") == "90" and tab.value("Strength") == "57"
+  expect kicks_left(tab) == "9 kicks left"
+}
+
+test "an arrow key moves only the slider that has the focus, and keys work after a click on Kick" {
+  tab = open_game()
+  tab.press_in("Strength", "right")
+  expect tab.value("Strength") == "56" and tab.value("Direction") == "300"
+  tab.click("Kick")
+  let_it_settle(tab)
+  expect status(tab).starts_with("Parked on 13° grass")
+  tab.press("space")
+  expect kicks_left(tab) == "8 kicks left"
+}
 
 fn tab_to(tab: BrowserTab, target: Str) {
   for _ in 0..30 {
