@@ -1,7 +1,8 @@
 import test_tabs { BrowserTab, becomes_true, css, wait }
 import ./helpers { approach, at_15, at_32, in_four, legend_of_four, rolled_off, route, shot }
 import ./playing {
-  Refusing, comes_to_say, hill_shown, kick, kicks_left, legend, open_small, play, settings, status,
+  Refusing, comes_to_say, heading, hill_shown, is_tracing_open, kick, kicks_left, legend,
+  open_small, play, settings, status,
 }
 
 with test_tabs
@@ -49,7 +50,7 @@ test "a friend's link plays to its tracing, and changes nothing of the player's 
   tab.pointer_up()
   expect settings(tab) == "210, 100, 72" and kicks_left(tab) == "10 kicks left"
 
-  expect becomes_true(60s, () => tab.is_visible(css(".tracing")))
+  expect becomes_true(60s, () => is_tracing_open(tab))
   expect legend(tab) == legend_of_four and tab.address().ends_with("#{in_four}")
   tab.press("escape")
   for _ in 0..2 {
@@ -68,7 +69,7 @@ test "a link can have every kind of ending, and earns no best" {
   )
 
   tab.click("Skip to the end")
-  expect tab.texts(css(".ending h2")) == ["Home in 8 kicks!"]
+  expect heading(tab)[0] == "Home in 8 kicks!"
   expect legend(tab).map(line => line.cut_text(": ").1 else "").join(", ")
     == "never settled, parked at 13%, parked at 37%, parked at 63%, parked at 89%, over the top, "
       + "parked past the hollow, home"
@@ -77,7 +78,7 @@ test "a link can have every kind of ending, and earns no best" {
   lost = "/#climb=first-rise{"/0.60.71".repeat(10)}"
   tab.visit(lost)
   tab.click("Skip to the end")
-  expect tab.texts(css(".ending h2")) == ["Out of kicks"]
+  expect heading(tab)[0] == "Out of kicks"
   expect legend(tab) == List.filled(10, "0°, 60%, strength 71: rolled away")
   tab.click("Copy a link")
   expect becomes_true(1s, () => tab.copied() is some(link) and link.ends_with(lost))
@@ -94,10 +95,10 @@ test "a link to a climb that isn't over stops at its tracing so far, and can't b
   } else {
     expect comes_to_say(tab, rolled_off)
     tab.press("space")
-    expect becomes_true(2s, () => tab.is_visible(css(".tracing")))
+    expect becomes_true(2s, () => is_tracing_open(tab))
   }
 
-  expect tab.texts(css(".ending hgroup > *")) == ["2 kicks so far", "8 kicks left."]
+  expect heading(tab) == ["2 kicks so far", "8 kicks left."]
   expect legend(tab) == [legend_of_four[0], "0°, 60%, strength 71: rolled away"]
   tab.click("Copy a link")
   expect becomes_true(1s, () => tab.copied() is some(copied) and copied.ends_with(link))
@@ -147,7 +148,7 @@ test "the tracing so far isn't offered while a link is watched, and is the playe
   if each(true, false) { tab.click("Tracing so far") }
   tab.visit("/#{in_four}")
   expect comes_to_say(tab, "Watching: kick 2 of 4")
-  expect not tab.is_visible("Tracing so far") and not tab.is_visible(css(".tracing"))
+  expect not tab.is_visible("Tracing so far") and not is_tracing_open(tab)
   tab.click("Stop watching")
   tab.click("Tracing so far")
   expect hill_shown(tab)[0] == "Red Dunes"

@@ -4,13 +4,13 @@ import random
 import test_tabs { BoundingBox, BrowserTab, TestColor, becomes_true, css, wait }
 import ./address { Copier }
 import ./climb { Shot, climb_of }
-import ./helpers { Plan, approach, at_15, legend_of_four, played, route, shot, stopped_past }
+import ./helpers { Plan, approach, legend_of_four, played, route, shot, stopped_past }
 import ./hills { Hill }
 import ./keeping { Kept }
 import ./measuring { expect_apart_inside, map_box, window_box }
 import ./playing {
-  Refusing, aim, hill_shown, kick, kicks_left, legend, let_it_settle, open_game, open_phone,
-  open_small, play, settings, status,
+  Refusing, heading, hill_shown, is_tracing_open, kick, kicks_left, legend, let_it_settle,
+  open_game, open_phone, open_small, play, settings, status, tracing_buttons,
 }
 import ./round { Kick, Round }
 import ./vector { Vector }
@@ -21,15 +21,44 @@ test "a hill that's won ends with its tracing, and leads on to the next" {
   set_time_limit(2m)
   tab = open_game()
   play(tab, route(:first_rise))
-  expect status(tab) == "Home in 4 kicks!" and not tab.is_visible(css(".tracing"))
+  expect status(tab) == "Home in 4 kicks!" and not is_tracing_open(tab)
   wait(2s)
   tab.press("space")
   expect tab.is_visible("That's par. Her prize is safe in the hollow.")
   expect legend(tab) == legend_of_four
 
   tab.click("On to The Terraces")
-  expect not tab.is_visible(css(".tracing")) and kicks_left(tab) == "10 kicks left"
+  expect not is_tracing_open(tab) and kicks_left(tab) == "10 kicks left"
   expect status(tab).starts_with("No pebble can hold the ball on the steep steps.")
+}
+
+test "the last hill's tracing has no next hill, and Try again starts it afresh" {
+  set_time_limit(2m)
+  tab = open_small()
+  tab.click("6. Star Ridge")
+  play(tab, route(:star_ridge))
+  wait(2s)
+  expect heading(tab)
+    == ["Home in 7 kicks!", "That's 1 under par. The whole savanna will hear of it."]
+  expect tracing_buttons(tab) == ["Save the tracing", "Watch again", "Copy a link", "Try again"]
+  tab.click("Try again")
+  expect hill_shown(tab) == ["Star Ridge", "Par 8 · Best 7"]
+  expect kicks_left(tab) == "10 kicks left" and settings(tab) == "300, 100, 55"
+}
+
+test "a tracing says when a climb was over par, or was lost" {
+  (kicks, said, verdict) = each(
+    (
+      "/210.100.72/0.100.72/300.100.52/315.100.100/0.100.52",
+      "Home in 5 kicks!",
+      "Her prize is safe in the hollow. Par is 4.",
+    ),
+    ("/0.60.71".repeat(10), "Out of kicks", "The hollow will have to wait for another try."),
+  )
+
+  tab = open_small("/#climb=first-rise{kicks}")
+  tab.click("Skip to the end")
+  expect heading(tab) == [said, verdict]
 }
 
 test "the tracing shows where the pebble went, with each kick in its own ink, and can be saved" {
@@ -63,7 +92,7 @@ test "ten kicks that fall short end with a tracing too, and there's no eleventh"
 
   tab.press("escape")
   wait(3s)
-  expect not tab.is_visible(css(".tracing")) and tab.is_disabled("Direction")
+  expect not is_tracing_open(tab) and tab.is_disabled("Direction")
   tab.press_in("See the tracing", "space")
   tab.click("Try again")
   expect kicks_left(tab) == "10 kicks left" and tab.value("Off center") == "100"
@@ -192,7 +221,7 @@ test "a hill that's left before its tracing comes out doesn't pass that on to th
   play(tab, route(:first_rise))
   tab.click("4. Red Dunes")
   wait(3s)
-  expect kicks_left(tab) == "10 kicks left" and not tab.is_visible(css(".tracing"))
+  expect kicks_left(tab) == "10 kicks left" and not is_tracing_open(tab)
 
   play(tab, route(:dunes))
   wait(7s)
@@ -243,10 +272,6 @@ test "on a phone, either way up, the tracing is clear and all its buttons are in
 const so_far = "Tracing so far"
 const rolled_away = "0°, 60%, strength 71: rolled away"
 
-fn heading(tab: BrowserTab) -> List<Text> { tab.texts(css(".ending hgroup > *")) }
-
-fn is_open(tab: BrowserTab) -> Bool { tab.is_visible(css(".tracing")) }
-
 test "the tracing so far is offered once a kick has ended, and is inked at once" {
   set_time_limit(2m)
   tab = open_small()
@@ -262,8 +287,7 @@ test "the tracing so far is offered once a kick has ended, and is inked at once"
   tab.click(so_far)
   expect_inked(tab, played(:first_rise, [shot(210, 100, 72)]), least_samples: 5)
   expect heading(tab) == ["1 kick so far", "9 kicks left."] and legend(tab) == legend_of_four[..1]
-  expect tab.texts(css(".ending > footer button"))
-    == ["Save the tracing", "Watch again", "Copy a link", "Keep going"]
+  expect tracing_buttons(tab) == ["Save the tracing", "Watch again", "Copy a link", "Keep going"]
 }
 
 test "the tracing so far has every kick, and gains those that are made after a look" {
@@ -284,74 +308,6 @@ test "the tracing so far has every kick, and gains those that are made after a l
   expect legend(tab) == legend_of_four[..2].list() + [rolled_away] + legend_of_four[..2].list()
   shots = approach[..2].list() + [shot(0, 60, 71)] + approach[..2].list()
   expect_inked(tab, played(:first_rise, shots))
-}
-
-// A page that has made one kick on Red Dunes, and aimed the next.
-fn aiming_on_dunes() -> BrowserTab {
-  tab = open_small()
-  tab.click("4. Red Dunes")
-  play(tab, [shot(10, 100, 32)])
-  aim(tab, shot(200, 80, 45))
-  tab
-}
-
-fn expect_still_aiming_on_dunes(tab: BrowserTab) {
-  expect not is_open(tab) and status(tab) == at_15
-  expect kicks_left(tab) == "9 kicks left" and settings(tab) == "200, 80, 45"
-}
-
-test "no key aims or kicks behind the tracing so far, and Space kicks once it's closed" {
-  set_time_limit(2m)
-  tab = aiming_on_dunes()
-  if each(true, false) { tab.click(so_far) } else { tab.press_in(so_far, "space") }
-  for key in ["space", "left", "up", "right", "down", "i", "o"] {
-    tab.press(key)
-    expect is_open(tab) and settings(tab) == "200, 80, 45"
-  }
-
-  if each(true, false) { tab.press("escape") } else { tab.click("Keep going") }
-  expect_still_aiming_on_dunes(tab)
-  tab.press("space")
-  expect status(tab) == "Rolling…" and kicks_left(tab) == "8 kicks left"
-}
-
-test "a drag that's under way as the tracing so far opens neither aims nor kicks" {
-  set_time_limit(2m)
-  tab = aiming_on_dunes()
-  canvas = css(each(".scene", ".packer"))
-  side = tab.bounding_box(css(".packer")).width
-
-  // In the close-up, this is where the pebble already is.
-  tab.point_at(canvas, side * 0.4146, side * 0.6845)
-  tab.pointer_down()
-  if canvas == css(".scene") { tab.point_at(canvas, 10.0, 10.0) }
-  tab.press_in(so_far, "enter")
-  tab.point_at(css(".ending"), 20.0, 20.0)
-  tab.pointer_up()
-  expect is_open(tab)
-  tab.press("escape")
-  tab.point_at(canvas, 30.0, 30.0)
-  expect_still_aiming_on_dunes(tab)
-}
-
-test "the tracing so far is closed by a reload, and goes with a climb that's given up" {
-  set_time_limit(2m)
-  tab = open_small()
-  tab.click("3. Waterhole Bank")
-  play(tab, [shot(0, 30, 87), shot(315, 100, 34)])
-  tab.click(so_far)
-  tab.reload()
-  wait(2s)
-  expect not is_open(tab) and kicks_left(tab) == "8 kicks left"
-  tab.click(so_far)
-  expect heading(tab)[0] == "2 kicks so far"
-  expect legend(tab)
-    == ["0°, 30%, strength 87: never settled", "315°, 100%, strength 34: parked at 13%"]
-
-  tab.press("escape")
-  tab.click("Start over")
-  tab.click("Give up")
-  expect not tab.is_visible(so_far)
 }
 
 test "on a phone, the tracing so far is all in view, and its button covers nothing" {

@@ -1,6 +1,8 @@
 import test_tabs { wait }
 import ./helpers { approach, at_61, legend_of_four, rolled_off, route, shot }
-import ./playing { aim, hill_shown, kick, kicks_left, legend, open_small, play, settings, status }
+import ./playing {
+  aim, hill_shown, kick, kicks_left, legend, let_it_settle, open_small, play, settings, status,
+}
 import ./words
 
 with test_tabs
@@ -42,6 +44,21 @@ test "a kick that's rolling at a reload counts, and is scored if it wins" {
   tab.reload()
   expect hill_shown(tab)[0] == "The Terraces" and kicks_left(tab) == "10 kicks left"
   expect tab.browser_messages() == []
+}
+
+test "a kick that rolls away during a reload can be made again with the controls untouched" {
+  set_time_limit(2m)
+  tab = open_small()
+  tab.click("5. The Kopje")
+  play(tab, [shot(20, 100, 34), shot(205, 100, 100)])
+  kick(tab, shot(250, 30, 72))
+  tab.reload()
+  expect status(tab) == rolled_off
+  expect kicks_left(tab) == "7 kicks left" and settings(tab) == "250, 30, 72"
+  tab.click("Kick")
+  let_it_settle(tab)
+  tab.click("Tracing so far")
+  expect legend(tab)[2..] == List<Text>.filled(2, "250°, 30%, strength 72: rolled away")
 }
 
 test "closing the tab on each kick gives none back, and the lost climb is shown once" {

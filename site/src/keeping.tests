@@ -1,7 +1,8 @@
-import test_tabs { css, wait }
+import test_tabs { wait }
 import ./helpers { approach, at_32, at_61, kept_on_dunes, legend_of_four, shot }
 import ./playing {
-  aim, comes_to_say, hill_shown, kick, kicks_left, legend, let_it_settle, open_small, play, status,
+  aim, comes_to_say, hill_shown, is_tracing_open, kick, kicks_left, legend, let_it_settle,
+  open_small, play, status,
 }
 
 with test_tabs
@@ -133,15 +134,15 @@ test "the tracing so far closes when another tab kicks or gives up" {
   kick(other, shot(0, 100, 72))
   wait(500ms)
   one.show()
-  expect not one.is_visible(css(".tracing"))
-  expect comes_to_say(one, at_61) and not one.is_visible(css(".tracing"))
+  expect not is_tracing_open(one)
+  expect comes_to_say(one, at_61) and not is_tracing_open(one)
   one.click("Tracing so far")
   expect one.is_visible("2 kicks so far") and legend(one) == legend_of_four[..2]
 
   other.click("Start over")
   other.click("Give up")
   wait(500ms)
-  expect not one.is_visible(css(".tracing")) and not one.is_visible("Tracing so far")
+  expect not is_tracing_open(one) and not one.is_visible("Tracing so far")
   one.press("space")
   expect kicks_left(one) == "9 kicks left"
 }
@@ -154,7 +155,7 @@ test "a tab that has missed a kick doesn't show a tracing without it" {
   play(ahead, approach[1..2])
   stale.store(:local, "climb", ahead.stored(:local, "climb"), is_heard: false)
   stale.click("Tracing so far")
-  expect not stale.is_visible(css(".tracing")) and comes_to_say(stale, at_61)
+  expect not is_tracing_open(stale) and comes_to_say(stale, at_61)
   stale.click("Tracing so far")
   expect legend(stale) == legend_of_four[..2]
 }

@@ -1,6 +1,6 @@
 import test_tabs { BrowserTab, css }
-import ./helpers { approach, kept_on_dunes }
-import ./playing { kicks_left, let_it_settle, open_game, open_small, play, settings, status }
+import ./helpers { approach, kept_on_dunes, shot }
+import ./playing { aim, kicks_left, let_it_settle, open_game, open_small, play, settings, status }
 
 with test_tabs
 
@@ -15,6 +15,18 @@ test "the keys aim and kick, but not while the ball rolls or by being held down"
   tab.key_up("space")
   expect tab.value("Off center") == "90" and tab.value("Strength") == "57"
   expect kicks_left(tab) == "9 kicks left"
+}
+
+test "the keys take Direction round past 0, and stop Off center and Strength at their ends" {
+  tab = open_small()
+  aim(tab, shot(2, 95, 99))
+  tab.click(css(".scene"))
+  for key in ["left", "up", "o"] { tab.press(key) }
+  expect settings(tab) == "357, 100, 100"
+  aim(tab, shot(358, 5, 2))
+  tab.click(css(".scene"))
+  for key in ["right", "down", "i"] { tab.press(key) }
+  expect settings(tab) == "3, 0, 1" and kicks_left(tab) == "10 kicks left"
 }
 
 test "an arrow key moves only the slider that has the focus, and keys work after a click on Kick" {

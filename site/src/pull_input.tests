@@ -1,5 +1,5 @@
 import test_tabs { BrowserTab, css }
-import ./helpers { approach, shot }
+import ./helpers { approach, in_four, shot }
 import ./playing { kicks_left, let_it_settle, open_game, open_phone, play, settings }
 
 with test_tabs
@@ -29,6 +29,32 @@ test "a tap, a pull that's eased off and a pull that's escaped cost nothing" {
   tab.press("escape")
   tab.pointer_up()
   expect tab.value("Strength") == "55" and kicks_left(tab) == "10 kicks left"
+}
+
+test "a pull is given up when its tab is hidden" {
+  tab = open_game()
+  pull_back(tab)
+  expect tab.value("Strength") == "60"
+  tab.hide()
+  tab.show()
+  tab.pointer_up()
+  expect tab.value("Strength") == "55" and kicks_left(tab) == "10 kicks left"
+}
+
+test "a pull doesn't outlast a new round, or a climb that's watched" {
+  tab = open_game()
+  pull_back(tab)
+  expect tab.value("Strength") == "60"
+  if each(true, false) {
+    tab.press_in("4. Red Dunes", "enter")
+  } else {
+    tab.visit("/#{in_four}")
+    tab.press_in("Stop watching", "enter")
+  }
+
+  expect tab.value("Strength") == "55"
+  tab.pointer_up()
+  expect kicks_left(tab) == "10 kicks left"
 }
 
 test "an interrupted touch doesn't kick" {

@@ -1,9 +1,9 @@
-import test_tabs { BrowserTab, becomes_true, css, wait }
+import test_tabs { BrowserTab, becomes_true, wait }
 import ./climb { Shot }
 import ./helpers { approach, at_15, at_32, legend_of_four, route, shot }
 import ./playing {
-  aim, comes_to_say, hill_shown, kick, kicks_left, legend, let_it_settle, open_small, play,
-  settings, status,
+  aim, comes_to_say, heading, hill_shown, is_tracing_open, kick, kicks_left, legend, let_it_settle,
+  open_small, play, settings, status,
 }
 
 with test_tabs
@@ -20,7 +20,7 @@ test "a climb plays itself again with the controls locked, and ends with its tra
   set_time_limit(2m)
   tab = won()
   tab.click("Watch again")
-  expect not tab.is_visible(css(".tracing"))
+  expect not is_tracing_open(tab)
   for i, shot in route(:first_rise) {
     expect comes_to_say(tab, "Watching: kick {i + 1} of 4")
     wait(500ms)
@@ -31,13 +31,13 @@ test "a climb plays itself again with the controls locked, and ends with its tra
     expect kicks_left(tab) == "{9 - i} kicks left"
   }
 
-  expect becomes_true(21s, () => tab.is_visible(css(".tracing")))
-  expect legend(tab) == legend_of_four and tab.texts(css(".ending h2")) == ["Home in 4 kicks!"]
+  expect becomes_true(21s, () => is_tracing_open(tab))
+  expect legend(tab) == legend_of_four and heading(tab)[0] == "Home in 4 kicks!"
 
   // The player's own tracing doesn't come out in its place.
   tab.press("escape")
   wait(3s)
-  expect not tab.is_visible(css(".tracing")) and not tab.is_visible("Stop watching")
+  expect not is_tracing_open(tab) and not tab.is_visible("Stop watching")
   tab.click("See the tracing")
   expect tab.is_visible("On to The Terraces")
 }
@@ -54,7 +54,7 @@ test "a watched climb can be skipped to its end, watched once more and stopped" 
   if each(true, false) { tab.click("Skip to the end") }
   tab.click("Stop watching")
   wait(3s)
-  expect status(tab) == "Home in 4 kicks!" and not tab.is_visible(css(".tracing"))
+  expect status(tab) == "Home in 4 kicks!" and not is_tracing_open(tab)
 }
 
 test "another tab's kick doesn't disturb the watching, and is there afterward" {
@@ -150,12 +150,12 @@ test "the kicks so far can be watched again, and the climb goes on to its own tr
   tab.click("Tracing so far")
   tab.click("Watch again")
   expect status(tab) == "Watching: kick 1 of 3" and settings(tab) == "210, 100, 72"
-  expect not tab.is_visible(css(".tracing")) and not tab.is_visible("Tracing so far")
+  expect not is_tracing_open(tab) and not tab.is_visible("Tracing so far")
   if each(true, false) { tab.click("Skip to the end") }
   expect becomes_true(60s, () => tab.is_visible("3 kicks so far"))
   expect legend(tab) == legend_of_four[..3] and not tab.is_visible("Keep going")
   tab.click("Stop watching")
-  expect not tab.is_visible(css(".tracing"))
+  expect not is_tracing_open(tab)
   expect settings(tab) == "0, 100, 52" and kicks_left(tab) == "7 kicks left"
 
   tab.press("space")
