@@ -11,6 +11,7 @@ import ./game
 import ./header { Header }
 import ./keeper
 import ./keys
+import ./open_tracing
 import ./referee
 import ./replay { Replay }
 import ./round { Round, kicks_allowed }
@@ -66,7 +67,7 @@ view Page() {
       </div>
     </div>
     <Controls/>
-    if game.tracing == :shown or game.is_looking_back { <Ending/> }
+    if open_tracing.which is some(which) { <Ending which={which}/> }
     <dialog.ConfirmDialog/>
     <toasts.ToastList/>
     <tooltips.Tooltips/>

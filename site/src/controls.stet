@@ -1,5 +1,6 @@
 // The controls under the hill.
 import ./game
+import ./open_tracing
 import ./packer { Packer }
 import ./round { kicks_allowed }
 import ./words
@@ -53,7 +54,7 @@ view KickControls() {
     <KicksLeft/>
   </div>
   if game.round.is_over() {
-    <button class="primary kick over" on.click={game.show_tracing()}>"See the tracing"</button>
+    <button class="primary kick over" on.click={open_tracing.show()}>"See the tracing"</button>
   } else {
     <button id="kick" class="primary kick" disabled={not game.is_aiming} on.click={game.kick()}>
       "Kick"

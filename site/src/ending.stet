@@ -6,15 +6,15 @@ import widgets/dialog
 import widgets/toasts
 import ./address { Copier }
 import ./game
+import ./open_tracing { Which }
 import ./paint/plate { inks, paint_plate }
-import ./scene
 import ./sound
 import ./tracing { Sheet }
 import ./words
 
 const inking_ms = 4000.0
 
-pub view Ending() {
+pub view Ending(which: Which) {
   var link_to_copy: Text? = none
   live sheet = Sheet(game.round)
   live next_hill = if game.round.phase is :home { game.round.hill.next() } else { none }
@@ -26,11 +26,7 @@ pub view Ending() {
     if is_copied { toasts.show("Link copied", kind: :success) }
   }
 
-  <dialog.Dialog
-    class="ending"
-    aria-label="The tracing"
-    on.close={if game.is_looking_back { keep_going() } else { game.put_away_tracing() }}
-  >
+  <dialog.Dialog class="ending" aria-label="The tracing" on.close={open_tracing.close()}>
     // The focus starts here, so that one more press of Space doesn't skip the tracing.
     <hgroup tabindex="-1" autofocus>
       <h2>{words.heading(game.round)}</h2>
@@ -72,25 +68,20 @@ pub view Ending() {
       <button class="ghost" on.click={await copy_link()}>
         <Icon name={icons.link}/>"Copy a link"
       </button>
-      if game.is_watching {
-        <button class="primary" on.click={game.stop_watching()}>"Stop watching"</button>
-      } else if game.is_looking_back {
-        <button class="primary" on.click={keep_going()}>"Keep going"</button>
-      } else {
-        <button class.primary={@next_hill is none} on.click={game.start(game.round.hill)}>
-          "Try again"
-        </button>
-        if @next_hill is some(hill) {
-          <button class="primary" on.click={game.start(hill)}>"On to {hill.title}"</button>
+      match which {
+        :watched => <button class="primary" on.click={open_tracing.close()}>"Stop watching"</button>
+        :so_far => <button class="primary" on.click={open_tracing.close()}>"Keep going"</button>
+        :final => {
+          <button class.primary={@next_hill is none} on.click={game.start(game.round.hill)}>
+            "Try again"
+          </button>
+          if @next_hill is some(hill) {
+            <button class="primary" on.click={game.start(hill)}>"On to {hill.title}"</button>
+          }
         }
       }
     </footer>
   </dialog.Dialog>
-}
-
-fn keep_going() {
-  game.stop_looking_back()
-  scene.focus_on_hill()
 }
 
 fn ink(canvas: HTMLCanvasElement, sheet: Sheet) {

@@ -9,6 +9,7 @@ import ./dust
 import ./hills { Hill }
 import ./keeper
 import ./link
+import ./open_tracing
 import ./pebble { Degrees, Pebble, Percent }
 import ./pull { Pull }
 import ./referee
@@ -23,40 +24,23 @@ const first_strength = 55
 // A hidden tab gets no frames, so a longer gap than this many seconds counts as this one.
 const longest_frame = 0.25
 
-pub type Tracing = unseen | shown | put_away
-
-var chosen_strength: Strength = last_strength()
+pub var chosen_strength: Strength = last_strength()
 pub var pull: Pull? = none
 pub var stage = Stage(referee.round)
-var own_tracing = Tracing.unseen
 
-// Whether the tracing so far is open. That has no bearing on the one that ends the hill.
-pub var is_looking_back = false
-
-// The climb that's being watched. The player's own round waits meanwhile.
+// The climb that's being watched.
 pub var replay: Replay? = none
-var replay_tracing = Tracing.unseen
 pub live is_watching = @replay is not none
 
-// These are what's on the screen.
+// The round that's on the screen.
 pub live round = @replay?.round else referee.round
-pub live tracing = if @is_watching { @replay_tracing } else { @own_tracing }
-
-// A watched climb finishes with its last kick, even if that didn't end the hill.
-live is_finished = @replay?.is_finished() else referee.round.is_over()
-
-// A round has a tracing only once it has finished, so it can't inherit the last one's.
-tested claim @tracing == :unseen or @is_finished
-tested claim @own_tracing == :unseen or referee.round.is_over()
 
 // A kick that the player has seen is never taken back, except by setting the stage anew.
 tested claim @stage.kicks_seen <= @round.kicks.size
 
-pub live is_aiming = not @is_watching and not @is_looking_back and referee.round.phase is :aiming
-pub live can_look_back = not @is_watching and referee.round.is_between_kicks()
-
-// The tracing so far is never left open over a rolling ball, a new round or a watched climb.
-tested claim not @is_looking_back or @can_look_back
+// The player's own round waits behind a climb that's watched, or the tracing so far.
+live is_set_aside = @is_watching or open_tracing.which == some(:so_far)
+pub live is_aiming = not @is_set_aside and referee.round.phase is :aiming
 
 // A pull sets the strength while it lasts, and leaves it as it was if it's given up.
 pub live strength: Strength = @replay?.strength() else @pull?.strength() else @chosen_strength
@@ -78,10 +62,10 @@ pub fn catch_up() -> Bool {
     or (identical(referee.round, old referee.round)
       and identical(@replay, old @replay)
       and @chosen_strength == old @chosen_strength
-      and @is_looking_back == old @is_looking_back)
+      and open_tracing.which == old open_tracing.which)
 
   // Another tab's kick, or its giving up, closes the tracing so far.
-  claim if result { not @is_looking_back }
+  claim if result { open_tracing.which != some(:so_far) }
 
   has_changed = referee.catch_up()
   if has_changed { set_the_stage() }
@@ -105,8 +89,7 @@ fn set_the_stage() {
   if not @is_watching { @stage = Stage(referee.round) }
   @chosen_strength = last_strength()
   @pull = none
-  @own_tracing = :unseen
-  @is_looking_back = false
+  open_tracing.forget_own()
 }
 
 // Begins to play a round that's over or between kicks.
@@ -115,9 +98,7 @@ pub fn watch(whole: Round) {
   claim never uses Storage.set
 
   @replay = Replay(whole)
-  @replay_tracing = :unseen
-  if @own_tracing == :shown { @own_tracing = :put_away }
-  @is_looking_back = false
+  open_tracing.put_away()
   @stage = Stage(@round)
   @pull = none
 }
@@ -129,7 +110,7 @@ pub fn skip_to_end() {
   if edit @replay is some(replay) {
     replay.skip_to_end()
     @stage = Stage(@round)
-    show_tracing()
+    open_tracing.show()
   }
 }
 
@@ -139,6 +120,7 @@ pub fn stop_watching() {
   address.take_out_link()
   if not @is_watching { return }
   @replay = none
+  open_tracing.put_away()
   @stage = Stage(referee.round)
 }
 
@@ -157,66 +139,29 @@ task follow_the_address {
   stop_watching()
 }
 
-pub fn show_tracing() {
-  if @is_watching { @replay_tracing = :shown } else { @own_tracing = :shown }
-}
-
-pub fn put_away_tracing() {
-  if @is_watching { stop_watching() } else { @own_tracing = :put_away }
-}
-
-// A tab that was frozen may not have heard of a kick, and would leave it out.
-pub fn look_back() {
-  claim never uses referee.kick
-  claim never uses referee.pack
-  claim never uses Storage.set
-
-  // Unless there's another tab's news, it opens when it should, and leaves the ball and the aim.
-  claim if last catch_up returned false {
-    identical(referee.round, old referee.round)
-      and @chosen_strength == old @chosen_strength
-      and @is_looking_back
-        == (old @is_looking_back
-          or (@replay is none and referee.round.phase is :aiming and referee.round.kicks_left < 10))
+pub fn pack(offset: Percent, bearing: Degrees) {
+  claim if old @replay is not none or old open_tracing.which == some(:so_far) {
+    referee.pack never called
   }
 
-  if catch_up() or not @can_look_back { return }
-  @is_looking_back = true
-  @pull = none
-}
-
-pub fn stop_looking_back() {
-  claim identical(referee.round, old referee.round) and @chosen_strength == old @chosen_strength
-
-  @is_looking_back = false
-}
-
-// The pause lets the player see where the last kick ended.
-task bring_out_tracing {
-  run while @is_finished and @tracing == :unseen
-
-  await sleep(1400ms)
-  show_tracing()
-}
-
-pub fn pack(offset: Percent, bearing: Degrees) {
-  claim if old @replay is not none or old @is_looking_back { referee.pack never called }
-
-  if @is_watching or @is_looking_back { return }
+  if @is_set_aside { return }
   referee.pack(referee.round.held.pebble_at(offset, bearing))
 }
 
 pub fn set_strength(strength: Strength) {
-  claim if old @is_looking_back { @chosen_strength == old @chosen_strength }
+  claim if old open_tracing.which == some(:so_far) { @chosen_strength == old @chosen_strength }
 
   if @is_aiming and @pull?.strength() is none { @chosen_strength = strength }
 }
 
 pub fn kick() {
-  claim if old @replay is not none or old @is_looking_back { referee.kick never called }
+  claim if old @replay is not none or old open_tracing.which == some(:so_far) {
+    referee.kick never called
+  }
+
   claim before referee.kick(_) { last referee.catch_up returned false }
 
-  if @is_watching or @is_looking_back { return }
+  if @is_set_aside { return }
 
   // A tab that was frozen may not have heard of a kick, and has aimed from the wrong place.
   if catch_up() or not referee.kick(@strength) { return }

@@ -1,11 +1,12 @@
 // The buttons in the sky, for watching a climb or looking back over this one.
 import ./game
+import ./open_tracing
 import ./referee
 import ./sound
 
 pub view SkyButtons() {
   if game.is_watching {
-    if game.tracing == :shown { return }
+    if open_tracing.which is not none { return }
     <SkyButton label="Skip to the end" on.press={game.skip_to_end()}/>
     <SkyButton label="Stop watching" on.press={game.stop_watching()}/>
   } else if referee.round.phase is not :rolling(_) and referee.best_win is some(win) {
@@ -17,8 +18,8 @@ pub view SkyButtons() {
       }
     />
   }
-  if game.can_look_back {
-    <SkyButton label="Tracing so far" on.press={game.look_back()}/>
+  if open_tracing.can_look_back {
+    <SkyButton label="Tracing so far" on.press={open_tracing.look_back()}/>
   }
 }
 
