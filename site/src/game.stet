@@ -11,13 +11,12 @@ import ./keeper
 import ./link
 import ./open_tracing
 import ./pebble { Degrees, Pebble, Percent }
-import ./pull { Pull }
+import ./pull_input
 import ./referee
 import ./replay { Replay }
 import ./round { Round, is_carried_back }
 import ./sound
 import ./stage { Stage }
-import ./vector { xy }
 
 const first_strength = 55
 
@@ -25,7 +24,6 @@ const first_strength = 55
 const longest_frame = 0.25
 
 pub var chosen_strength: Strength = last_strength()
-pub var pull: Pull? = none
 pub var stage = Stage(referee.round)
 
 // The climb that's being watched.
@@ -43,7 +41,7 @@ live is_set_aside = @is_watching or open_tracing.which == some(:so_far)
 pub live is_aiming = not @is_set_aside and referee.round.phase is :aiming
 
 // A pull sets the strength while it lasts, and leaves it as it was if it's given up.
-pub live strength: Strength = @replay?.strength() else @pull?.strength() else @chosen_strength
+pub live strength: Strength = @replay?.strength() else pull_input.strength else @chosen_strength
 
 pub fn start(hill: Hill) {
   if referee.start(hill) { set_the_stage() }
@@ -88,7 +86,7 @@ fn last_strength() -> Strength {
 fn set_the_stage() {
   if not @is_watching { @stage = Stage(referee.round) }
   @chosen_strength = last_strength()
-  @pull = none
+  pull_input.cancel()
   open_tracing.forget_own()
 }
 
@@ -100,7 +98,6 @@ pub fn watch(whole: Round) {
   @replay = Replay(whole)
   open_tracing.put_away()
   @stage = Stage(@round)
-  @pull = none
 }
 
 pub fn skip_to_end() {
@@ -151,7 +148,7 @@ pub fn pack(offset: Percent, bearing: Degrees) {
 pub fn set_strength(strength: Strength) {
   claim if old open_tracing.which == some(:so_far) { @chosen_strength == old @chosen_strength }
 
-  if @is_aiming and @pull?.strength() is none { @chosen_strength = strength }
+  if @is_aiming and pull_input.strength is none { @chosen_strength = strength }
 }
 
 pub fn kick() {
@@ -167,39 +164,12 @@ pub fn kick() {
   if catch_up() or not referee.kick(@strength) { return }
   sound.wake()
   @chosen_strength = @strength
-  @pull = none
   show_kick()
 }
 
 fn show_kick() {
   @stage.dust.raise(@round.held, 6)
   sound.kick(@strength)
-}
-
-pub fn begin_pull(event: PointerEvent) {
-  if not @is_aiming or event.button != 0 or @pull is not none { return }
-  at = xy(event.x, event.y)
-  @pull = Pull { pointer: event.id, from: at, to: at, width: event.width }
-}
-
-pub fn move_pull(event: PointerEvent) {
-  if edit @pull is some(pull) and pull.pointer == event.id { pull.to = xy(event.x, event.y) }
-}
-
-pub fn release_pull(event: PointerEvent) {
-  if @pull?.pointer != some(event.id) { return }
-  if @pull?.strength() is not none { kick() }
-  @pull = none
-}
-
-pub fn cancel_pull() { @pull = none }
-
-// A button that's let go in another window may never be reported.
-task cancel_pull_on_leaving {
-  loop {
-    await Window.wait_for(["blur"])
-    cancel_pull()
-  }
 }
 
 fn move_ball() {

@@ -2,6 +2,7 @@
 import browser
 import widgets/shortcuts { Command }
 import ./game
+import ./pull_input
 import ./referee
 
 pub type Move = turn(Int) | shift(Int) | wind(Int) | kick | cancel
@@ -37,6 +38,6 @@ pub fn press(event: KeyEvent) {
 
     // A key that's held down would otherwise spend one kick after another.
     :kick => if not event.repeat { game.kick() }
-    :cancel => game.cancel_pull()
+    :cancel => pull_input.cancel()
   }
 }

@@ -66,7 +66,6 @@ pub fn look_back() {
   // A tab that was frozen may not have heard of a kick, and would leave it out.
   if game.catch_up() or not @can_look_back { return }
   @which = :so_far
-  game.cancel_pull()
 }
 
 // What Escape, a click outside, "Keep going" and "Stop watching" do.

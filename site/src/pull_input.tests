@@ -165,11 +165,11 @@ test "a pull kicks only if no other finger came down, except on the close-up" {
       if moment == :second { tab.finger_down(css(place), 20.0, 10.0, finger: 2) }
       tab.finger_move(css(".scene"), 181.0, 200.0)
       if moment == :mid_pull { tab.finger_down(css(place), 20.0, 10.0, finger: 2) }
-      strength = if place == ".packer" { "2" } else { "5" }
-      expect tab.value("Strength") == strength
+      shown = if place == ".packer" { "2" } else { "5" }
+      expect tab.value("Strength") == shown
       for finger in order { tab.finger_up(finger: finger) }
       if place == ".packer" { left -= 1 }
-      expect kicks_left(tab) == "{left} kicks left" and tab.value("Strength") == strength
+      expect kicks_left(tab) == "{left} kicks left" and tab.value("Strength") == shown
       let_it_settle(tab)
     }
   }

@@ -12,6 +12,7 @@ import ./paint/pen { Pen, fitted_pen, in_radii }
 import ./paint/terrain { paint_ground }
 import ./paint/theme { theme_of }
 import ./parking { perches }
+import ./pull_input
 import ./roll { preview }
 import ./vector { Vector }
 
@@ -33,24 +34,11 @@ pub view Scene() {
     role="img"
     aria-label="The hill, with the beetle and her ball"
     on.mount={await animate(element)}
-    on.pointerdown={game.begin_pull(event)}
-    on.pointermove={game.move_pull(event)}
-    on.pointerup={game.release_pull(event)}
-    on.pointercancel={game.cancel_pull()}
+    on.pointerdown={pull_input.begin(event)}
+    on.pointermove={pull_input.move(event)}
+    on.pointerup={pull_input.release(event)}
+    on.pointercancel={pull_input.cancel()}
   ></canvas>
-}
-
-// A pull is made by one finger alone, though another may work the close-up or a slider. The browser
-// tells of a touch just after its pointerdown, so this also ends a pull that a later finger began.
-task cancel_pull_on_second_finger {
-  window.on_touchstart(
-    event => if event.touches.count(is_free) > 1 { game.cancel_pull() },
-    capture: true,
-  )
-}
-
-fn is_free(finger: Touch) -> Bool {
-  finger.target.as<Element>()?.matches(".packer, input") != some(true)
 }
 
 // With the focus on the hill, Space kicks and doesn't press the last button again.
@@ -95,5 +83,5 @@ fn paint(pen: Pen, camera: Camera) {
   })
 
   paint_map(pen, camera, @course, stage.ball)
-  if game.pull is some(pull) { paint_pull(pen, pull) }
+  if pull_input.pull is some(pull) { paint_pull(pen, pull) }
 }
