@@ -16,8 +16,9 @@ import ./referee
 import ./replay { Replay }
 import ./round { Round, kicks_allowed }
 import ./scene { Scene }
+import ./sky_buttons { SkyButtons }
 import ./sound
-import ./watching { SkyButtons }
+import ./watching
 import ./words
 
 with Copier = BrowserCopier {}
@@ -49,7 +50,7 @@ claim never uses referee.advance except [game.move_ball]
 claim never uses Round.advance except [game.tick, Round.finish_kick]
 
 view Page() {
-  live commentary = game.replay.map(it => words.watching(it)) else words.status(game.round)
+  live commentary = watching.replay.map(it => words.watching(it)) else words.status(game.round)
   live is_first_kick = game.round.hill == :first_rise and game.round.kicks_left == kicks_allowed
 
   <main class="game dark" on.keydown={keys.press(event)}>

@@ -10,6 +10,7 @@ import ./open_tracing { Which }
 import ./paint/plate { inks, paint_plate }
 import ./sound
 import ./tracing { Sheet }
+import ./watching
 import ./words
 
 const inking_ms = 4000.0
@@ -60,7 +61,7 @@ pub view Ending(which: Which) {
         class="ghost"
         on.click={
           sound.wake()
-          game.watch(game.round)
+          watching.begin(game.round)
         }
       >
         <Icon name={icons.play}/>"Watch again"

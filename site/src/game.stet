@@ -1,22 +1,19 @@
 // What the player can do, and the state that surrounds the referee's round.
 import router
 import storage
-import widgets/toasts
-import ./address
 import ./ball { Strength, ticks_per_second }
 import ./climb { climb_of }
 import ./dust
 import ./hills { Hill }
 import ./keeper
-import ./link
 import ./open_tracing
 import ./pebble { Degrees, Pebble, Percent }
 import ./pull_input
 import ./referee
-import ./replay { Replay }
-import ./round { Round, is_carried_back }
+import ./round { is_carried_back }
 import ./sound
 import ./stage { Stage }
+import ./watching
 
 const first_strength = 55
 
@@ -26,22 +23,19 @@ const longest_frame = 0.25
 pub var chosen_strength: Strength = last_strength()
 pub var stage = Stage(referee.round)
 
-// The climb that's being watched.
-pub var replay: Replay? = none
-pub live is_watching = @replay is not none
-
 // The round that's on the screen.
-pub live round = @replay?.round else referee.round
+pub live round = watching.replay?.round else referee.round
 
 // A kick that the player has seen is never taken back, except by setting the stage anew.
 tested claim @stage.kicks_seen <= @round.kicks.size
 
 // The player's own round waits behind a climb that's watched, or the tracing so far.
-live is_set_aside = @is_watching or open_tracing.which == some(:so_far)
+live is_set_aside = watching.is_on or open_tracing.which == some(:so_far)
 pub live is_aiming = not @is_set_aside and referee.round.phase is :aiming
 
 // A pull sets the strength while it lasts, and leaves it as it was if it's given up.
-pub live strength: Strength = @replay?.strength() else pull_input.strength else @chosen_strength
+pub live strength: Strength =
+  watching.replay?.strength() else pull_input.strength else @chosen_strength
 
 pub fn start(hill: Hill) {
   if referee.start(hill) { set_the_stage() }
@@ -58,7 +52,7 @@ live other_tabs = storage.watch(keeper.key, on.outside_change: _ = catch_up())
 pub fn catch_up() -> Bool {
   claim result
     or (identical(referee.round, old referee.round)
-      and identical(@replay, old @replay)
+      and identical(watching.replay, old watching.replay)
       and @chosen_strength == old @chosen_strength
       and open_tracing.which == old open_tracing.which)
 
@@ -84,60 +78,14 @@ fn last_strength() -> Strength {
 }
 
 fn set_the_stage() {
-  if not @is_watching { @stage = Stage(referee.round) }
+  if not watching.is_on { reset_stage() }
   @chosen_strength = last_strength()
   pull_input.cancel()
   open_tracing.forget_own()
 }
 
-// Begins to play a round that's over or between kicks.
-pub fn watch(whole: Round) {
-  claim identical(referee.round, old referee.round)
-  claim never uses Storage.set
-
-  @replay = Replay(whole)
-  open_tracing.put_away()
-  @stage = Stage(@round)
-}
-
-pub fn skip_to_end() {
-  claim identical(referee.round, old referee.round)
-  claim never uses Storage.set
-
-  if edit @replay is some(replay) {
-    replay.skip_to_end()
-    @stage = Stage(@round)
-    open_tracing.show()
-  }
-}
-
-pub fn stop_watching() {
-  claim never uses Storage.set
-
-  address.take_out_link()
-  if not @is_watching { return }
-  @replay = none
-  open_tracing.put_away()
-  @stage = Stage(referee.round)
-}
-
-task follow_the_address {
-  restart on router.fragment()
-
-  // No address spends a kick, starts a round or saves anything.
-  claim never uses referee.kick
-  claim never uses referee.start
-  claim never uses referee.give_up_for
-  claim never uses Storage.set
-
-  fragment = router.fragment()
-  if link.open(fragment) is some(whole) { return watch(whole) }
-  if link.is_link(fragment) { toasts.show("That link isn't a climb.", duration: 10s) }
-  stop_watching()
-}
-
 pub fn pack(offset: Percent, bearing: Degrees) {
-  claim if old @replay is not none or old open_tracing.which == some(:so_far) {
+  claim if old watching.replay is not none or old open_tracing.which == some(:so_far) {
     referee.pack never called
   }
 
@@ -152,7 +100,7 @@ pub fn set_strength(strength: Strength) {
 }
 
 pub fn kick() {
-  claim if old @replay is not none or old open_tracing.which == some(:so_far) {
+  claim if old watching.replay is not none or old open_tracing.which == some(:so_far) {
     referee.kick never called
   }
 
@@ -167,15 +115,17 @@ pub fn kick() {
   show_kick()
 }
 
+pub fn reset_stage() { @stage = Stage(@round) }
+
 fn show_kick() {
   @stage.dust.raise(@round.held, 6)
   sound.kick(@strength)
 }
 
 fn move_ball() {
-  claim if old @replay is not none { referee.advance never called }
+  claim if old watching.replay is not none { referee.advance never called }
 
-  if edit @replay is some(replay) { replay.advance() } else { referee.advance() }
+  if watching.is_on { watching.advance() } else { referee.advance() }
 }
 
 fn tick() {
@@ -191,7 +141,7 @@ fn tick() {
 }
 
 fn end_kick() {
-  if not @is_watching { referee.conclude() }
+  if not watching.is_on { referee.conclude() }
   if @round.kicks.last() is some(last) {
     sound.ending(@round.phase is :home, is_carried_back(@round.hill, last.ending))
   }
@@ -199,8 +149,7 @@ fn end_kick() {
 
 // A watched kick waits for a lost ball to be carried back.
 fn wait_for_watched_kick(seconds: F64) {
-  if @stage.carry is not none { return }
-  if edit @replay is some(replay) and replay.wait(seconds) { show_kick() }
+  if @stage.carry is none and watching.wait_for_kick(seconds) { show_kick() }
 }
 
 // A kick that drags on is played faster and faster, up to two and a half times.

@@ -8,15 +8,16 @@ import ./hills { Hill }
 import ./referee
 import ./scene
 import ./sound
+import ./watching
 import ./words
 
 fn start_over() {
-  game.stop_watching()
+  watching.stop()
   start_afresh(referee.round.hill)
 }
 
 fn choose(hill: Hill) {
-  game.stop_watching()
+  watching.stop()
   if hill != referee.round.hill { start_afresh(hill) }
 }
 

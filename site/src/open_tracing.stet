@@ -2,6 +2,7 @@
 import ./game
 import ./referee
 import ./scene
+import ./watching
 
 // `final` ends the player's own hill, and `so_far` is their look back between kicks. `watched`
 // follows the last kick of a climb that's watched, even if that kick didn't end the hill.
@@ -12,21 +13,21 @@ pub var which: Which? = none
 // The final tracing comes out by itself only once.
 var has_final_come_out = false
 
-pub live can_look_back = not game.is_watching and referee.round.is_between_kicks()
+pub live can_look_back = not watching.is_on and referee.round.is_between_kicks()
 
 // A tracing is open only over its own round. So none is inherited by the next round, and the
 // tracing so far is never left open over a rolling ball or a watched climb.
 tested claim match @which {
-  some(:final) => not game.is_watching and referee.round.is_over()
+  some(:final) => not watching.is_on and referee.round.is_over()
   some(:so_far) => @can_look_back
-  some(:watched) => game.replay is some(replay) and replay.is_finished()
+  some(:watched) => watching.replay is some(replay) and replay.is_finished()
   none => true
 }
 
 tested claim not @has_final_come_out or referee.round.is_over()
 
 live is_due = @which is none
-  and (game.replay?.is_finished() else (referee.round.is_over() and not @has_final_come_out))
+  and (watching.replay?.is_finished() else (referee.round.is_over() and not @has_final_come_out))
 
 // The pause lets the player see where the last kick ended.
 task bring_out {
@@ -38,7 +39,7 @@ task bring_out {
 
 // Opens the tracing of the climb on the screen, which has finished.
 pub fn show() {
-  if game.is_watching {
+  if watching.is_on {
     @which = :watched
   } else {
     @which = :final
@@ -58,7 +59,7 @@ pub fn look_back() {
       and game.chosen_strength == old game.chosen_strength
       and (@which == some(:so_far))
         == (old @which == some(:so_far)
-          or (game.replay is none
+          or (watching.replay is none
             and referee.round.phase is :aiming
             and referee.round.kicks_left < 10))
   }
@@ -76,7 +77,7 @@ pub fn close() {
       put_away()
       scene.focus_on_hill()
     }
-    some(:watched) => game.stop_watching()
+    some(:watched) => watching.stop()
   }
 }
 

@@ -1,29 +1,49 @@
-// The buttons in the sky, for watching a climb or looking back over this one.
+// The climb that's being watched, if there is one. The player's own round waits meanwhile.
+import ./address
 import ./game
 import ./open_tracing
 import ./referee
-import ./sound
+import ./replay { Replay }
+import ./round { Round }
 
-pub view SkyButtons() {
-  if game.is_watching {
-    if open_tracing.which is not none { return }
-    <SkyButton label="Skip to the end" on.press={game.skip_to_end()}/>
-    <SkyButton label="Stop watching" on.press={game.stop_watching()}/>
-  } else if referee.round.phase is not :rolling(_) and referee.best_win is some(win) {
-    <SkyButton
-      label="Watch your best"
-      on.press={
-        sound.wake()
-        game.watch(win)
-      }
-    />
-  }
-  if open_tracing.can_look_back {
-    <SkyButton label="Tracing so far" on.press={open_tracing.look_back()}/>
+pub var replay: Replay? = none
+pub live is_on = @replay is not none
+
+// Begins to play a round that's over or between kicks.
+pub fn begin(whole: Round) {
+  claim identical(referee.round, old referee.round)
+  claim never uses Storage.set
+
+  @replay = Replay(whole)
+  open_tracing.put_away()
+  game.reset_stage()
+}
+
+pub fn skip_to_end() {
+  claim identical(referee.round, old referee.round)
+  claim never uses Storage.set
+
+  if edit @replay is some(replay) {
+    replay.skip_to_end()
+    game.reset_stage()
+    open_tracing.show()
   }
 }
 
-// As in the header, Space presses it only if the keyboard has given it the focus.
-view SkyButton(label: Str, on.press) {
-  <button on.click={on.press()} on.mousedown={event.prevent_default()}>{label}</button>
+pub fn stop() {
+  claim never uses Storage.set
+
+  address.take_out_link()
+  if not @is_on { return }
+  @replay = none
+  open_tracing.put_away()
+  game.reset_stage()
 }
+
+// Moves a watched ball on by one tick.
+pub fn advance() {
+  if edit @replay is some(replay) { replay.advance() }
+}
+
+// Lets time pass between watched kicks. Returns true if the next one is made.
+pub fn wait_for_kick(seconds: F64) -> Bool { edit @replay is some(replay) and replay.wait(seconds) }
