@@ -7,6 +7,7 @@ import ./climb { Climb }
 import ./controls { Controls }
 import ./double_tap  // Its task starts with the page.
 import ./ending { Ending }
+import ./frame_loop
 import ./game
 import ./header { Header }
 import ./keeper
@@ -43,11 +44,11 @@ claim never uses Storage.set except [keeper.keep, referee.record_win, sound.togg
 // These are the only ways to play the player's round, and each claims not to during a replay.
 claim never uses referee.kick except [game.kick]
 claim never uses referee.pack except [game.pack]
-claim never uses referee.advance except [game.move_ball]
+claim never uses referee.advance except [frame_loop.move_ball]
 
 // The ball moves only where the end of a kick is looked for, so that no win goes unnoticed. A kick
 // that came from storage is looked at as the page opens, or else left to roll.
-claim never uses Round.advance except [game.tick, Round.finish_kick]
+claim never uses Round.advance except [frame_loop.tick, Round.finish_kick]
 
 view Page() {
   live commentary = watching.replay.map(it => words.watching(it)) else words.status(game.round)

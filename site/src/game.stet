@@ -1,33 +1,24 @@
 // What the player can do, and the state that surrounds the referee's round.
 import router
 import storage
-import ./ball { Strength, ticks_per_second }
+import ./ball { Strength }
 import ./climb { climb_of }
-import ./dust
+import ./frame_loop
 import ./hills { Hill }
 import ./keeper
 import ./open_tracing
 import ./pebble { Degrees, Pebble, Percent }
 import ./pull_input
 import ./referee
-import ./round { is_carried_back }
 import ./sound
-import ./stage { Stage }
 import ./watching
 
 const first_strength = 55
 
-// A hidden tab gets no frames, so a longer gap than this many seconds counts as this one.
-const longest_frame = 0.25
-
 pub var chosen_strength: Strength = last_strength()
-pub var stage = Stage(referee.round)
 
 // The round that's on the screen.
 pub live round = watching.replay?.round else referee.round
-
-// A kick that the player has seen is never taken back, except by setting the stage anew.
-tested claim @stage.kicks_seen <= @round.kicks.size
 
 // The player's own round waits behind a climb that's watched, or the tracing so far.
 live is_set_aside = watching.is_on or open_tracing.which == some(:so_far)
@@ -78,7 +69,7 @@ fn last_strength() -> Strength {
 }
 
 fn set_the_stage() {
-  if not watching.is_on { reset_stage() }
+  if not watching.is_on { frame_loop.reset_stage() }
   @chosen_strength = last_strength()
   pull_input.cancel()
   open_tracing.forget_own()
@@ -112,74 +103,5 @@ pub fn kick() {
   if catch_up() or not referee.kick(@strength) { return }
   sound.wake()
   @chosen_strength = @strength
-  show_kick()
-}
-
-pub fn reset_stage() { @stage = Stage(@round) }
-
-fn show_kick() {
-  @stage.dust.raise(@round.held, 6)
-  sound.kick(@strength)
-}
-
-fn move_ball() {
-  claim if old watching.replay is not none { referee.advance never called }
-
-  if watching.is_on { watching.advance() } else { referee.advance() }
-}
-
-fn tick() {
-  before = @round.ball()
-  move_ball()
-  :rolling(roll) = @round.phase else return end_kick()
-  if dust.landing(before, roll.ball) is some(jolt) {
-    @stage.dust.raise(roll.ball, 7)
-    sound.thud(jolt)
-  } else if dust.is_skidding(roll.ball) and roll.ticks % 5 == 0 {
-    @stage.dust.raise(roll.ball, 1)
-  }
-}
-
-fn end_kick() {
-  if not watching.is_on { referee.conclude() }
-  if @round.kicks.last() is some(last) {
-    sound.ending(@round.phase is :home, is_carried_back(@round.hill, last.ending))
-  }
-}
-
-// A watched kick waits for a lost ball to be carried back.
-fn wait_for_watched_kick(seconds: F64) {
-  if @stage.carry is none and watching.wait_for_kick(seconds) { show_kick() }
-}
-
-// A kick that drags on is played faster and faster, up to two and a half times.
-fn pace() -> F64 {
-  :rolling(roll) = @round.phase else return 1.0
-  seconds = F64(roll.ticks) / F64(ticks_per_second)
-  1.0 + ((seconds - 4.0) / 3.0).clamp(0.0, 1.5)
-}
-
-// The ball moves in whole ticks, so a kick ends the same way at any frame rate.
-task play {
-  // Time alone spends no kick, moves no pebble and starts no round.
-  claim never uses referee.kick
-  claim never uses referee.pack
-  claim never uses referee.start
-  claim never uses referee.give_up_for
-
-  var last_frame = await Window.next_frame()
-  var ticks_due = 0.0
-  loop {
-    now = await Window.next_frame()
-    seconds = min((now - last_frame) / 1000.0, longest_frame)
-    last_frame = now
-    ticks_due += seconds * pace() * F64(ticks_per_second)
-    while ticks_due >= 1.0 {
-      if @round.phase is :rolling(_) { tick() }
-      ticks_due -= 1.0
-    }
-
-    @stage.follow(@round, F64(@strength) / 100.0, seconds)
-    wait_for_watched_kick(seconds)
-  }
+  frame_loop.show_kick()
 }

@@ -1,5 +1,6 @@
 // The close-up in which the player drags the pebble, and sees the ball's balance and grip.
 import browser
+import ./frame_loop
 import ./game
 import ./paint/cutaway { paint_cutaway }
 import ./paint/pen { fitted_pen, in_radii }
@@ -55,7 +56,7 @@ fn animate(canvas: HTMLCanvasElement) {
     if fitted_pen(canvas) is some(pen) {
       side = F64(canvas.client_width)
       pen.clear_rect(0, 0, side, side)
-      in_radii(pen, center * side, radius * side, () => paint_cutaway(pen, game.stage.ball))
+      in_radii(pen, center * side, radius * side, () => paint_cutaway(pen, frame_loop.stage.ball))
     }
 
     _ = await Window.next_frame()

@@ -1,6 +1,7 @@
 // The canvas that shows the hill.
 import browser
 import ./camera { Camera }
+import ./frame_loop
 import ./game
 import ./paint/backdrop { paint_backdrop }
 import ./paint/beetle { paint_beetle, paint_starlight }
@@ -53,7 +54,12 @@ fn animate(canvas: HTMLCanvasElement) {
   loop {
     if fitted_pen(canvas) is some(pen) {
       (width, height) = (F64(canvas.client_width), F64(canvas.client_height))
-      paint(pen, Camera { focus: game.stage.focus, lead: game.stage.lead, width, height })
+      paint(pen, Camera {
+        focus: frame_loop.stage.focus,
+        lead: frame_loop.stage.lead,
+        width,
+        height,
+      })
     }
 
     _ = await Window.next_frame()
@@ -62,7 +68,7 @@ fn animate(canvas: HTMLCanvasElement) {
 
 fn paint(pen: Pen, camera: Camera) {
   theme = theme_of(game.round.hill)
-  stage = game.stage
+  stage = frame_loop.stage
   spots = stage.spots.filter(spot => camera.may_show(spot.point))
   paint_backdrop(pen, camera, theme, stage.time)
   in_radii(pen, camera.to_screen(Vector {}), camera.scale(), () => {

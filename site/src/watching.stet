@@ -1,6 +1,6 @@
 // The climb that's being watched, if there is one. The player's own round waits meanwhile.
 import ./address
-import ./game
+import ./frame_loop
 import ./open_tracing
 import ./referee
 import ./replay { Replay }
@@ -16,7 +16,7 @@ pub fn begin(whole: Round) {
 
   @replay = Replay(whole)
   open_tracing.put_away()
-  game.reset_stage()
+  frame_loop.reset_stage()
 }
 
 pub fn skip_to_end() {
@@ -25,7 +25,7 @@ pub fn skip_to_end() {
 
   if edit @replay is some(replay) {
     replay.skip_to_end()
-    game.reset_stage()
+    frame_loop.reset_stage()
     open_tracing.show()
   }
 }
@@ -37,7 +37,7 @@ pub fn stop() {
   if not @is_on { return }
   @replay = none
   open_tracing.put_away()
-  game.reset_stage()
+  frame_loop.reset_stage()
 }
 
 // Moves a watched ball on by one tick.

@@ -1,6 +1,6 @@
 import test_tabs { wait }
 import ./helpers { at_32, shot }
-import ./playing { aim, kicks_left, let_it_settle, open_small, play, status }
+import ./playing { aim, kick, kicks_left, let_it_settle, open_small, play, status }
 
 with test_tabs
 
@@ -29,7 +29,7 @@ test "a short kick takes its own time, on a slow screen or a fast one" {
 test "a kick that drags on is played faster, and still gets its twenty seconds" {
   tab = open_small(frame_rate: 8)
   tab.click("3. Waterhole Bank")
-  playing.kick(tab, shot(0, 30, 87))
+  kick(tab, shot(0, 30, 87))
   wait(11s)
   expect status(tab) == "Rolling…"
   wait(750ms)
@@ -38,7 +38,7 @@ test "a kick that drags on is played faster, and still gets its twenty seconds" 
 
 test "a kick waits while its tab is hidden, and then ends as it would have" {
   tab = open_small()
-  playing.kick(tab, shot(210, 100, 72))
+  kick(tab, shot(210, 100, 72))
   for absence in [2s, 30s, 24h] {
     wait(500ms)
     tab.hide()
