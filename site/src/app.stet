@@ -14,6 +14,7 @@ import ./keeper
 import ./keys
 import ./open_tracing
 import ./referee
+import ./reloads  // Its tasks start with the page.
 import ./replay { Replay }
 import ./round { Round, kicks_allowed }
 import ./scene { Scene }

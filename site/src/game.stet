@@ -1,12 +1,10 @@
-// What the player can do, and the state that surrounds the referee's round.
-import router
-import storage
+// The round that's on the screen, and the player's moves: starting a hill, aiming and kicking.
 import ./ball { Strength }
 import ./climb { climb_of }
 import ./frame_loop
 import ./hills { Hill }
-import ./keeper
 import ./open_tracing
+import ./other_tabs
 import ./pebble { Degrees, Pebble, Percent }
 import ./pull_input
 import ./referee
@@ -17,7 +15,7 @@ const first_strength = 55
 
 pub var chosen_strength: Strength = last_strength()
 
-// The round that's on the screen.
+// This is the player's own round, unless they're watching one.
 pub live round = watching.replay?.round else referee.round
 
 // The player's own round waits behind a climb that's watched, or the tracing so far.
@@ -29,46 +27,20 @@ pub live strength: Strength =
   watching.replay?.strength() else pull_input.strength else @chosen_strength
 
 pub fn start(hill: Hill) {
-  if referee.start(hill) { set_the_stage() }
+  if referee.start(hill) { reset_for_new_round() }
 }
 
 pub fn give_up_for(hill: Hill) {
   referee.give_up_for(hill)
-  set_the_stage()
-}
-
-live other_tabs = storage.watch(keeper.key, on.outside_change: _ = catch_up())
-
-// Returns whether another tab had changed the round.
-pub fn catch_up() -> Bool {
-  claim result
-    or (identical(referee.round, old referee.round)
-      and identical(watching.replay, old watching.replay)
-      and @chosen_strength == old @chosen_strength
-      and open_tracing.which == old open_tracing.which)
-
-  // Another tab's kick, or its giving up, closes the tracing so far.
-  claim if result { open_tracing.which != some(:so_far) }
-
-  has_changed = referee.catch_up()
-  if has_changed { set_the_stage() }
-  has_changed
-}
-
-// The kick that was rolling when the page was closed may have ended the climb.
-task conclude_what_came_back { referee.conclude() }
-
-task guard_the_climb {
-  run while referee.is_unkept
-
-  await router.ask_before_leaving("Give up this climb?")
+  reset_for_new_round()
 }
 
 fn last_strength() -> Strength {
   climb_of(referee.round).shots.last()?.strength else first_strength
 }
 
-fn set_the_stage() {
+// The referee has put a different round in play, so all that belonged to the last one goes.
+pub fn reset_for_new_round() {
   if not watching.is_on { frame_loop.reset_stage() }
   @chosen_strength = last_strength()
   pull_input.cancel()
@@ -100,7 +72,7 @@ pub fn kick() {
   if @is_set_aside { return }
 
   // A tab that was frozen may not have heard of a kick, and has aimed from the wrong place.
-  if catch_up() or not referee.kick(@strength) { return }
+  if other_tabs.catch_up() or not referee.kick(@strength) { return }
   sound.wake()
   @chosen_strength = @strength
   frame_loop.show_kick()

@@ -5,6 +5,7 @@ import ./climb { climb_of }
 import ./game
 import ./help { Help }
 import ./hills { Hill }
+import ./other_tabs
 import ./referee
 import ./scene
 import ./sound
@@ -24,7 +25,7 @@ fn choose(hill: Hill) {
 action start_afresh(hill: Hill) {
   skip if running
 
-  _ = game.catch_up()
+  _ = other_tabs.catch_up()
   if referee.round.is_under_way() {
     asked_about = climb_of(referee.round)
     detail = "The kicks that you've made on it will be lost."
@@ -38,7 +39,7 @@ action start_afresh(hill: Hill) {
     }
 
     // Another tab may have begun a different climb meanwhile, which `start` leaves alone.
-    _ = game.catch_up()
+    _ = other_tabs.catch_up()
     if climb_of(referee.round).continues(asked_about) {
       game.give_up_for(hill)
     } else {

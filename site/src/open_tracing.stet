@@ -1,5 +1,6 @@
 // Which tracing is open, when each one comes out, and what closing it does.
 import ./game
+import ./other_tabs
 import ./referee
 import ./scene
 import ./watching
@@ -54,7 +55,7 @@ pub fn look_back() {
   claim never uses Storage.set
 
   // Unless there's another tab's news, it opens when it should, and leaves the ball and the aim.
-  claim if last game.catch_up returned false {
+  claim if last other_tabs.catch_up returned false {
     identical(referee.round, old referee.round)
       and game.chosen_strength == old game.chosen_strength
       and (@which == some(:so_far))
@@ -65,7 +66,7 @@ pub fn look_back() {
   }
 
   // A tab that was frozen may not have heard of a kick, and would leave it out.
-  if game.catch_up() or not @can_look_back { return }
+  if other_tabs.catch_up() or not @can_look_back { return }
   @which = :so_far
 }
 
