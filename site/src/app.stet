@@ -4,13 +4,13 @@ import widgets/toasts
 import widgets/tooltips
 import ./address { BrowserCopier, Copier }
 import ./climb { Climb }
+import ./climb_storage
 import ./controls { Controls }
 import ./double_tap  // Its task starts with the page.
 import ./ending { Ending }
 import ./frame_loop
 import ./game
 import ./header { Header }
-import ./keeper
 import ./keys
 import ./open_tracing
 import ./referee
@@ -40,7 +40,7 @@ claim never uses Round.new except [
 ]
 
 // Nothing is saved but the climb, a win and the sound setting.
-claim never uses Storage.set except [keeper.keep, referee.record_win, sound.toggle]
+claim never uses Storage.set except [climb_storage.keep, referee.record_win, sound.toggle]
 
 // These are the only ways to play the player's round, and each claims not to during a replay.
 claim never uses referee.kick except [game.kick]

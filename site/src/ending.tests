@@ -6,12 +6,12 @@ import ./address { Copier }
 import ./climb { Shot, climb_of }
 import ./helpers { Plan, approach, legend_of_four, played, route, shot, stopped_past }
 import ./hills { Hill }
-import ./keeping { Kept }
 import ./measuring { expect_apart_inside, map_box, window_box }
 import ./playing {
   Refusing, heading, hill_shown, is_tracing_open, kick, kicks_left, legend, let_it_settle,
   open_game, open_phone, open_small, play, settings, status, tracing_buttons,
 }
+import ./resuming { Kept }
 import ./round { Kick, Round }
 import ./vector { Vector }
 

@@ -1,12 +1,12 @@
 // Catching up with what the player has done in other tabs, which share one climb.
 import storage
+import ./climb_storage
 import ./game
-import ./keeper
 import ./open_tracing
 import ./referee
 import ./watching
 
-live listener = storage.watch(keeper.key, on.outside_change: _ = catch_up())
+live listener = storage.watch(climb_storage.key, on.outside_change: _ = catch_up())
 
 // Returns whether another tab had changed the round.
 pub fn catch_up() -> Bool {

@@ -4,10 +4,10 @@ import storage
 import ./ball { Strength }
 import ./best_climbs { BestClimbs, read_best_climbs }
 import ./climb { climb_of }
+import ./climb_storage
 import ./hills { Hill }
-import ./keeper
-import ./keeping { Kept, brought_back, news_for, skipped }
 import ./pebble { Pebble }
+import ./resuming { Kept, brought_back, news_for, skipped }
 import ./round { Round, keeps_pebble }
 import ./scores { Scores, read_scores }
 
@@ -25,10 +25,10 @@ live current_hill = @round.hill
 pub live best_win = @saved_climbs.value.win(@current_hill, @scores.best(@current_hill))
 
 // Whether closing the page would lose a climb.
-pub live is_unkept = @round.is_under_way() and keeper.has_failed
+pub live is_unkept = @round.is_under_way() and climb_storage.has_failed
 
 fn first_round() -> Round {
-  brought_back(keeper.kept()) else Round(@scores.first_unwon(), first_pebble)
+  brought_back(climb_storage.kept()) else Round(@scores.first_unwon(), first_pebble)
 }
 
 // Starts a hill afresh, or returns false if that would lose a climb.
@@ -44,7 +44,7 @@ pub fn start(hill: Hill) -> Bool {
 pub fn give_up_for(hill: Hill) {
   claim identical(@round, Round(hill, first_pebble))
 
-  keeper.keep(none)
+  climb_storage.keep(none)
   @round = Round(hill, first_pebble)
 }
 
@@ -54,8 +54,8 @@ pub fn catch_up() -> Bool {
   claim result or identical(@round, old @round)
   claim never uses Storage.set
 
-  if @is_unkept or not keeper.look_again() { return false }
-  @round = match news_for(@round, keeper.kept()) {
+  if @is_unkept or not climb_storage.look_again() { return false }
+  @round = match news_for(@round, climb_storage.kept()) {
     :nothing => return false
     :kicked(latest) => if Window.is_visible() { latest } else { skipped(latest) }
     :given_up => Round(@round.hill, first_pebble)
@@ -93,11 +93,11 @@ pub fn kick(strength: Strength) -> Bool {
 
   // The browser is given it at once.
   claim if result {
-    any keeper.keep(kept) returned _ { kept == some(Kept { climb: climb_of(@round) }) }
+    any climb_storage.keep(kept) returned _ { kept == some(Kept { climb: climb_of(@round) }) }
   }
 
   if not @round.kick(strength) { return false }
-  keeper.keep(Kept { climb: climb_of(@round) })
+  climb_storage.keep(Kept { climb: climb_of(@round) })
   true
 }
 
@@ -123,7 +123,7 @@ spec fn continues(before: Round, after: Round) -> Bool {
 pub fn conclude() {
   if not @round.is_over() { return }
   if @round.phase is :home { record_win() }
-  keeper.keep(Kept { climb: climb_of(@round), has_ended: true })
+  climb_storage.keep(Kept { climb: climb_of(@round), has_ended: true })
 }
 
 // It takes no arguments, so that the only round which can be scored is the one that was played.

@@ -1,4 +1,4 @@
-// What's kept of a climb, and what a tab makes of it.
+// What's kept of a climb, and the round that a page resumes from it, as it opens or catches up.
 import json { Json }
 import ./climb { Climb, climb_of, is_record_of }
 import ./round { Round, is_later }

@@ -1,7 +1,7 @@
 // The browser's copy of the climb, which all its tabs share. It isn't a slot, which would leave an
 // older copy behind when a save fails, and so give a kick back.
 import json
-import ./keeping { Kept }
+import ./resuming { Kept }
 
 pub const key = "climb"
 
