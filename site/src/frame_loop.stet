@@ -17,7 +17,11 @@ pub var stage = Stage(referee.round)
 tested claim @stage.kicks_seen <= game.round.kicks.size
 
 // Sets the stage anew, for a different round on the screen.
-pub fn reset_stage() { @stage = Stage(game.round) }
+pub fn reset_stage() {
+  claim identical(referee.round, old referee.round)
+
+  @stage = Stage(game.round)
+}
 
 // The dust and sound of a kick that has just been made.
 pub fn show_kick() {

@@ -40,6 +40,8 @@ task bring_out {
 
 // Opens the tracing of the climb on the screen, which has finished.
 pub fn show() {
+  claim identical(referee.round, old referee.round)
+
   if watching.is_on {
     @which = :watched
   } else {
