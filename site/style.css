@@ -183,7 +183,7 @@ button.kick.over { font-size: 1.1rem; white-space: normal }
 
 /* The tracing */
 
-dialog.ending {
+dialog.tracing-dialog {
   --rule: 3px double #6b564060;
   width: min(72rem, 100vw - 1.5rem);
   max-width: none;
@@ -193,9 +193,15 @@ dialog.ending {
   color-scheme: light;
 }
 
-.ending hgroup { padding-bottom: 1rem; border-bottom: var(--rule); outline: none; text-align: center }
-.ending h2 { font: 700 2rem var(--font-heading) }
-.ending hgroup p { margin: 0.2rem 0 0; color: #6b5640; font-size: 1.05rem }
+.tracing-dialog hgroup {
+  padding-bottom: 1rem;
+  border-bottom: var(--rule);
+  outline: none;
+  text-align: center;
+}
+
+.tracing-dialog h2 { font: 700 2rem var(--font-heading) }
+.tracing-dialog hgroup p { margin: 0.2rem 0 0; color: #6b5640; font-size: 1.05rem }
 
 .tracing {
   display: block;
@@ -223,11 +229,11 @@ dialog.ending {
 .link-to-copy span { font-weight: 600; user-select: all }
 
 /* A window that's too short for the tracing scrolls it behind its buttons. */
-.ending > footer { position: sticky; bottom: 0; background: #f7eed9; box-shadow: 0 2rem #f7eed9 }
+.tracing-dialog > footer { position: sticky; bottom: 0; background: #f7eed9; box-shadow: 0 2rem #f7eed9 }
 
 /* A notice goes over the map or the tracing's heading, where it hides no button. */
 .toasts { --toasts-inset: 6rem auto auto 0.25rem; width: fit-content; max-width: 60vw }
-.game:has(.ending) .toasts { --toasts-inset: 0.25rem auto auto 0.25rem }
+.game:has(.tracing-dialog) .toasts { --toasts-inset: 0.25rem auto auto 0.25rem }
 
 /* The help */
 
@@ -259,7 +265,7 @@ dialog.help { width: min(38rem, 100vw - 1.5rem); max-width: none }
   .hill strong { font-size: 0.95rem }
   .commentary { inset: auto 0.5rem 0.5rem; padding: 0.3rem 0.7rem; font-size: 0.85rem; line-height: 1.3 }
   .hint { padding: 0.4rem 0.6rem; font-size: 0.75rem; line-height: 1.3 }
-  .ending h2 { font-size: 1.5rem }
+  .tracing-dialog h2 { font-size: 1.5rem }
 
   .controls {
     grid-template:
@@ -309,18 +315,18 @@ dialog.help { width: min(38rem, 100vw - 1.5rem); max-width: none }
 
 /* A small tracing has no corner to spare, so its zoom buttons go under it. */
 @media (width < 62rem) or (height < 34rem) {
-  dialog.ending { max-height: calc(100dvh - 1rem) }
-  .ending hgroup { padding-bottom: 0.5rem }
-  .ending hgroup p { font-size: 0.9rem }
-  .ending .zoomable-buttons { position: static; justify-content: end; margin-top: 0.25rem }
-  .ending > footer { gap: 0.25rem 0.5rem; margin-top: 0.75rem }
-  .ending > footer button { padding-inline: 0.6rem; font-size: 0.875rem }
+  dialog.tracing-dialog { max-height: calc(100dvh - 1rem) }
+  .tracing-dialog hgroup { padding-bottom: 0.5rem }
+  .tracing-dialog hgroup p { font-size: 0.9rem }
+  .tracing-dialog .zoomable-buttons { position: static; justify-content: end; margin-top: 0.25rem }
+  .tracing-dialog > footer { gap: 0.25rem 0.5rem; margin-top: 0.75rem }
+  .tracing-dialog > footer button { padding-inline: 0.6rem; font-size: 0.875rem }
   .legend { gap: 0 0.5rem; padding-top: 0.5rem; font-size: 0.8rem }
   .link-to-copy { font-size: 0.75rem; line-height: 1.25 }
 }
 
 @media (width < 30rem) {
-  .ending > footer button { flex: 1 1 40% }
+  .tracing-dialog > footer button { flex: 1 1 40% }
 }
 
 /* A phone on its side has the controls beside the hill. */
@@ -344,7 +350,7 @@ dialog.help { width: min(38rem, 100vw - 1.5rem); max-width: none }
   .checks { grid-template-columns: 7rem 1fr; gap: 0.75rem; font-size: 0.8rem }
 
   /* The legend goes beside the tracing. */
-  dialog.ending[open] {
+  dialog.tracing-dialog[open] {
     display: grid;
     grid-template:
       "heading legend" auto
@@ -354,11 +360,11 @@ dialog.help { width: min(38rem, 100vw - 1.5rem); max-width: none }
     padding: 0.6rem 1rem;
   }
 
-  .ending hgroup { grid-area: heading; padding-bottom: 0.25rem }
-  .ending h2 { font-size: 1.25rem }
-  .ending hgroup p { margin: 0 }
-  .ending .zoomable { grid-area: picture; align-self: center; margin: 0 }
-  .ending > footer { grid-area: buttons; margin: 0 }
+  .tracing-dialog hgroup { grid-area: heading; padding-bottom: 0.25rem }
+  .tracing-dialog h2 { font-size: 1.25rem }
+  .tracing-dialog hgroup p { margin: 0 }
+  .tracing-dialog .zoomable { grid-area: picture; align-self: center; margin: 0 }
+  .tracing-dialog > footer { grid-area: buttons; margin: 0 }
   .tracing { max-height: calc(100dvh - 14rem) }
   .legend { grid-area: legend; align-content: start; padding: 0; border: 0; line-height: 1.4 }
 }

@@ -7,7 +7,6 @@ import ./climb { Climb }
 import ./climb_storage
 import ./controls { Controls }
 import ./double_tap  // Its task starts with the page.
-import ./ending { Ending }
 import ./frame_loop
 import ./game
 import ./header { Header }
@@ -20,6 +19,7 @@ import ./round { Round, kicks_allowed }
 import ./scene { Scene }
 import ./sky_buttons { SkyButtons }
 import ./sound
+import ./tracing_dialog { TracingDialog }
 import ./watching
 import ./words
 
@@ -70,7 +70,7 @@ view Page() {
       </div>
     </div>
     <Controls/>
-    if open_tracing.which is some(which) { <Ending which={which}/> }
+    if open_tracing.which is some(which) { <TracingDialog which={which}/> }
     <dialog.ConfirmDialog/>
     <toasts.ToastList/>
     <tooltips.Tooltips/>

@@ -1,4 +1,4 @@
-// The hills. Each is a climb of its own, between the same foot and the same summit.
+// The hills. Each has slopes of its own, between the same foot and the same summit.
 import ./ground { Ground, Run, Spot }
 
 // `par` is the number of kicks that a good player needs.
@@ -17,7 +17,7 @@ fn sand(length: F64, degrees: F64) -> Run { Run { length, degrees, surface: :san
 fn clay(length: F64, degrees: F64) -> Run { Run { length, degrees, surface: :clay } }
 
 // Nothing here is level, so a plain ball finds nowhere to stop.
-table climb(hill: Hill) -> List<Run> {
+table slopes(hill: Hill) -> List<Run> {
   :first_rise => [earth(12, 10), grass(11, 13), earth(7, 17), grass(9, 9), earth(10, 14)]
   :terraces   => [
     grass(7, 9), earth(4, 28), grass(8, 6), earth(4, 30), grass(8, 6), earth(5, 31), grass(7, 7),
@@ -48,7 +48,7 @@ fn lay_out(hill: Hill) -> Course {
   foot: List<Run> = [earth(2, 12), grass(7, 0)]
   hollow: List<Run> = [earth(1.5, -9), sand(3, 0), earth(1.5, 16)]
   far_side: List<Run> = [earth(6, -32)]
-  ascent = foot + climb(hill) + [earth(0, 0)]
+  ascent = foot + slopes(hill) + [earth(0, 0)]
   Course {
     ground: Ground(ascent + hollow + far_side),
     start: 8.0,

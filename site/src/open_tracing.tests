@@ -43,7 +43,7 @@ test "saving the tracing so far leaves it open, and a click outside goes back to
   tab.click("Save the tracing")
   expect becomes_true(2s, () => tab.downloads().map(file => file.name) == ["dung-ball-dunes.png"])
   expect is_tracing_open(tab)
-  tab.point_at(css(".ending"), -20.0, 20.0)
+  tab.point_at(css(".tracing-dialog"), -20.0, 20.0)
   tab.pointer_down()
   tab.pointer_up()
   expect not is_tracing_open(tab)
@@ -97,7 +97,7 @@ test "a drag that's under way as the tracing so far opens neither aims nor kicks
   tab.pointer_down()
   if canvas == css(".scene") { tab.point_at(canvas, 10.0, 10.0) }
   tab.press_in("Tracing so far", "enter")
-  tab.point_at(css(".ending"), 20.0, 20.0)
+  tab.point_at(css(".tracing-dialog"), 20.0, 20.0)
   tab.pointer_up()
   expect is_tracing_open(tab)
   tab.press("escape")

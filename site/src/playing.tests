@@ -28,9 +28,11 @@ pub fn open_phone(width: Int, height: Int) -> BrowserTab {
 
 pub fn is_tracing_open(tab: BrowserTab) -> Bool { tab.is_visible(css(".tracing")) }
 
-pub fn heading(tab: BrowserTab) -> List<Text> { tab.texts(css(".ending hgroup > *")) }
+pub fn heading(tab: BrowserTab) -> List<Text> { tab.texts(css(".tracing-dialog hgroup > *")) }
 
-pub fn tracing_buttons(tab: BrowserTab) -> List<Text> { tab.texts(css(".ending > footer button")) }
+pub fn tracing_buttons(tab: BrowserTab) -> List<Text> {
+  tab.texts(css(".tracing-dialog > footer button"))
+}
 
 pub fn legend(tab: BrowserTab) -> List<Text> { tab.texts(css(".legend li")) }
 

@@ -15,7 +15,7 @@ import ./words
 
 const inking_ms = 4000.0
 
-pub view Ending(which: Which) {
+pub view TracingDialog(which: Which) {
   var link_to_copy: Text? = none
   live sheet = Sheet(game.round)
   live next_hill = if game.round.phase is :home { game.round.hill.next() } else { none }
@@ -27,7 +27,7 @@ pub view Ending(which: Which) {
     if is_copied { toasts.show("Link copied", kind: :success) }
   }
 
-  <dialog.Dialog class="ending" aria-label="The tracing" on.close={open_tracing.close()}>
+  <dialog.Dialog class="tracing-dialog" aria-label="The tracing" on.close={open_tracing.close()}>
     // The focus starts here, so that one more press of Space doesn't skip the tracing.
     <hgroup tabindex="-1" autofocus>
       <h2>{words.heading(game.round)}</h2>

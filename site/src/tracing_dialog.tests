@@ -240,8 +240,8 @@ expect Set.of(inks.map(ink => "{ink}")).size == 10
 
 fn expect_clear_and_in_view(tab: BrowserTab) {
   expect tab.bounding_box(css(".tracing")).width > 300.0
-  parts = tab.bounding_boxes(css(".tracing, .ending :is(h2, li, button), .link-to-copy"))
-  expect_apart_inside(tab.bounding_box(css(".ending")), parts)
+  parts = tab.bounding_boxes(css(".tracing, .tracing-dialog :is(h2, li, button), .link-to-copy"))
+  expect_apart_inside(tab.bounding_box(css(".tracing-dialog")), parts)
 }
 
 // The first has the most buttons and the longest lines, and the second has a taller picture.
@@ -258,7 +258,7 @@ test "on a phone, either way up, the tracing is clear and all its buttons are in
   tab.store(:local, "climb", json.encode(Kept { climb: climb_of(round) }), is_heard: false)
   tab.reload()
   wait(7s)
-  sheet = tab.bounding_box(css(".ending"))
+  sheet = tab.bounding_box(css(".tracing-dialog"))
   expect sheet.y >= 0.0 and sheet.y + sheet.height <= F64(height)
   expect tab.count(css(".legend li")) == 10
   expect_clear_and_in_view(tab)
@@ -329,7 +329,7 @@ test "on a phone, the tracing so far is all in view, and its button covers nothi
   wait(1s)
   expect heading(tab) == ["9 kicks so far", "1 kick left."]
   expect legend(tab) == List<Text>.filled(9, rolled_away)
-  sheet = tab.bounding_box(css(".ending"))
+  sheet = tab.bounding_box(css(".tracing-dialog"))
   expect sheet.y >= 0.0 and sheet.y + sheet.height <= F64(height)
   expect_clear_and_in_view(tab)
 }
