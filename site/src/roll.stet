@@ -1,15 +1,9 @@
 // One kick, from the moment that the beetle lets go until it ends.
 import ./ball { Ball, Strength, ticks_per_second }
 import ./hills { Course }
-import ./parking {
-  Parked, has_grip, is_creeping_off_grip, is_on_edge_of_grip, is_poised, park, stays_for, stays_put,
-  would_stay,
-}
+import ./parking { Parked, has_grip, is_creeping_off_grip, is_poised, stays_for, stays_put }
+import ./settling { Look, Settling }
 import ./vector { Vector }
-
-// A ball has to be steady for this long before it can park. If it wouldn't stay, it's tried again
-// each time that it has been steady for as long again.
-const settling_ticks = ticks_per_second / 4
 
 // On a slope that's just too steep to hold it, a ball could creep for minutes.
 pub const longest_roll = 20 * ticks_per_second
@@ -19,20 +13,15 @@ const preview_ticks = ticks_per_second * 7 / 4
 
 pub type Ending = parked(Parked) | rolled_away | overshot | restless
 
-// `path` has where the pebble has been. `steady_ticks` is how long the ball has been poised without
-// creeping toward the clay. `resting_ticks` is how long it has been poised at all, or on the clay's
-// edge, since it was last judged for that.
+// `path` has where the pebble has been.
 pub type Roll {
   pub readonly start: Ball,
   pub readonly strength: Strength,
   pub readonly ball: Ball,
   pub readonly path: List<Vector>,
   pub readonly ticks: Int = 0,
-  steady_ticks: Int = 0,
-  resting_ticks: Int = 0,
+  settling: Settling = Settling(),
 }
-  claim @resting_ticks >= 0
-
   // The pebble stays where it was packed.
   claim @ball.pebble == @start.pebble
 
@@ -69,7 +58,8 @@ pub fn Roll.advance(edit self, course: Course) -> Ending? {
 
   // A ball's rest is counted, and after a quarter of a second it parks as soon as it's poised.
   claim if result is none and is_at_rest(self, course) {
-    @resting_ticks == old @resting_ticks + 1 and not (@resting_ticks >= 60 and is_poised(@ball))
+    @settling.clay_wait_ticks == old @settling.clay_wait_ticks + 1
+      and not (@settling.clay_wait_ticks >= 60 and is_poised(@ball))
   }
 
   // A ball that's creeping toward the clay isn't parked if it would slide away in the kick's time.
@@ -90,34 +80,22 @@ pub fn Roll.advance(edit self, course: Course) -> Ending? {
 
   @ball = @ball.advanced(course.ground)
   @ticks += 1
-  is_steady = is_poised(@ball) and not is_creeping_off_grip(@ball, course.ground)
-  @steady_ticks = if is_steady { @steady_ticks + 1 } else { 0 }
-  is_resting = is_poised(@ball) or is_on_edge_of_grip(@ball, course.ground)
-  @resting_ticks = if is_resting { @resting_ticks + 1 } else { 0 }
-  ending = @ending(course)
-  if @has_rested() { @resting_ticks = 0 }
+  look = @settling.count(@ball, course.ground, @ticks_left())
+  ending = @ending(course, look)
   if ending is not none or @ticks % ticks_per_mark == 0 { @path.push(@ball.pebble_point()) }
   ending
 }
 
-fn Roll.has_rested(self) -> Bool { @resting_ticks >= settling_ticks and is_poised(@ball) }
+fn Roll.ticks_left(self) -> Int { longest_roll - @ticks }
 
-fn Roll.ending(self, course: Course) -> Ending? {
+fn Roll.ending(self, course: Course, look: Look?) -> Ending? {
   if @ball.under.distance < 0.0 { return :rolled_away }
   if @ball.under.distance > course.ground.length { return :overshot }
-  has_settled = @steady_ticks > 0 and @steady_ticks % settling_ticks == 0
+  if look is some(due) and due.try_to_park(@ball, course.ground, @ticks_left()) is some(parked) {
+    return :parked(parked)
+  }
 
-  // A ball may come to rest only just in time, so it gets a last look.
-  is_time_up = @ticks >= longest_roll
-
-  // One that rests by the clay may never count as steady. It needn't wait for that look, unless it
-  // would leave before then.
-  is_due = has_settled
-    or is_time_up
-    or (@has_rested() and would_stay(@ball, course.ground, longest_roll - @ticks))
-  if is_due and park(@ball, course.ground) is some(parked) { return :parked(parked) }
-  if is_time_up { return :restless }
-  none
+  if @ticks_left() <= 0 { :restless } else { none }
 }
 
 // A kick that's played for this many ticks with no interruption, and its ending if it has had one.
@@ -194,16 +172,9 @@ proof fn counts_its_rest(start: Ball, strength: Strength, course: Course, from: 
   }
 
   claim replayed(start, strength, course, to).1 is not none
-    or replayed(start, strength, course, to).0.resting_ticks >= to - from
+    or replayed(start, strength, course, to).0.settling.clay_wait_ticks >= to - from
 
   if to > from { counts_its_rest(start, strength, course, from, to - 1) }
-}
-
-// Plays the kick to its end at once.
-pub fn Roll.finish(edit self, course: Course) -> Ending {
-  loop {
-    if @advance(course) is some(ending) { return ending }
-  }
 }
 
 // The start of a kick, for the player to aim by. It stops where the ball would turn

@@ -8,6 +8,13 @@ fn kick_from(course: Course, distance: F64, pebble: Pebble, strength: Strength) 
   Roll(Ball.resting_on(course.ground.at(distance), pebble), strength)
 }
 
+// Plays the kick to its end at once.
+fn Roll.finish(edit self, course: Course) -> Ending {
+  loop {
+    if @advance(course) is some(ending) { return ending }
+  }
+}
+
 test "a plain ball always rolls back" {
   course = each(Hill.all).course()
   for strength in 1..=100 by 9 {
@@ -217,7 +224,7 @@ test "a ball that's refused while it creeps still parks once it's near its rest"
   (tick, paused) = first_pause(roll.ball, course) else panic("it should pause")
   expect drift(paused, course) > 0.5
   expect roll.finish(course) is :parked(_)
-  expect roll.steady_ticks == 60 + roll.ticks - tick
+  expect roll.settling.pause_ticks == 60 + roll.ticks - tick
   expect drift(roll.ball, course) <= 0.5
 }
 
