@@ -89,18 +89,6 @@ pub fn Climb.played(self) -> Round? {
   round
 }
 
-// Any two rounds with the same settings have the same kicks: the same paths and the same endings.
-pub proof fn go_alike(climb: Climb, one: Round, other: Round, count: Int) {
-  require tells_of(climb, one) and tells_of(climb, other)
-  require 0 <= count <= one.kicks.size and count <= other.kicks.size
-  claim every i in 0..count { identical(one.kicks[i], other.kicks[i]) }
-
-  if count > 0 {
-    go_alike(climb, one, other, count - 1)
-    the_same_kick_ends_the_same_way(one, count - 1, other, count - 1)
-  }
-}
-
 // The ball was at the foot for this kick, since it's the first or the one before it rolled away.
 pub spec fn is_from_the_foot(round: Round, index: Int) -> Bool {
   index == 0 or round.kicks[index - 1].ending is :rolled_away
@@ -122,6 +110,15 @@ pub proof fn go_alike_from_the_foot(one: Round, i: Int, other: Round, j: Int, co
     go_alike_from_the_foot(one, i, other, j, count - 1)
     the_same_kick_ends_the_same_way(one, i + count - 1, other, j + count - 1)
   }
+}
+
+// Any two rounds with the same settings have the same kicks: the same paths and the same endings.
+pub proof fn go_alike(climb: Climb, one: Round, other: Round, count: Int) {
+  require tells_of(climb, one) and tells_of(climb, other)
+  require 0 <= count <= one.kicks.size and count <= other.kicks.size
+  claim every i in 0..count { identical(one.kicks[i], other.kicks[i]) }
+
+  go_alike_from_the_foot(one, 0, other, 0, count)
 }
 
 // A round that's written down and played again is as its last kick left it.
