@@ -76,8 +76,7 @@ decided since. A kick is given as Direction, Off center, Strength.
 ### Phones and controls
 
 - A kick is spent only when the player means it: by "Kick", by Space when it isn't pressing another
-  button, or by letting go of a pull. REVIEWS.md has one exception that's still open, which is a mouse's
-  pull whose release the page never hears of.
+  button, or by letting go of a pull. The first of the known limits is the one exception.
 - On an upright phone of 375 by 553, 360 by 560 or more, the whole game is in view with no scrolling.
   Smaller windows, and tracings, may scroll. On one that's under 672 pixels high, no button or message
   covers the map, the ball or another button, and so a notice goes over the game's title.
@@ -165,7 +164,7 @@ decided since. A kick is given as Direction, Off center, Strength.
 These hold for every input, of calls that return. That nothing panics is only tested: an index or a
 range that isn't proved is checked at run time. The proofs are about the game's rules and state. That a
 key, a tap or a drag asks for just what the player meant, and that the screen shows the answer, is only
-tested. REVIEWS.md has what a review found there.
+tested.
 
 - **Parking** (parking.stet, roll.stet). A ball that's called parked is the one that was rolling, and
   it's touching the ground, balanced and within the ground's grip. No ball parks on more than about
@@ -289,6 +288,29 @@ tested. REVIEWS.md has what a review found there.
   tracing.
 
 The scenery was checked by eye, and nobody has listened to the sound.
+
+## Known limits
+
+- If the page never hears that a mouse's pull was released, as may happen behind a context menu, the
+  next click on the hill can kick.
+- Ten seconds is the measure of staying put, even for a win. About one parked ball in 80 would creep
+  further than half its radius within two minutes.
+- A ball with its pebble near the center can creep along the hollow just off balance, and so miss its
+  win. One that comes to rest against the clay in its last two seconds can be called unsettled too.
+- The arrows often mislead on the two hills with clay. Of the kicks that gain ground with the pebble at
+  least 60% out, 47% on Waterhole Bank and 33% on Star Ridge park over half a radius from any arrow.
+  Elsewhere, under 1% do.
+- A climb that was kept or linked before January 2027 may go differently after its first roll-away. If
+  it then ends at a different kick, it may be dropped, or its link refused. Best scores stand, but a
+  best whose climb no longer wins can't be watched.
+- A link to ten kicks that loses the end of its last number may play a different climb.
+- A kick that's made again hides the earlier one's ink in the tracing.
+- A reload in the 1.4 seconds after a hill ends loses its tracing.
+- Of two kicks that are made in different tabs within a few milliseconds, only one stands.
+- Dragging a slider doesn't reach every setting. The arrow keys do, but a phone has none.
+- In a very small window, such as 568 by 320, a button overlaps the map. With large text on a phone,
+  the hill's name runs off the edge. In a dark high-contrast theme, the Sound button can be invisible
+  while the sound is on.
 
 ## The code
 
